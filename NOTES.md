@@ -1,0 +1,15 @@
+# Notes
+
+## Open questions about the spec
+- **What is an "allowed" position?** It's taken to be any that fits the description, with at most one piece on a square. The package knows no game's moves, so it numbers positions that play can't reach, such as touching kings, and it gives mirror images different numbers.
+- **What is a reserve?** It's taken to be a count, for each group, of pieces that are off the board but still in the game. The count is part of the position. For games whose pieces change sides or promote, several groups can share one supply.
+- **What overflows?** A total is taken to overflow above 2^63 - 1, the largest Int, since an Int is what indexes an array.
+
+## Rules that must always hold
+1. Every allowed position has a number below the total, and no other position has that number.
+2. Every number below the total gives back the allowed position that has it, so there are no gaps.
+3. A position that isn't allowed never gets a number, so it can't read or spoil another's entry.
+4. Swapping identical pieces never changes the number.
+5. A description whose total would overflow is refused before any table is built, and one whose total fits is never said to overflow.
+6. Dividing the numbers among threads visits each of them exactly once.
+7. A description always gives the same numbers, on any machine and in any later version, so a saved table stays good.
