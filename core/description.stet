@@ -1,0 +1,83 @@
+// What a caller says about a game, and the reasons for refusing it.
+
+// A position is allowed if it keeps the rules of every group and pool, no square has two pieces,
+// and it's one of the players' turn. Squares, groups and players are all counted from 0.
+pub data Description {
+  board_size: Size,
+  groups: List<Group>,
+  pools: List<Pool> = [],
+  players: Size = 2,  // Use 1 if the turn doesn't matter.
+}
+
+// Identical pieces, such as White's pawns.
+pub data Group {
+  pieces: Count,  // This counts those on the board and those in reserve together.
+  squares: Squares = :all,
+  reserve: Count = :exactly(0),
+}
+
+// A limit on the pieces of several groups together, on the board or in reserve. It suits pieces
+// that promote or change sides. A group may be in any number of pools.
+pub data Pool { groups: List<Size>, pieces: Count }
+
+// Both ends are included, and `up_to` starts at 0.
+pub type Count = exactly(Size) | up_to(Size) | between(Size, Size)
+
+// `between` includes both ends. `bits` has square n as bit n, so it only reaches the first 64.
+pub type Squares = all | between(Size, Size) | only(List<Size>) | bits(u64)
+
+// A case that holds a number names the group or the pool that's at fault.
+pub type Refusal = no_players | bad_squares(Int) | bad_count(Int) | bad_pool(Int)
+
+pub Refusal is Shown {
+  fn text(self) -> Text {
+    match self {
+      :no_players => "a game needs at least one player"
+      :bad_squares(group) => "group {group}'s squares are off the board, or run backward"
+      :bad_count(group) => "group {group} has a count that runs backward"
+      :bad_pool(pool) => "pool {pool} names an unknown group, or has a count that runs backward"
+    }
+  }
+}
+
+pub table Count.least(self) -> Size {
+  :exactly(n)    => n
+  :up_to(_)      => 0
+  :between(n, _) => n
+}
+
+pub table Count.most(self) -> Size {
+  :exactly(n)    => n
+  :up_to(n)      => n
+  :between(_, n) => n
+}
+
+fn Count.is_backward(self) -> Bool { @least() > @most() }
+
+fn Squares.fits(self, board_size: Size) -> Bool {
+  match self {
+    :all => true
+    :between(first, last) => first <= last < board_size
+    :only(squares) => squares.all(square => square < board_size)
+    :bits(bits) => bits.bit_width() <= board_size
+  }
+}
+
+// How many 64-bit words hold a set of squares. Even a game with no board has one.
+pub fn Description.word_count(self) -> Size { max(@board_size.ceil_div(64), 1) }
+
+// Fails if the description has what can only be a slip. Taking a backward range as an empty one
+// would silently leave out the positions that the caller meant.
+pub fn Description.validate(self) fails Refusal {
+  if @players == 0 { fail :no_players }
+  for index, group in @groups {
+    if not group.squares.fits(@board_size) { fail :bad_squares(index) }
+    if group.pieces.is_backward() or group.reserve.is_backward() { fail :bad_count(index) }
+  }
+
+  for index, pool in @pools {
+    if pool.pieces.is_backward() or pool.groups.any(group => group >= @groups.size) {
+      fail :bad_pool(index)
+    }
+  }
+}

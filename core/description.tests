@@ -1,0 +1,29 @@
+fn with_second_group(take group: Group) -> Description {
+  Description { board_size: 9, groups: [Group { pieces: :exactly(1) }, group] }
+}
+
+test "squares may reach the board's last" {
+  squares: Squares = each(:all, :between(8, 8), :only([8, 0, 8]), :only([]), :bits(0x1ff))
+  expect with_second_group(Group { pieces: :exactly(1), squares }).validate() succeeds
+}
+
+test "squares that are off the board or backward are refused" {
+  squares: Squares = each(:between(0, 9), :between(3, 2), :only([0, 9]), :bits(0x200))
+  expect with_second_group(Group { pieces: :exactly(1), squares }).validate() fails :bad_squares(1)
+}
+
+test "a backward count is refused" {
+  group =
+    each(Group { pieces: :between(2, 1) }, Group { pieces: :exactly(2), reserve: :between(2, 1) })
+
+  expect with_second_group(group).validate() fails :bad_count(1)
+}
+
+test "a pool needs real groups and a count that runs forward" {
+  pool =
+    each(Pool { groups: [0, 2], pieces: :up_to(2) }, Pool { groups: [0], pieces: :between(2, 1) })
+  game = Description { ..with_second_group(Group { pieces: :up_to(1) }), pools: [pool] }
+  expect game.validate() fails :bad_pool(0)
+}
+
+expect Description { board_size: 9, groups: [], players: 0 }.validate() fails :no_players
