@@ -27,7 +27,13 @@ pub type Count = exactly(Size) | up_to(Size) | between(Size, Size)
 pub type Squares = all | between(Size, Size) | only(List<Size>) | bits(u64)
 
 // A case that holds a number names the group or the pool that's at fault.
-pub type Refusal = no_players | bad_squares(Int) | bad_count(Int) | bad_pool(Int)
+pub type Refusal =
+  | no_players
+  | bad_squares(Int)
+  | bad_count(Int)
+  | bad_pool(Int)
+  | overflow
+  | too_intricate
 
 pub Refusal is Shown {
   fn text(self) -> Text {
@@ -36,6 +42,8 @@ pub Refusal is Shown {
       :bad_squares(group) => "group {group}'s squares are off the board, or run backward"
       :bad_count(group) => "group {group} has a count that runs backward"
       :bad_pool(pool) => "pool {pool} names an unknown group, or has a count that runs backward"
+      :overflow => "there are more than 2^63 - 1 positions"
+      :too_intricate => "counting the positions would take more than max_effort allows"
     }
   }
 }
@@ -61,6 +69,31 @@ fn Squares.fits(self, board_size: Size) -> Bool {
     :only(squares) => squares.all(square => square < board_size)
     :bits(bits) => bits.bit_width() <= board_size
   }
+}
+
+// Returns the set as bits, in words of 64 squares. It has to fit the board.
+pub fn Squares.words(self, game: Description) -> List<u64> {
+  match self {
+    :all => List.filled_by(game.word_count(), word => bits_below(game.board_size, word))
+    :between(first, last) => {
+      List.filled_by(
+        game.word_count(),
+        word => bits_below(last + 1, word) & ~bits_below(first, word),
+      )
+    }
+    :bits(bits) => List.filled_by(game.word_count(), word => if word == 0 { bits } else { u64(0) })
+    :only(squares) => {
+      var words = List.filled(game.word_count(), u64(0))
+      for square in squares { words[square / 64] |= u64(1) << (square % 64) }
+      words
+    }
+  }
+}
+
+// The bits of one word that stand for the squares below `end`.
+fn bits_below(end: Int, word: Int) -> u64 {
+  count = end - word * 64
+  if count <= 0 { 0 } else if count >= 64 { u64.max_value() } else { (u64(1) << count) - 1 }
 }
 
 // How many 64-bit words hold a set of squares. Even a game with no board has one.

@@ -1,0 +1,171 @@
+// Breaks the setting up of a position into steps, each of which puts some of one group's pieces in
+// its reserve or in one region of the board.
+//
+// When sets of squares overlap, the room that's left for a group depends on where the earlier ones
+// stand. A region is a set of squares, within one word, that the remaining groups can't tell apart:
+// each may use all of it or none of it. So all that matters to them is how many pieces it has.
+// Regions merge as groups are finished, which keeps the number of states small.
+
+import ./description { Count, Description, Group }
+import ./position { board_slot, reserve_slot }
+import ./subsets { binomial }
+
+// `start` is none if the description rules out every position before any step is taken.
+pub data Plan { start: State?, steps: List<Step> }
+
+pub data Step {
+  group: Size,
+  slot: Size,       // The word of a position that holds this step's pieces.
+  region: Region?,  // This is none for the reserve.
+  least: Size,
+  most: Size,
+  quotas: List<Quota> = [],
+}
+
+pub data Region {
+  word: Size,
+  squares: u64,
+  id: Size,
+  next_id: Size?,  // The region that has these squares for later groups, if any may use them.
+}
+
+// The range that one of a state's tallies has to be in after a step.
+pub data Quota { tally: Size, least: Size, most: Size, is_last: Bool }
+
+// All that later steps need to know about earlier ones.
+pub data State {
+  tallies: List<Size>,  // The pieces so far of the current group, and then of each pool.
+  occupied: List<u8>,   // The pieces in each region, by its id.
+}
+
+// The description has to be valid.
+pub fn Plan.new(game: Description) -> Plan {
+  squares = game.groups.map(group => group.squares.words(game))
+
+  // With the smallest set first, one that lies inside the later ones needs only one step a word.
+  // Changing this order would change the numbers, and spoil the tables that users have saved.
+  var order = List.filled_by(game.groups.size, group => group)
+  order.sort_by(group => squares[group].sum(word => word.count_ones()))
+
+  // A group's regions depend on the groups after it, so the steps are found from last to first.
+  var steps = List<Step>(), partition = List<Part>()
+  for index in reverse order {
+    group = game.groups[index]
+    var group_steps = steps_for(game, index, split_off(edit partition, squares[index]))
+    add_quota(edit group_steps, 0, group.pieces, _ => true)
+    steps.append(group_steps.reversed())
+  }
+
+  steps.reverse()
+  for index, pool in game.pools {
+    members = Set.of(pool.groups)
+    add_quota(edit steps, index + 1, pool.pieces, step => members.has(step.group))
+  }
+
+  start = State {
+    tallies: List<Size>.filled(game.pools.size + 1, 0),
+    occupied: List.filled(partition.size, u8(0)),
+  }
+
+  // A pool with no groups has no step to enforce it.
+  is_hopeless = game.pools.any(pool => pool.groups.is_empty() and pool.pieces.least() > 0)
+  Plan { start: if is_hopeless { none } else { start }, steps }
+}
+
+// The squares of a region, whose id is its index in the partition.
+type Part { word: Size, squares: u64 }
+
+// Refines the later groups' partition until `squares` is made of whole regions, and returns those.
+fn split_off(edit partition: List<Part>, squares: [u64]) -> List<Region> {
+  var regions = List<Region>(), unshared = copy squares
+  for next_id in 0..partition.size {
+    word = partition[next_id].word
+    inside = partition[next_id].squares & squares[word]
+    if inside == 0 { continue }
+
+    var id = next_id
+    if inside != partition[next_id].squares {
+      id = partition.size
+      partition[next_id].squares &= ~inside
+      partition.push(Part { word, squares: inside })
+    }
+
+    regions.push(Region { word, squares: inside, id, next_id })
+    unshared[word] &= ~inside
+  }
+
+  for word, rest in unshared {
+    if rest == 0 { continue }
+    regions.push(Region { word, squares: rest, id: partition.size, next_id: none })
+    partition.push(Part { word, squares: rest })
+  }
+
+  regions
+}
+
+fn steps_for(game: Description, group: Size, regions: [Region]) -> List<Step> {
+  Group { pieces, reserve, .. } = game.groups[group]
+  var steps = List<Step>()
+
+  // Even a group with nowhere to go needs a step, to enforce its count.
+  if reserve.most() > 0 or regions.is_empty() {
+    slot = reserve_slot(group, game.word_count())
+    steps.push(Step { group, slot, region: none, least: reserve.least(), most: reserve.most() })
+  }
+
+  for region in regions {
+    slot = board_slot(group, region.word, game.word_count())
+    most = min(pieces.most(), region.squares.count_ones())
+    steps.push(Step { group, slot, region, least: 0, most })
+  }
+
+  steps
+}
+
+// Holds the pieces of the steps that pass a test to a count. Each of those steps has to leave no
+// more to be placed than the later ones have room for.
+fn add_quota(edit steps: [Step], tally: Size, count: Count, is_counted: fn(Step) -> Bool) {
+  var least = count.least(), is_last = true
+  for at in reverse 0..steps.size {
+    if not is_counted(steps[at]) { continue }
+    steps[at].quotas.push(Quota { tally, least, most: count.most(), is_last })
+    least = max(least - steps[at].most, 0)
+    is_last = false
+  }
+}
+
+// Returns the fewest and the most pieces that this step can place. If it's stuck, the first is
+// the larger.
+pub fn Step.choices(self, state: State) -> (Int, Int) {
+  var least: Int = @least, most: Int = @most
+  if @region is some(region) { most = min(most, region.room(state)) }
+  for quota in @quotas {
+    least = max(least, quota.least - state.tallies[quota.tally])
+    most = min(most, quota.most - state.tallies[quota.tally])
+  }
+
+  (least, most)
+}
+
+// In how many ways this step can place that many pieces.
+pub fn Step.ways(self, state: State, pieces: Size) -> Int {
+  if @region is some(region) { binomial(region.room(state), pieces) } else { 1 }
+}
+
+// Returns the state after this step. Whatever no later step needs is reset to 0, so that states
+// with the same future are equal.
+pub fn Step.after(self, state: State, pieces: Size) -> State {
+  var next = copy state
+  for quota in @quotas {
+    next.tallies[quota.tally] = if quota.is_last { 0 } else { state.tallies[quota.tally] + pieces }
+  }
+
+  if @region is some(region) {
+    next.occupied[region.id] = 0
+    if region.next_id is some(id) { next.occupied[id] += state.occupied[region.id] + u8(pieces) }
+  }
+
+  next
+}
+
+fn Region.room(self, state: State) -> Int { @squares.count_ones() - state.occupied[@id] }
