@@ -3,6 +3,7 @@
 
 pub module
 
+import ./core/converting
 import ./core/counting { default_max_effort, survey }
 import ./core/description
 import ./core/position as positions
@@ -14,6 +15,7 @@ pub type Count = description.Count
 pub type Squares = description.Squares
 pub type Refusal = description.Refusal
 pub type Position = positions.Position
+pub type Numbering = converting.Numbering
 
 // Returns how many positions a description allows, without building its tables.
 pub fn count(game: Description, max_effort: Size = default_max_effort) -> Int fails Refusal {

@@ -8,7 +8,7 @@ pub type Position {
   pub turn: Size,
   pub readonly board_size: Size,
   pub readonly group_count: Size,
-  word_count: Size,
+  pub readonly word_count: Size,
 
   // Each group has a word that counts its reserve, and then `word_count` words of squares.
   internal words: List<u64>,
@@ -94,6 +94,10 @@ pub fn Position.set_reserve(edit self, group: Int, count: Size) {
   require 0 <= group < @group_count
 
   @words[reserve_slot(group, @word_count)] = u64(count)
+}
+
+internal fn Position.has_shape_of(self, other: Position) -> Bool {
+  @board_size == other.board_size and @group_count == other.group_count
 }
 
 // A slot is an index into a position's words.

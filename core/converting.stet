@@ -1,0 +1,129 @@
+// Converts positions to numbers and back. The formula is in tables.stet.
+
+import ./counting { default_max_effort, survey }
+import ./description { Description, Refusal }
+import ./divisor { Divisor }
+import ./plan { Step }
+import ./position { Position }
+import ./subsets { rank_of, with_rank }
+import ./tables { Tables }
+
+// The numbers of one description's positions. It never changes, so threads can share it.
+pub type Numbering {
+  pub readonly total: Int,
+  pub readonly per_turn: Int,  // Player n's positions start at `n * per_turn`.
+  players: Size,
+  turn_weight: Divisor,
+  steps: List<Step>,
+  tables: Tables,
+  empty: Position,
+  forbidden: List<u64>,  // For each word of a position, the bits that no step looks at.
+}
+
+// Counts a description's positions, and builds the tables that convert them.
+pub fn Numbering.new(game: Description, max_effort: Size = default_max_effort) -> Numbering
+    fails Refusal {
+  // No table is built for a description that's refused.
+  claim before Tables.new { survey returned _ }
+  claim if fails { Tables.new never called }
+
+  (plan, total) = survey(game, max_effort)
+  per_turn = total / game.players
+  empty = Position(game)
+  var forbidden = List.filled(empty.words.size, u64.max_value())
+  for step in plan.steps {
+    forbidden[step.slot] &= if step.region is some(region) { ~region.squares } else { 0 }
+  }
+
+  Numbering {
+    total,
+    per_turn,
+    players: game.players,
+    turn_weight: Divisor(max(per_turn, 1)),  // With no positions, nothing is ever divided.
+    tables: Tables(plan),
+    steps: plan.steps,
+    empty,
+    forbidden,
+  }
+}
+
+// Returns a position of this game with no pieces, in which it's player 0's turn.
+pub fn Numbering.empty_position(self) -> Position { @empty }
+
+// Returns a position's number, or none if the description doesn't allow it.
+pub fn Numbering.number_of(self, position: Position) -> Int? {
+  if not position.has_shape_of(@empty) or position.turn >= @players or @total == 0 { return none }
+
+  var strays: u64 = 0
+  for slot, bits in @forbidden { strays |= position.words[slot] & bits }
+  if strays != 0 { return none }
+
+  with_empty_board(position.word_count, (edit occupied) => {
+    var number = position.turn * @per_turn, node = @tables.root
+    for step in @steps {
+      var count = position.words[step.slot], rank = 0
+      if step.region is some(region) {
+        pieces = position.words[step.slot] & region.squares
+        if (pieces & occupied[region.word]) != 0 { return none }
+        count = u64(pieces.count_ones())
+        rank = rank_of(pieces, region.squares & ~occupied[region.word])
+        occupied[region.word] |= pieces
+      }
+
+      choice = Int(count) - node.least
+      if not (0 <= choice < node.edge_count) { return none }
+      edge = @tables.edges[node.first_edge + choice]
+      number += edge.offset + rank * edge.weight.value
+      node = edge.next
+    }
+
+    some(number)
+  })
+}
+
+// Returns the position that has this number, or none if it isn't from 0 to `total - 1`.
+pub fn Numbering.position_at(self, number: Int) -> Position? {
+  if not (0 <= number < @total) { return none }
+  var position = @empty_position()
+  @load(number, edit position)
+  position
+}
+
+// Overwrites a position with the one that has this number. Use it in place of `position_at` in a
+// hot loop, since it doesn't make a new Position.
+pub fn Numbering.load(self, number: Int, edit position: Position) {
+  require 0 <= number < @total
+
+  if position.has_shape_of(@empty) { position.words.fill(0) } else { position = @empty }
+  (turn, within_turn) = @turn_weight.divide(number)
+  position.turn = turn
+
+  with_empty_board(position.word_count, (edit occupied) => {
+    var left = within_turn, node = @tables.root
+    for step in @steps {
+      choice = @tables.edge_holding(node, left)
+      edge = @tables.edges[node.first_edge + choice]
+      left -= edge.offset
+      if step.region is some(region) {
+        (rank, rest) = edge.weight.divide(left)
+        pieces = with_rank(rank, node.least + choice, region.squares & ~occupied[region.word])
+        occupied[region.word] |= pieces
+        position.words[step.slot] |= pieces
+        left = rest
+      } else {
+        position.words[step.slot] = u64(node.least + choice)
+      }
+
+      node = edge.next
+    }
+  })
+}
+
+// Lends a set of squares to work in. For a board of up to 512 squares, it's on the stack.
+inline fn with_empty_board<T: Owned>(word_count: Size, work: fn(edit [u64]) -> T) -> T {
+  var small = [u64(0); 8]
+  if word_count <= small.size { return work(edit small[..]) }
+
+  var large = List.filled(word_count, u64(0))
+  work(edit large[..])
+}
