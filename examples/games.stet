@@ -1,0 +1,68 @@
+// Descriptions of real games, to copy from. The tests and the benchmark use them too.
+import numbering { Description, Group, Pool, Squares }
+
+fn one_on(take squares: Squares) -> Group { Group { pieces: :exactly(1), squares } }
+
+// Chess, with a king, a rook and two pawns against a king, a rook and a pawn.
+pub fn rook_ending() -> Description {
+  pawn_squares = Squares.between(8, 55)
+  pawns: List<Group> = [Group { pieces: :exactly(2), squares: pawn_squares }, one_on(pawn_squares)]
+  Description { board_size: 64, groups: List.filled(4, one_on(:all)) + pawns }
+}
+
+// Checkers, on its 32 dark squares. A man can't stand on the row where it would be crowned.
+pub fn checkers(pieces: Size) -> Description {
+  kings = Group { pieces: :up_to(12) }
+  Description {
+    board_size: 32,
+    groups: [
+      Group { pieces: :up_to(12), squares: :between(0, 27) },
+      kings,
+      Group { pieces: :up_to(12), squares: :between(4, 31) },
+      kings,
+    ],
+    pools: [
+      Pool { groups: [0, 1], pieces: :up_to(12) },
+      Pool { groups: [2, 3], pieces: :up_to(12) },
+      Pool { groups: [0, 1, 2, 3], pieces: :exactly(pieces) },
+    ],
+  }
+}
+
+// Nine men's morris. Each side has from three to nine men left, and any may still be in hand.
+pub fn morris() -> Description {
+  men = Group { pieces: :between(3, 9), reserve: :up_to(9) }
+  Description { board_size: 24, groups: [men, men] }
+}
+
+// Dobutsu shogi, where a captured piece joins its captor's reserve. So the two sides share two
+// giraffes, two elephants, and two chicks that may have become hens.
+pub fn dobutsu() -> Description {
+  lion = one_on(:all)
+  droppable = Group { pieces: :up_to(2), reserve: :up_to(2) }
+  hens = Group { pieces: :up_to(2) }
+  Description {
+    board_size: 12,
+    groups: List.filled(2, lion) + List.filled(6, droppable) + List.filled(2, hens),
+    pools: [
+      Pool { groups: [2, 3], pieces: :exactly(2) },
+      Pool { groups: [4, 5], pieces: :exactly(2) },
+      Pool { groups: [6, 7, 8, 9], pieces: :exactly(2) },
+    ],
+  }
+}
+
+// Xiangqi, on 90 points: a general, a chariot and a horse against a general with all four guards.
+pub fn xiangqi_ending() -> Description {
+  Description {
+    board_size: 90,
+    groups: [
+      one_on(:only([3, 4, 5, 12, 13, 14, 21, 22, 23])),
+      one_on(:all),
+      one_on(:all),
+      one_on(:only([66, 67, 68, 75, 76, 77, 84, 85, 86])),
+      Group { pieces: :exactly(2), squares: :only([66, 68, 76, 84, 86]) },
+      Group { pieces: :exactly(2), squares: :only([47, 51, 63, 67, 71, 83, 87]) },
+    ],
+  }
+}

@@ -1,0 +1,132 @@
+// Games that are too large to try in full, which are checked on a sample of their positions.
+import numbering { Description, Group, Numbering, Pool, Position, count }
+import random
+import ../examples/games
+import ./model { is_allowed, some_count }
+
+// Each number gives an allowed position that has that number. Moving a piece of it gives a position
+// that comes back from its own number if it's allowed, and has none if it isn't.
+fn expect_round_trips(game: Description, edit rng: random.Rng) {
+  numbers = Numbering(game)
+  if numbers.total == 0 { return }
+
+  var position = numbers.empty_position()
+  ends: List<Int> = [0, numbers.per_turn - 1, numbers.total - 1]
+  for number in ends + List.filled_by(100, _ => rng.below(numbers.total)) {
+    numbers.load(number, edit position)
+    expect is_allowed(game, position)
+    expect numbers.number_of(position) == number
+    expect position.turn == number / numbers.per_turn
+
+    move_any_piece(edit position, edit rng)
+    moved = numbers.number_of(position)
+    expect (moved is not none) == is_allowed(game, position)
+    if moved is some(other) { expect numbers.position_at(other) == position }
+  }
+}
+
+fn move_any_piece(edit position: Position, edit rng: random.Rng) {
+  group = rng.below(position.group_count)
+  squares = position.squares(group)
+  to = rng.below(position.board_size)
+  if rng.choice(squares) is some(from) and not squares.has(to) { position.move(group, from, to) }
+}
+
+test "real games round-trip" {
+  var rng = random.new(1)
+  game = each(
+    games.rook_ending(),
+    games.checkers(10),
+    games.morris(),
+    games.dobutsu(),
+    games.xiangqi_ending(),
+  )
+  expect_round_trips(game, edit rng)
+}
+
+test "totals at the edge of overflow round-trip" {
+  var rng = random.new(2)
+  game = each(
+    Description { board_size: 63, groups: [Group { pieces: :between(1, 63) }], players: 1 },
+    Description { board_size: 64, groups: [Group { pieces: :exactly(32) }], players: 5 },
+    Description {
+      board_size: 20,
+      groups: List.filled(20, Group { pieces: :exactly(1) }),
+      players: 3,
+    },
+    Description { board_size: 39, groups: List.filled(2, Group { pieces: :up_to(39) }) },
+    Description {
+      board_size: 361,
+      groups: List.filled(7, Group { pieces: :exactly(1) }),
+      players: 12,
+    },
+  )
+
+  expect count(game) > 1 << 62
+  expect_round_trips(game, edit rng)
+}
+
+test "generated games round-trip" (seed: u64) {
+  var rng = random.new(seed)
+  var game = Description { board_size: 1 + rng.below(140), groups: [] }
+  for _ in 0..4 {
+    squares = List<Size>.filled_by(rng.below(50), _ => rng.below(game.board_size))
+    game.groups.push(Group {
+      pieces: some_count(edit rng, 3),
+      squares: :only(squares),
+      reserve: :up_to(rng.below(3)),
+    })
+  }
+
+  game.pools.push(Pool { groups: [rng.below(4), rng.below(4)], pieces: some_count(edit rng, 4) })
+  expect_round_trips(game, edit rng)
+}
+
+// These are the counts that the Chinook project published.
+test "checkers has the known number of positions" {
+  (pieces, positions) = each(
+    (1, 120),
+    (2, 6972),
+    (3, 261_224),
+    (4, 7_092_774),
+    (8, 406_309_208_481),
+    (10, 34_778_882_769_216),
+  )
+
+  expect Numbering(games.checkers(pieces)).per_turn == positions
+}
+
+expect Numbering(games.checkers(24)) fails :overflow
+
+// This is Tanaka's count of the arrangements, from the paper that solved the game.
+expect Numbering(games.dobutsu()).per_turn == 1_567_925_964
+
+test "a position of another game, or with too high a turn or reserve, has no number" {
+  numbers = Numbering(games.morris())
+  var position = Position(games.dobutsu())
+  expect numbers.number_of(position) is none
+
+  numbers.load(7, edit position)
+  expect numbers.number_of(position) == 7
+  if each(true, false) { position.turn = 2 } else { position.set_reserve(0, 1 << 56) }
+  expect numbers.number_of(position) is none
+}
+
+// Users save tables that are indexed by these numbers, so a change that fails here is a bug.
+test "the numbers are the same in every version" {
+  expect sample_text(games.rook_ending(), 1_000_000_000_000)
+    == "1: [24] [7] [62] [22] [20, 43] [42]"
+  expect sample_text(games.checkers(8), 123_456_789_012) == "0: [21] [] [5, 12, 18, 26] [9, 15, 28]"
+  expect sample_text(games.dobutsu(), 2_000_000_000) == "1: [3] [4] [2] []+ [8] [10] [] [] [6] [11]"
+  expect sample_text(games.xiangqi_ending(), 100_000_000)
+    == "1: [14] [73] [2] [84] [66, 76] [47, 67]"
+}
+
+fn sample_text(game: Description, number: Int) -> Text {
+  position = Numbering(game).position_at(number) else return "none"
+  groups = List.filled_by(
+    position.group_count,
+    group => "{position.squares(group)}" + "+".repeat(position.reserve(group)),
+  )
+  "{position.turn}: {groups.join(" ")}"
+}
