@@ -7,6 +7,7 @@ import ./core/converting
 import ./core/counting { default_max_effort, survey }
 import ./core/description
 import ./core/position as positions
+import ./core/ranges
 
 pub type Description = description.Description
 pub type Group = description.Group
@@ -16,6 +17,7 @@ pub type Squares = description.Squares
 pub type Refusal = description.Refusal
 pub type Position = positions.Position
 pub type Numbering = converting.Numbering
+pub type Range = ranges.Range
 
 // Returns how many positions a description allows, without building its tables.
 pub fn count(game: Description, max_effort: Size = default_max_effort) -> Int fails Refusal {

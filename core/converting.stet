@@ -5,8 +5,12 @@ import ./description { Description, Refusal }
 import ./divisor { Divisor }
 import ./plan { Step }
 import ./position { Position }
-import ./subsets { rank_of, with_rank }
+import ./ranges { Range }
+import ./subsets { next_subset, rank_of, with_rank }
 import ./tables { Tables }
+
+// This is enough work to hide the cost of handing it to a thread.
+const fill_chunk_size = 4096
 
 // The numbers of one description's positions. It never changes, so threads can share it.
 pub type Numbering {
@@ -94,28 +98,86 @@ pub fn Numbering.position_at(self, number: Int) -> Position? {
 pub fn Numbering.load(self, number: Int, edit position: Position) {
   require 0 <= number < @total
 
+  _ = @decode(number, edit position)
+}
+
+// The pieces that change fastest as the numbers go up, and the squares that they range over. Until
+// they reach their last subset, the next number differs only in them. With no pieces, it's a run of
+// one number.
+data Run { slot: Size = 0, pieces: u64 = 0, free: u64 = 0 }
+
+inline fn Numbering.decode(self, number: Int, edit position: Position) -> Run {
   if position.has_shape_of(@empty) { position.words.fill(0) } else { position = @empty }
   (turn, within_turn) = @turn_weight.divide(number)
   position.turn = turn
 
   with_empty_board(position.word_count, (edit occupied) => {
-    var left = within_turn, node = @tables.root
+    var left = within_turn, node = @tables.root, run = Run {}
     for step in @steps {
       choice = @tables.edge_holding(node, left)
       edge = @tables.edges[node.first_edge + choice]
       left -= edge.offset
       if step.region is some(region) {
         (rank, rest) = edge.weight.divide(left)
-        pieces = with_rank(rank, node.least + choice, region.squares & ~occupied[region.word])
+        free = region.squares & ~occupied[region.word]
+        pieces = with_rank(rank, node.least + choice, free)
         occupied[region.word] |= pieces
         position.words[step.slot] |= pieces
         left = rest
+        if pieces != 0 {
+          run = Run {
+            slot: step.slot,
+            pieces: if edge.weight.value == 1 { pieces } else { 0 },
+            free,
+          }
+        }
       } else {
         position.words[step.slot] = u64(node.least + choice)
       }
 
       node = edge.next
     }
+
+    run
+  })
+}
+
+// The range of all the numbers.
+pub fn Numbering.all(self) -> Range { Range { start: 0, end: @total } }
+
+// Calls `visit` with each number of a range and its position, in order, and stops if it fails. This
+// is faster than loading each one, since most positions are a small change from the last.
+pub fn Numbering.each<E>(self, range: Range, visit: fn(Int, Position) fails E) fails E {
+  require range.end <= @total
+
+  var position = @empty_position(), run = Run {}
+  for number in range.start..range.end {
+    if next_subset(run.pieces, run.free) is some(pieces) {
+      position.words[run.slot] ^= run.pieces ^ pieces
+      run.pieces = pieces
+    } else {
+      run = @decode(number, edit position)
+    }
+
+    visit(number, position)
+  }
+}
+
+// Sets each item of a table to the value of its position, on all cores. To fill just a piece of a
+// table, pass the number that the piece starts at as `first`.
+pub fn Numbering.fill<T: Owned>(
+  self,
+  edit values: [T],
+  value_of: pure fn(Int, Position) -> T,
+  first: Int = 0,
+) {
+  require 0 <= first <= @total, values.size <= @total - first
+
+  values.parallel_chunks(fill_chunk_size, (at, edit chunk) => {
+    start = first + at
+    @each(Range { start, end: start + chunk.size }, (number, position) => {
+      chunk[number - start] = value_of(number, position)
+    })
   })
 }
 

@@ -51,6 +51,19 @@ pub inline fn with_rank(rank: Int, size: Int, free: u64) -> u64 {
   pieces | nth_bit(free, totals, left)
 }
 
+// Returns the subset of `free` that has the next rank after `pieces`, or none if that's the last.
+pub inline fn next_subset(pieces: u64, free: u64) -> u64? {
+  // The carry clears the lowest row of neighboring pieces, and lands on the free square above it.
+  var next = ((pieces | ~free) +% lowest_bit(pieces)) & free
+  if next <= pieces { return none }
+
+  // The rest of that row starts again from the bottom.
+  for _ in next.count_ones()..pieces.count_ones() { next |= lowest_bit(free & ~next) }
+  next
+}
+
+inline fn lowest_bit(mask: u64) -> u64 { mask & (0 -% mask) }
+
 // Ranks share a bucket if their six leading bits agree, so they differ by less than 1 part in 32.
 // For k >= 2, C(n + 1, k) exceeds C(n, k) by more than that, so a guess is at most one too low.
 inline fn bucket_of(rank: Int) -> Int {

@@ -58,3 +58,15 @@ test "the guess is mended on both sides of every binomial" {
     }
   }
 }
+
+test "next_subset goes through the ranks in order, and then stops" {
+  free: u64 = each(0x8100_0460_0001_8093, 0xff, 0)
+  for size in 0..=free.count_ones() {
+    ranks = binomial(free.count_ones(), size)
+    for rank in 1..ranks {
+      expect next_subset(with_rank(rank - 1, size, free), free) == with_rank(rank, size, free)
+    }
+
+    expect next_subset(with_rank(ranks - 1, size, free), free) is none
+  }
+}

@@ -1,0 +1,54 @@
+// Walking through ranges, and filling tables.
+import numbering { Numbering, Range }
+import ../examples/games
+import ./model { small_game }
+
+test "walking the parts of a split visits every position once" (seed: u64, more_parts: u8) {
+  numbers = Numbering(small_game(seed).game)
+  var visited = 0
+  for part in numbers.all().split(1 + Int(more_parts) % 8) {
+    numbers.each(part, (number, position) => {
+      expect number == visited and numbers.position_at(number) == position
+      visited += 1
+    })
+  }
+
+  expect visited == numbers.total
+}
+
+test "a walk through a real game carries on into the next turn" {
+  numbers = Numbering(
+    each(
+      games.rook_ending(),
+      games.checkers(8),
+      games.morris(),
+      games.dobutsu(),
+      games.xiangqi_ending(),
+    )
+  )
+  numbers.each(
+    Range { start: numbers.per_turn - 5000, end: numbers.per_turn + 5000 },
+    (number, position) => { expect numbers.number_of(position) == number },
+  )
+}
+
+data Stopped { number: Int }
+
+test "a walk stops at the first failure" {
+  numbers = Numbering(games.morris())
+  expect numbers.each(numbers.all(), (number, _) => if number >= 3 {
+    fail Stopped { number }
+  }) fails Stopped { number: 3 }
+}
+
+test "fill gives each item its own position's value" {
+  numbers = Numbering(games.checkers(2))
+  first = each(0, 777, numbers.total)
+  var values = List.filled(numbers.total - first, (-1, -1))
+  numbers.fill(
+    edit values,
+    (number, position) => (number, numbers.number_of(position) else -1),
+    first,
+  )
+  expect values == List.filled_by(values.size, at => (first + at, first + at))
+}
