@@ -1,0 +1,80 @@
+// Times the conversions on real games, and checks their answers as it goes.
+import numbering { Description, Numbering, Range }
+import random
+import unicode
+import ../examples/games
+
+// This is too many for the processor to learn which way each branch goes.
+const sample_size = 20_000
+const rounds = 100
+const calls = sample_size * rounds
+
+// Returns millions of calls a second.
+fn rate(work: fn()) -> Text {
+  start = Clock.monotonic()
+  work()
+  (F64(calls) / (Clock.monotonic() - start).float_seconds() / 1e6).to_fixed(1)
+}
+
+fn measure(name: Str, game: Description) -> List<Text> {
+  start = Clock.monotonic()
+  numbers = Numbering(game)
+  setup_time = Clock.monotonic() - start
+
+  var rng = random.new(1)
+  sample = List.filled_by(sample_size, _ => rng.below(numbers.total))
+  positions = sample.filter_map(number => numbers.position_at(number))
+  middle = Range { start: numbers.total / 3, end: numbers.total / 3 + calls }
+
+  number_rate = rate(() => {
+    for _ in 0..rounds {
+      for at, position in positions {
+        if numbers.number_of(position) != sample[at] { panic("a number didn't come back") }
+      }
+    }
+  })
+
+  last_group = game.groups.size - 1
+  expected = positions.map(position => position.bits(last_group))
+  load_rate = rate(() => {
+    var position = numbers.empty_position()
+    for _ in 0..rounds {
+      for at, number in sample {
+        numbers.load(number, edit position)
+        if position.bits(last_group) != expected[at] { panic("a position didn't come back") }
+      }
+    }
+  })
+
+  each_rate = rate(() => {
+    var seen: u64 = 0
+    numbers.each(middle, (_, position) => { seen |= position.bits(0) | position.bits(last_group) })
+    if seen == 0 { panic("a walk saw no pieces") }
+  })
+
+  var came_back = List.filled(calls, false)
+  fill_rate = rate(() => {
+    numbers.fill(
+      edit came_back,
+      (number, position) => numbers.number_of(position) == number,
+      middle.start,
+    )
+  })
+
+  if came_back.has(false) { panic("a thread got a wrong number") }
+  [name, numbers.total.with_commas(), "{setup_time}", number_rate, load_rate, each_rate, fill_rate]
+}
+
+fn main() {
+  rows: List<List<Text>> = [
+    ["game", "positions", "setup", "number_of", "load", "each", "fill + number_of"],
+    measure("chess", games.rook_ending()),
+    measure("checkers", games.checkers(8)),
+    measure("morris", games.morris()),
+    measure("dobutsu", games.dobutsu()),
+    measure("xiangqi", games.xiangqi_ending()),
+  ]
+
+  Console.print("Rates are in millions a second. Only fill uses more than one core.")
+  Console.print(unicode.format_table(rows, [:left, :right, :right, :right, :right, :right, :right]))
+}
