@@ -22,16 +22,21 @@ pub inline fn binomial(squares: Int, pieces: Int) -> Int { binomials[pieces][squ
 
 // Returns the rank of `pieces` among the subsets of `free` that have as many bits.
 pub inline fn rank_of(pieces: u64, free: u64) -> Int {
-  var rank = 0, left = pieces, seen = 0
+  // Whether a step has one piece or none is hard to predict, so the first takes no branch.
+  var rank = place_of_lowest(pieces, free) * Int(pieces != 0)
+  var left = pieces & (pieces -% 1), seen = 1
   while left != 0 {
     seen += 1
-
-    // Counting the free squares below a piece extracts its bit from the mask.
-    rank += binomial((free & ~left & (left - 1)).count_ones(), seen)
+    rank += binomial(place_of_lowest(left, free), seen)
     left &= left - 1
   }
 
   rank
+}
+
+// Extracts the lowest piece's bit from the mask, by counting the free squares below it.
+inline fn place_of_lowest(pieces: u64, free: u64) -> Int {
+  (free & ~pieces & (pieces -% 1)).count_ones()
 }
 
 // Returns the subset of `free` that has `size` bits and this rank. The rank has to be below

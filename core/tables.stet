@@ -84,13 +84,21 @@ fn add_node(edit edges: List<Edge>, fork: Fork, futures: [Future]) -> Future {
   Future { node, endings }
 }
 
+// A few edges are quicker to scan than to bisect, since no comparison waits for another.
+const max_scanned_edges = 8
+
 // Returns which of a node's edges holds this number, counting both from the node's first.
 pub inline fn Tables.edge_holding(self, node: Node, number: Int) -> Int {
-  var found = 0, candidates = node.edge_count
-  while candidates > 1 {
+  var base = 0, candidates = node.edge_count
+  while candidates > max_scanned_edges {
     half = candidates / 2
-    found += half * Int(@edges[node.first_edge + found + half].offset <= number)
+    base += half * Int(@edges[node.first_edge + base + half].offset <= number)
     candidates -= half
+  }
+
+  var found = base
+  for at in base + 1..base + candidates {
+    found += Int(@edges[node.first_edge + at].offset <= number)
   }
 
   found
