@@ -13,3 +13,9 @@
 5. A description whose total would overflow is refused before any table is built, and one whose total fits is never said to overflow.
 6. Dividing the numbers among threads visits each of them exactly once.
 7. A description always gives the same numbers, on any machine and in any later version, so a saved table stays good.
+
+## Other rules
+- A square that's listed twice in a set, or a group that's listed twice in a pool, counts once.
+- A count or a span of squares that runs backward is refused, and so is a game with no players.
+- A description that's both too large and too intricate may be refused for either reason.
+- A position with another board size or number of groups has no number. `load` replaces it with one of the right shape.

@@ -1,2 +1,97 @@
 # numbering
 A Stet package that numbers all arrangements of a game's pieces without gaps, so that an endgame table can be a plain array with no stored keys.
+
+Add it to your project with `stet add PATH/TO/THIS/FOLDER games/numbering`.
+
+```stet
+import games/numbering { Description, Group, Numbering }
+
+const white_king = 0
+const black_king = 1
+const pawns = 2
+
+fn main() {
+  king = Group { pieces: :exactly(1) }
+  two_pawns = Group { pieces: :exactly(2), squares: :between(8, 55) }
+  numbers = Numbering(Description { board_size: 64, groups: [king, king, two_pawns] })
+  Console.print("{numbers.total}")  // 8532192
+
+  // Work out a value for every position, on all cores.
+  var can_promote = List.filled(numbers.total, false)
+  numbers.fill(edit can_promote, (_, each) => (each.bits(pawns) >> 48) != 0)
+
+  var position = numbers.empty_position()
+  position.place(white_king, 4)
+  position.place(black_king, 60)
+  position.place(pawns, 12)
+  position.place(pawns, 48)
+  position.turn = 1
+
+  if numbers.number_of(position) is some(number) {
+    Console.print("{can_promote[number]}")  // true
+    Console.print("{numbers.position_at(number) == position}")  // true
+  }
+}
+```
+
+examples/rook_mate.stet is a whole solver for king and rook against king: `stet build examples/rook_mate.stet -o tmp/rook_mate && tmp/rook_mate`.
+
+## Describing a game
+Squares, groups and players are counted from 0. examples/games.stet describes chess, checkers, nine men's morris, dobutsu shogi and xiangqi.
+
+| Field | Meaning | Default |
+|-|-|-|
+| `Description.board_size` | How many squares there are, which may be more than 64. Each holds at most one piece. | |
+| `Description.groups` | The groups of identical pieces. | |
+| `Description.pools` | Limits on several groups together, for pieces that promote or change sides, as in `Pool { groups: [0, 1], pieces: :up_to(12) }`. | `[]` |
+| `Description.players` | How many turns there are. Use 1 if the turn doesn't matter. | 2 |
+| `Group.pieces` | Its pieces, on the board and in reserve together: `:exactly(n)`, `:up_to(n)` or `:between(least, most)`. | |
+| `Group.squares` | Where they may stand: `:all`, `:between(first, last)`, `:only([…])` or `:bits(bitboard)`. Sets may overlap in any way. | `:all` |
+| `Group.reserve` | How many of those pieces are in reserve. | `:exactly(0)` |
+
+## Calls
+| Call | What it does |
+|-|-|
+| `count(game)` | Returns the total without building tables. It's 0 if no position fits. |
+| `Numbering(game)` | Builds the tables. The result never changes, so threads can share it. |
+| `numbers.total`, `numbers.per_turn` | How many positions there are. Player n's start at `n * per_turn`. |
+| `numbers.number_of(position)` | Returns the number, or none if the position isn't allowed. |
+| `numbers.position_at(number)` | Returns the position, or none if the number is out of range. |
+| `numbers.load(number, edit position)` | The same, into a position that you reuse. The number has to be in range. |
+| `numbers.all().split(parts)` | Divides the numbers into even ranges, for threads or machines. Any `Range { start, end }` can be split. |
+| `numbers.each(range, (number, position) => …)` | Visits a range in order. |
+| `numbers.fill(edit table, (number, position) => …)` | Sets each item of a table, on all cores. Pass `first` to fill a piece that starts at another number. |
+
+A Position has a `turn`, and these methods, which each take a group first: `place`, `remove`, `move`, `has`, `squares`, `bits`, `set_bits`, `reserve` and `set_reserve`. They panic at a group or a square that doesn't exist, at removing a piece that isn't there, and at placing one on another of its own group.
+
+`count` and `Numbering` fail with a `Refusal`:
+- `:overflow` means that there are more than 2^63 - 1 positions.
+- `:too_intricate` means that counting them would pass the optional argument `max_effort`, so the total is unknown. Its default of 4 million allows a few seconds and about a gigabyte. It takes something like ten groups that each have their own scattered half of a chessboard, or four pieces on 4,096 squares.
+- The other cases are slips in the description, such as a square that's off the board.
+
+A description's numbers never change, so you can save a table. Reordering its groups may give other numbers.
+
+## Speed
+These are millions of calls a second, on one core of a 2.1 GHz Xeon, and all but `each` are for random positions. Each game's tables take less than a millisecond to build. To time your machine, run `stet build bench/main.stet -o tmp/bench && tmp/bench`.
+
+| Game | Positions | `number_of` | `load` | `each` |
+|-|-:|-:|-:|-:|
+| Chess, 7 pieces | 1.3 × 10^12 | 17 | 8 | 150 |
+| Checkers, any 8 pieces | 8.1 × 10^11 | 10 | 6 | 270 |
+| Nine men's morris | 1.9 × 10^12 | 15 | 4 | 220 |
+| Dobutsu shogi | 3.1 × 10^9 | 9 | 4 | 23 |
+| Xiangqi, 8 pieces | 1.8 × 10^8 | 12 | 6 | 150 |
+
+A conversion takes longer for each group, each 64 squares, and each way that sets cross without one holding the other. Six or eight groups on squares chosen at random convert at under a million a second.
+
+## What's proved, and what's tested
+These are proved:
+- Placing two identical pieces in either order gives the same position, so swapping them can't change its number.
+- `Numbering` builds tables only after the count has succeeded, and none for a description that it refuses. That the count refuses the right descriptions is only tested.
+- The ranges from `split` lie end to end, cover the whole range, and differ in size by at most one.
+
+The rest is only tested:
+- Totals, and that exactly the allowed positions are numbered, without gaps and both ways. Generated small games are compared, on every arrangement, with a plain version of the rules. Large games are sampled, up to a total of 2^63 - 1.
+- The totals for checkers and dobutsu shogi, and the demo's solution, match the known ones.
+- `each` and `fill` give each number its own position, also on real threads.
+- A few numbers of real games are pinned, to catch a change that would spoil saved tables.
