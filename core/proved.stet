@@ -13,7 +13,6 @@ pub fn swapping_changes_nothing(start: Position, group: Int, a: Int, b: Int) -> 
   swapped.place(group, b)
   swapped.place(group, a)
   proof bits_commute(start.bits(group, a / 64), u64(1) << (a % 64), u64(1) << (b % 64))
-  prove every at in 0..start.words.size { straight.words[at] == swapped.words[at] }
   straight == swapped
 }
 
