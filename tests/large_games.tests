@@ -1,28 +1,42 @@
 // Games that are too large to try in full, which are checked on a sample of their positions.
-import numbering { Description, Group, Numbering, Pool, Position, count }
+import numbering { Count, Description, Group, Numbering, Pool, Position, Range, Squares, count }
 import random
 import ../examples/games
 import ./model { is_allowed, some_count }
+import ./plain { PlainNumbering }
 
-// Each number gives an allowed position that has that number. Moving a piece of it gives a position
-// that comes back from its own number if it's allowed, and has none if it isn't.
+// Each number gives an allowed position that has that number, here and in the plain version.
+// Changing it gives a position that comes back from its own number if it's allowed, and has none if
+// it isn't.
 fn expect_round_trips(game: Description, edit rng: random.Rng) {
   numbers = Numbering(game)
   if numbers.total == 0 { return }
 
-  var position = numbers.empty_position()
+  var position = numbers.empty_position(), plain = PlainNumbering(game)
   ends: List<Int> = [0, numbers.per_turn - 1, numbers.total - 1]
   for number in ends + List.filled_by(100, _ => rng.below(numbers.total)) {
     numbers.load(number, edit position)
     expect is_allowed(game, position)
     expect numbers.number_of(position) == number
+    expect plain.number_of(position) == number
     expect position.turn == number / numbers.per_turn
 
     move_any_piece(edit position, edit rng)
-    moved = numbers.number_of(position)
-    expect (moved is not none) == is_allowed(game, position)
-    if moved is some(other) { expect numbers.position_at(other) == position }
+    expect_judged_rightly(game, numbers, position)
+    change_any_count(edit position, edit rng)
+    expect_judged_rightly(game, numbers, position)
   }
+
+  start = rng.below(numbers.total)
+  numbers.each(Range { start, end: start + min(numbers.total - start, 100) }, (number, walked) => {
+    expect numbers.position_at(number) == walked
+  })
+}
+
+fn expect_judged_rightly(game: Description, numbers: Numbering, position: Position) {
+  found = numbers.number_of(position)
+  expect (found is not none) == is_allowed(game, position)
+  if found is some(number) { expect numbers.position_at(number) == position }
 }
 
 fn move_any_piece(edit position: Position, edit rng: random.Rng) {
@@ -30,6 +44,24 @@ fn move_any_piece(edit position: Position, edit rng: random.Rng) {
   squares = position.squares(group)
   to = rng.below(position.board_size)
   if rng.choice(squares) is some(from) and not squares.has(to) { position.move(group, from, to) }
+}
+
+// Adds or removes a piece, changes a reserve, or does both.
+fn change_any_count(edit position: Position, edit rng: random.Rng) {
+  group = rng.below(position.group_count)
+  kind = rng.below(3)
+  if kind != 0 {
+    held = position.reserve(group)
+    position.set_reserve(group, [max(held - 1, 0), held + 1, held + 16][rng.below(3)])
+  }
+
+  if kind == 1 { return }
+  square = rng.below(position.board_size)
+  if rng.below(2) == 0 and rng.choice(position.squares(group)) is some(taken) {
+    position.remove(group, taken)
+  } else if not position.has(group, square) {
+    position.place(group, square)
+  }
 }
 
 test "real games round-trip" {
@@ -79,6 +111,52 @@ test "generated games round-trip" (seed: u64) {
   }
 
   game.pools.push(Pool { groups: [rng.below(4), rng.below(4)], pieces: some_count(edit rng, 4) })
+  expect_round_trips(game, edit rng)
+}
+
+fn some_squares(edit rng: random.Rng, board_size: Size) -> Squares {
+  first = rng.below(board_size)
+  match rng.below(4) {
+    0 => :between(first, first + rng.below(board_size - first))
+    1 => :only(List<Size>.filled_by(1 + rng.below(12), _ => rng.below(board_size)))
+    else => :all
+  }
+}
+
+fn some_group(edit rng: random.Rng, board_size: Size, limit: Size, is_fixed: Bool) -> Group {
+  squares = some_squares(edit rng, board_size)
+  if is_fixed {
+    return Group { pieces: :exactly(1 + rng.below(limit)), squares }
+  }
+
+  reserve: Count = if rng.below(2) == 0 { :exactly(0) } else { some_count(edit rng, limit) }
+  Group { pieces: some_count(edit rng, limit), squares, reserve }
+}
+
+// The package picks its methods by the board's size, the number of pieces and the shape of the
+// sets.
+test "generated games of every build round-trip" (seed: u64) {
+  var rng = random.new(seed)
+  board_size: Size = [9, 12, 24, 32, 33, 64, 65, 90, 120, 128, 200][rng.below(11)]
+  (groups, limit) = [(8, 1), (4, 2), (2, 4), (3, 6), (2, 18), (18, 1)][rng.below(6)]
+  is_fixed = rng.below(3) == 0
+  var game = Description { board_size, groups: [], players: 1 + rng.below(3) }
+  for _ in 0..1 + rng.below(groups) {
+    game.groups.push(some_group(edit rng, board_size, limit, is_fixed))
+
+    // A game that overflows or is slow to count is tried without its last group.
+    _ = count(game, max_effort: 1500) catch _ {
+      game.groups.truncate(game.groups.size - 1)
+      0
+    }
+  }
+
+  if game.groups.is_empty() { return }
+  if not is_fixed and rng.below(2) == 0 {
+    members = List<Size>.filled_by(groups, _ => rng.below(game.groups.size))
+    game.pools.push(Pool { groups: members, pieces: some_count(edit rng, 8) })
+  }
+
   expect_round_trips(game, edit rng)
 }
 

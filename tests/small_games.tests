@@ -1,6 +1,7 @@
 // Compares the package with the plain version, on every arrangement of generated games.
 import numbering { Description, Group, Numbering, Pool, count }
 import ./model { SmallGame, is_allowed, small_game }
+import ./plain { PlainNumbering }
 
 test "the total is how many arrangements are allowed" (seed: u64) {
   small = small_game(seed)
@@ -10,12 +11,13 @@ test "the total is how many arrangements are allowed" (seed: u64) {
 // The allowed arrangements take every number once, each comes back, and the others get none.
 fn expect_perfect(small: SmallGame) {
   numbers = Numbering(small.game)
-  var given = List<Int>()
+  var given = List<Int>(), plain = PlainNumbering(small.game)
   for position in small.arrangements() {
     found = numbers.number_of(position)
     expect (found is not none) == is_allowed(small.game, position)
     if found is some(number) {
       expect numbers.position_at(number) == position
+      expect plain.number_of(position) == number
       given.push(number)
     }
   }
