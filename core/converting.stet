@@ -4,7 +4,7 @@ import ./counting { default_max_effort, survey }
 import ./description { Description, Refusal }
 import ./divisor { Divisor }
 import ./plan { Step }
-import ./position { Position }
+import ./position { Position, board_slot }
 import ./ranges { Range }
 import ./subsets { next_subset, rank_of, with_rank }
 import ./tables { Tables }
@@ -21,7 +21,8 @@ pub type Numbering {
   steps: List<Step>,
   tables: Tables,
   empty: Position,
-  forbidden: List<u64>,  // For each word of a position, the bits that no step looks at.
+  forbidden: List<u64>,     // For each slot of a position, the bits that no step looks at.
+  reserveless: List<Size>,  // The groups that have no step for their reserve.
 }
 
 // Counts a description's positions, and builds the tables that convert them.
@@ -34,9 +35,14 @@ pub fn Numbering.new(game: Description, max_effort: Size = default_max_effort) -
   (plan, total) = survey(game, max_effort)
   per_turn = total / game.players
   empty = Position(game)
-  var forbidden = List.filled(empty.words.size, u64.max_value())
+  var forbidden = List.filled(empty.group_count * empty.word_count, u64.max_value())
+  var has_reserve = List.filled(empty.group_count, false)
   for step in plan.steps {
-    forbidden[step.slot] &= if step.region is some(region) { ~region.squares } else { 0 }
+    if step.region is some(region) {
+      forbidden[board_slot(step.group, region.word, empty.group_count)] &= ~region.squares
+    } else {
+      has_reserve[step.group] = true
+    }
   }
 
   Numbering {
@@ -48,6 +54,9 @@ pub fn Numbering.new(game: Description, max_effort: Size = default_max_effort) -
     steps: plan.steps,
     empty,
     forbidden,
+    reserveless: List<Size>
+      .filled_by(has_reserve.size, group => group)
+      .filter(group => not has_reserve[group]),
   }
 }
 
@@ -59,22 +68,27 @@ pub fn Numbering.number_of(self, position: Position) -> Int? {
   if not position.has_shape_of(@empty) or position.turn >= @players or @total == 0 { return none }
 
   var strays: u64 = 0
-  for slot, bits in @forbidden { strays |= position.words[slot] & bits }
+  for slot, bits in @forbidden { strays |= position.board(slot) & bits }
   if strays != 0 { return none }
+  if position.reserves != 0 or not position.spill.is_empty() {
+    if @reserveless.any(group => position.reserve(group) != 0) { return none }
+  }
 
   with_empty_board(position.word_count, (edit occupied) => {
     var number = position.turn * @per_turn, node = @tables.root
     for step in @steps {
-      var count = position.words[step.slot], rank = 0
+      var count = 0, rank = 0
       if step.region is some(region) {
-        pieces = position.words[step.slot] & region.squares
+        pieces = position.bits(step.group, region.word) & region.squares
         if (pieces & occupied[region.word]) != 0 { return none }
-        count = u64(pieces.count_ones())
+        count = pieces.count_ones()
         rank = rank_of(pieces, region.squares & ~occupied[region.word])
         occupied[region.word] |= pieces
+      } else {
+        count = position.reserve(step.group)
       }
 
-      choice = Int(count) - node.least
+      choice = count - node.least
       if not (0 <= choice < node.edge_count) { return none }
       edge = @tables.edges[node.first_edge + choice]
       number += edge.offset + rank * edge.weight.value
@@ -107,7 +121,7 @@ pub fn Numbering.load(self, number: Int, edit position: Position) {
 data Run { slot: Size = 0, pieces: u64 = 0, free: u64 = 0 }
 
 inline fn Numbering.decode(self, number: Int, edit position: Position) -> Run {
-  if position.has_shape_of(@empty) { position.words.fill(0) } else { position = @empty }
+  if position.has_shape_of(@empty) { position.clear() } else { position = @empty }
   (turn, within_turn) = @turn_weight.divide(number)
   position.turn = turn
 
@@ -122,17 +136,14 @@ inline fn Numbering.decode(self, number: Int, edit position: Position) -> Run {
         free = region.squares & ~occupied[region.word]
         pieces = with_rank(rank, node.least + choice, free)
         occupied[region.word] |= pieces
-        position.words[step.slot] |= pieces
+        slot = board_slot(step.group, region.word, position.group_count)
+        position.board(slot) |= pieces
         left = rest
         if pieces != 0 {
-          run = Run {
-            slot: step.slot,
-            pieces: if edge.weight.value == 1 { pieces } else { 0 },
-            free,
-          }
+          run = Run { slot, pieces: if edge.weight.value == 1 { pieces } else { 0 }, free }
         }
       } else {
-        position.words[step.slot] = u64(node.least + choice)
+        position.set_reserve(step.group, node.least + choice)
       }
 
       node = edge.next
@@ -153,7 +164,7 @@ pub fn Numbering.each<E>(self, range: Range, visit: fn(Int, Position) fails E) f
   var position = @empty_position(), run = Run {}
   for number in range.start..range.end {
     if next_subset(run.pieces, run.free) is some(pieces) {
-      position.words[run.slot] ^= run.pieces ^ pieces
+      position.board(run.slot) ^= run.pieces ^ pieces
       run.pieces = pieces
     } else {
       run = @decode(number, edit position)

@@ -7,7 +7,6 @@
 // Regions merge as groups are finished, which keeps the number of states small.
 
 import ./description { Count, Description, Group }
-import ./position { board_slot, reserve_slot }
 import ./subsets { binomial }
 
 // `start` is none if the description rules out every position before any step is taken.
@@ -15,7 +14,6 @@ pub data Plan { start: State?, steps: List<Step> }
 
 pub data Step {
   group: Size,
-  slot: Size,       // The word of a position that holds this step's pieces.
   region: Region?,  // This is none for the reserve.
   least: Size,
   most: Size,
@@ -109,14 +107,12 @@ fn steps_for(game: Description, group: Size, regions: [Region]) -> List<Step> {
 
   // Even a group with nowhere to go needs a step, to enforce its count.
   if reserve.most() > 0 or regions.is_empty() {
-    slot = reserve_slot(group, game.word_count())
-    steps.push(Step { group, slot, region: none, least: reserve.least(), most: reserve.most() })
+    steps.push(Step { group, region: none, least: reserve.least(), most: reserve.most() })
   }
 
   for region in regions {
-    slot = board_slot(group, region.word, game.word_count())
     most = min(pieces.most(), region.squares.count_ones())
-    steps.push(Step { group, slot, region, least: 0, most })
+    steps.push(Step { group, region, least: 0, most })
   }
 
   steps

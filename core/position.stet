@@ -1,6 +1,12 @@
 // A position, which holds each group's squares as a set of bits.
 
+import hint
 import ./description { Description }
+
+// A position holds this many words of squares, and this many reserves, without allocating.
+internal const inline_slots = 16
+internal const inline_reserve_bits = 4
+internal const inline_reserve_limit = 1 << inline_reserve_bits
 
 // Where the pieces are, how many are in reserve and whose turn it is. A position can break its
 // description's rules, as it may halfway through a move, and then it has no number.
@@ -9,10 +15,13 @@ pub type Position {
   pub readonly board_size: Size,
   pub readonly group_count: Size,
   pub readonly word_count: Size,
+  internal boards: [u64; inline_slots],  // The words of squares in the first slots.
+  internal reserves: u64,                // The low bits of the first groups' reserves.
 
-  // Each group has a word that counts its reserve, and then `word_count` words of squares.
-  internal words: List<u64>,
-} where board_size <= word_count * 64 and words.size == group_count * (word_count + 1)
+  // What doesn't fit above, which in most games is nothing. It has the other slots, and then the
+  // rest of each group's reserve. Those never end with a 0, so equal positions have equal lists.
+  internal spill: List<u64>,
+} where board_size <= word_count * 64 and group_count * word_count <= inline_slots + spill.size
 
 pub Position is Equal
 
@@ -23,29 +32,31 @@ pub fn Position.new(game: Description) -> Position {
     board_size: game.board_size,
     group_count: game.groups.size,
     word_count: game.word_count(),
-    words: List.filled(game.groups.size * (game.word_count() + 1), u64(0)),
+    boards: [0; inline_slots],
+    reserves: 0,
+    spill: List.filled(spilled_slots(game.groups.size, game.word_count()), u64(0)),
   }
 }
 
 // Returns a group's squares as a bitboard. Square n is bit n % 64 of word n / 64.
-pub fn Position.bits(self, group: Int, word: Int = 0) -> u64 {
+pub inline fn Position.bits(self, group: Int, word: Int = 0) -> u64 {
   require 0 <= group < @group_count, 0 <= word < @word_count
 
-  @words[board_slot(group, word, @word_count)]
+  @board(board_slot(group, word, @group_count))
 }
 
 // Replaces the squares that a group has in one word.
-pub fn Position.set_bits(edit self, group: Int, bits: u64, word: Int = 0) {
+pub inline fn Position.set_bits(edit self, group: Int, bits: u64, word: Int = 0) {
   require 0 <= group < @group_count, 0 <= word < @word_count
   require word * 64 + bits.bit_width() <= @board_size
 
-  @words[board_slot(group, word, @word_count)] = bits
+  @board(board_slot(group, word, @group_count)) = bits
 }
 
-pub fn Position.has(self, group: Int, square: Int) -> Bool {
+pub inline fn Position.has(self, group: Int, square: Int) -> Bool {
   require 0 <= group < @group_count, 0 <= square < @board_size
 
-  (@bits(group, square / 64) & bit_for(square)) != 0
+  (@board(board_slot(group, square / 64, @group_count)) & bit_for(square)) != 0
 }
 
 // Returns a group's squares, lowest first. This allocates, so a hot loop should call `bits`.
@@ -63,48 +74,90 @@ pub fn Position.squares(self, group: Int) -> List<Int> {
 }
 
 // Adds a piece to the board. The square can't have one of the same group, which would be lost.
-pub fn Position.place(edit self, group: Int, square: Int) {
+pub inline fn Position.place(edit self, group: Int, square: Int) {
   require 0 <= group < @group_count, 0 <= square < @board_size
   require not @has(group, square)
 
-  @words[board_slot(group, square / 64, @word_count)] |= bit_for(square)
+  @board(board_slot(group, square / 64, @group_count)) |= bit_for(square)
 }
 
-pub fn Position.remove(edit self, group: Int, square: Int) {
+pub inline fn Position.remove(edit self, group: Int, square: Int) {
   require 0 <= group < @group_count, 0 <= square < @board_size
   require @has(group, square)
 
-  @words[board_slot(group, square / 64, @word_count)] &= ~bit_for(square)
+  @board(board_slot(group, square / 64, @group_count)) ^= bit_for(square)
 }
 
 // Moves one piece. It doesn't capture, so remove any other piece that's on `to`.
-pub fn Position.move(edit self, group: Int, from: Int, to: Int) {
+pub inline fn Position.move(edit self, group: Int, from: Int, to: Int) {
   @remove(group, from)
   @place(group, to)
 }
 
 // How many of a group's pieces are in reserve.
-pub fn Position.reserve(self, group: Int) -> Size {
+pub inline fn Position.reserve(self, group: Int) -> Size {
   require 0 <= group < @group_count
 
-  Int(@words[reserve_slot(group, @word_count)])
+  if group < inline_slots and @spill.is_empty() { return @inline_reserve(group) }
+  @inline_reserve(group) + Int(@spill.get(@spilled_reserve_at(group)) else 0)
 }
 
-pub fn Position.set_reserve(edit self, group: Int, count: Size) {
+pub inline fn Position.set_reserve(edit self, group: Int, count: Size) {
   require 0 <= group < @group_count
 
-  @words[reserve_slot(group, @word_count)] = u64(count)
+  var rest: Size = count
+  if group < inline_slots {
+    low = count % inline_reserve_limit
+    @reserves ^= u64(@inline_reserve(group) ^ low) <<% (group * inline_reserve_bits)
+    rest = count - low
+  }
+
+  if rest != 0 or not @spill.is_empty() { @spill_reserve(group, rest) }
 }
 
-internal fn Position.has_shape_of(self, other: Position) -> Bool {
+inline fn Position.inline_reserve(self, group: Size) -> Size {
+  if group >= inline_slots { return 0 }
+  Int((@reserves >> (group * inline_reserve_bits)) % inline_reserve_limit)
+}
+
+fn Position.spill_reserve(edit self, group: Size, rest: Size) {
+  at = @spilled_reserve_at(group)
+  if rest == 0 and at >= @spill.size { return }
+  @spill.grow_to(at + 1, 0)
+  @spill[at] = u64(rest)
+  while @spill.size > @spilled_reserve_at(0) and @spill.last() == 0 { _ = @spill.pop() }
+}
+
+inline fn Position.spilled_reserve_at(self, group: Size) -> Int {
+  spilled_slots(@group_count, @word_count) + group
+}
+
+inline fn spilled_slots(group_count: Size, word_count: Size) -> Int {
+  max(group_count * word_count - inline_slots, 0)
+}
+
+// A slot holds one word of one group's squares.
+internal inline fn board_slot(group: Size, word: Size, group_count: Size) -> Int {
+  word * group_count + group
+}
+
+internal inline fn Position.board(self, slot: Size) -> edit u64 {
+  if slot < inline_slots { return @boards[slot] }
+  hint.cold_path()
+  @spill[slot - inline_slots]
+}
+
+// Takes every piece off the board and out of reserve.
+internal inline fn Position.clear(edit self) {
+  @boards = [0; inline_slots]
+  @reserves = 0
+  if @spill.is_empty() { return }
+  @spill.truncate(@spilled_reserve_at(0))
+  @spill.fill(0)
+}
+
+internal inline fn Position.has_shape_of(self, other: Position) -> Bool {
   @board_size == other.board_size and @group_count == other.group_count
 }
 
-// A slot is an index into a position's words.
-internal fn reserve_slot(group: Int, word_count: Int) -> Int { group * (word_count + 1) }
-
-internal fn board_slot(group: Int, word: Int, word_count: Int) -> Int {
-  reserve_slot(group, word_count) + 1 + word
-}
-
-fn bit_for(square: Size) -> u64 { u64(1) << (square % 64) }
+inline fn bit_for(square: Size) -> u64 { u64(1) << (square % 64) }

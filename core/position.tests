@@ -40,3 +40,36 @@ test "each group has its own reserve" {
   expect position.reserve(0) == 0 and position.reserve(1) == 3
   expect position != empty_position()
 }
+
+type AnyGroup = Int where 0 <= it < 20
+
+test "what doesn't fit inline is kept, and leaves no trace" (
+  changes: List<(AnyGroup, Square, u8)>,
+) {
+  game = Description { board_size: 130, groups: List.filled(20, Group { pieces: :up_to(9) }) }
+  var position = Position(game), model = [(0, -1); 20]
+  for (group, square, reserve) in changes {
+    if position.squares(group) is [last] { position.remove(group, last) }
+    position.place(group, square)
+    position.set_reserve(group, reserve)
+    model[group] = (reserve, square)
+  }
+
+  for group, (reserve, square) in model {
+    expect position.reserve(group) == reserve
+    expect (position.squares(group).first() else -1) == square
+    position.set_reserve(group, 0)
+    if square >= 0 { position.remove(group, square) }
+  }
+
+  expect position == Position(game)
+}
+
+test "a small game's large reserve leaves no trace" {
+  var position = empty_position()
+  count = each(15, 16, 17, 1 << 56)
+  position.set_reserve(1, count)
+  expect position.reserve(0) == 0 and position.reserve(1) == count
+  position.set_reserve(1, 0)
+  expect position == empty_position()
+}
