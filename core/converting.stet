@@ -1,8 +1,11 @@
 // Converts positions to numbers and back. The formula is in tables.stet.
 
+import hint
 import ./counting { default_max_effort, survey }
 import ./description { Description, Refusal }
 import ./divisor { Divisor }
+import ./encoder { Encoder, encoder_for }
+import ./graph { layers_of }
 import ./plan { Step }
 import ./position { Position, board_slot }
 import ./ranges { Range }
@@ -21,6 +24,7 @@ pub type Numbering {
   steps: List<Step>,
   tables: Tables,
   empty: Position,
+  encoder: Encoder?,
   forbidden: List<u64>,     // For each slot of a position, the bits that no step looks at.
   reserveless: List<Size>,  // The groups that have no step for their reserve.
 }
@@ -45,12 +49,15 @@ pub fn Numbering.new(game: Description, max_effort: Size = default_max_effort) -
     }
   }
 
+  tables = Tables(plan)
+  layers = if total > 0 { layers_of(plan.steps, tables, empty) } else { none }
   Numbering {
+    encoder: if layers is some(found) { encoder_for(found, empty) } else { none },
     total,
     per_turn,
     players: game.players,
     turn_weight: Divisor(max(per_turn, 1)),  // With no positions, nothing is ever divided.
-    tables: Tables(plan),
+    tables,
     steps: plan.steps,
     empty,
     forbidden,
@@ -64,8 +71,18 @@ pub fn Numbering.new(game: Description, max_effort: Size = default_max_effort) -
 pub fn Numbering.empty_position(self) -> Position { @empty }
 
 // Returns a position's number, or none if the description doesn't allow it.
-pub fn Numbering.number_of(self, position: Position) -> Int? {
-  if not position.has_shape_of(@empty) or position.turn >= @players or @total == 0 { return none }
+pub inline fn Numbering.number_of(self, position: Position) -> Int? {
+  if not position.has_shape_of(@empty) or position.turn >= @players { return none }
+  if @encoder is some(encoder) {
+    return position.turn * @per_turn + try encoder.number_of(position)
+  }
+
+  @general_number_of(position)
+}
+
+fn Numbering.general_number_of(self, position: Position) -> Int? {
+  hint.no_inline()
+  if @total == 0 { return none }
 
   var strays: u64 = 0
   for slot, bits in @forbidden { strays |= position.board(slot) & bits }

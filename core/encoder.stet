@@ -1,0 +1,368 @@
+// Finds the number of a compact game's position, in few instructions and with hardly a branch that
+// depends on where the pieces are.
+//
+// Each fork has a link for every count that its layer can have on the board and in reserve, so
+// finding one takes no search. A count that isn't allowed leads outside the links of its layer, or
+// of the next one.
+
+import arrays
+import hint
+import ./graph { Board, Layer, Slot, Word, max_words }
+import ./position { Position }
+import ./subsets { rank_of }
+
+// A layer is open if its group may stand anywhere in the word, and else it's fenced. The plan has
+// the open ones last, and they take less work.
+type Reach = fenced | open
+
+const max_fenced = 8
+const max_open = 12
+
+const max_links = 4096
+const nowhere = u16.max_value()
+
+// Within these ranges a sum over all layers can't overflow, so it needs no test. A game that's
+// beyond them, which would take petabytes to store, uses the general tables.
+type Weight = Int where 0 <= it < 1 << 45
+type Offset = Int where -(1 << 56) < it < 1 << 56
+type Share = Int where 0 <= it < 1 << 58
+
+type LinkCount = Int where 0 <= it <= max_links
+type Shift = Int where 0 <= it < 64
+type Held = u64 where it < 16
+
+// A link adds `offset + rank * weight` to the number, and names the next fork's first link.
+type Links {
+  offsets: [Offset; max_links] = [0; max_links],
+  weights: [Weight; max_links] = [0; max_links],
+  nexts: [u16; max_links] = [nowhere; max_links],
+}
+
+// How many pieces a layer ranks without asking whether they're there. `unused` follows the last.
+table Depth | pieces: Int {
+  one       | 1
+  two       | 2
+  four      | 4
+  unused    | 0
+}
+
+// How to read one layer from a position.
+type Reading {
+  depth: Depth = :unused,
+  slot: Slot = 0,
+  word: Word = 0,
+  outside: u64 = 0,
+  watched: u64 = 0,  // The slot's bits, less those that other layers read.
+  reserve_shift: Shift = 0,
+  reserve_mask: Held = 0,
+  count_step: LinkCount = 0,  // How far apart a fork's links for two counts on the board are.
+  links_end: LinkCount = 0,
+
+  // These stand in for the links if the game's counts are fixed.
+  only_count: Int = 0,
+  only_weight: Weight = 0,
+}
+
+// Each style has its own copy of the code, which leaves out what its games don't need.
+table Style     | has_links: Bool | has_reserves: Bool | is_wide: Bool {
+  fixed         | false           | false              | false
+  varied        | true            | false              | false
+  with_reserves | true            | true               | false
+  wide          | true            | false              | true
+  any           | true            | true               | true
+}
+
+table style_for(is_wide: Bool, has_reserves: Bool, is_fixed: Bool) -> Style {
+  false | false | true  => :fixed
+  false | false | false => :varied
+  false | true  | _     => :with_reserves
+  true  | false | _     => :wide
+  true  | true  | _     => :any
+}
+
+pub type Encoder {
+  style: Style,
+  unread_reserves: u64,
+  unread_slots: List<Slot>,
+  only_offset: Offset,  // If the counts are fixed, this is the sum of the links' offsets.
+  links: Box<Links>,
+  fenced: [Reading; max_fenced],
+  open: [Reading; max_open],
+}
+
+// Returns none if the game is too large for an Encoder.
+pub fn encoder_for(layers: [Layer], empty: Position) -> Encoder? {
+  fenced_count = (layers.find_last_where(layer => not is_open(layer, empty)) else -1) + 1
+  if fenced_count > max_fenced or layers.size - fenced_count > max_open { return none }
+
+  var fenced = [Reading {}; max_fenced], open = [Reading {}; max_open]
+  var links = Box.of(Links {}), links_end = 0, read_reserves: u64 = 0
+  for at, layer in layers {
+    reading = try reading_for(layer, layers, links_end)
+    off_board = if at < fenced_count { 0 } else { 64 - layer.squares.count_ones() }
+    next_spacing = layers.get(at + 1).map(next => spacing(next)) else 0
+    try links.add(layer, reading, links_end, off_board, next_spacing)
+    links_end = reading.links_end
+    read_reserves |= reading.reserve_mask << reading.reserve_shift
+    if at < fenced_count { fenced[at] = reading } else { open[at - fenced_count] = reading }
+  }
+
+  is_fixed = layers.size == empty.group_count
+    and layers.all(layer => layer.forks is [fork] and fork.branches.size == 1)
+
+  style = style_for(empty.word_count > 1, read_reserves != 0, is_fixed)
+  var unread_slots = List<Slot>()
+  for slot in 0..empty.group_count * empty.word_count {
+    if not layers.any(layer => layer.slot == slot) { unread_slots.push(slot) }
+  }
+
+  only_offset = if style.has_links {
+    0
+  } else {
+    links.offsets[..links_end].sum(offset => Int(offset))
+  }
+
+  Encoder {
+    style,
+    unread_reserves: ~read_reserves,
+    unread_slots,
+    only_offset: try Offset.of(only_offset),
+    links,
+    fenced,
+    open,
+  }
+}
+
+fn is_open(layer: Layer, empty: Position) -> Bool {
+  layer.squares.count_ones() == min(empty.board_size - layer.word * 64, 64)
+}
+
+// How far apart the first links of a layer's forks are. Those between are for the reserve.
+fn spacing(layer: Layer) -> Int { 1 << layer.most(branch => branch.held).bit_width() }
+
+fn reading_for(layer: Layer, layers: [Layer], links_start: Int) -> Reading? {
+  var read_squares: u64 = 0
+  for other in layers {
+    if other.slot == layer.slot { read_squares |= other.squares }
+  }
+
+  most = layer.most(branch => branch.count)
+  count_step = try LinkCount.of(layer.forks.size * spacing(layer))
+  Reading {
+    depth: Depth.all.first_where(depth => depth.pieces >= most) else :four,
+    slot: layer.slot,
+    word: layer.word,
+    outside: ~layer.squares,
+    watched: layer.squares | ~read_squares,
+    reserve_shift: layer.reserve_shift(),
+    reserve_mask: u64(spacing(layer) - 1),
+    count_step,
+    links_end: try LinkCount.of(links_start + (most + 1) * count_step),
+    only_count: most,
+    only_weight: try Weight.of(layer.forks[0].branches[0].weight),
+  }
+}
+
+// Returns none if a number is out of its range. An open layer doesn't mask the bits that are off
+// the board, so they count as room for a piece that isn't there.
+fn Links.add(
+  edit self,
+  layer: Layer,
+  reading: Reading,
+  start: Int,
+  off_board: Int,
+  next_spacing: Int,
+) -> ()? {
+  for index, fork in layer.forks {
+    first_link = start + index * Int(reading.reserve_mask + 1)
+    for branch in fork.branches {
+      // The branch's last number has to be in range too, or a Share might not be.
+      _ = try Offset.of(branch.offset + branch.ways * branch.weight)
+      surplus = surplus_rank(reading.depth, branch.count, fork.room + off_board)
+      link = first_link + branch.count * reading.count_step + branch.held
+      @offsets[link] = try Offset.of(branch.offset - try branch.weight.checked_mul(surplus))
+      @weights[link] = try Weight.of(branch.weight)
+      @nexts[link] = u16(try LinkCount.of(reading.links_end + branch.next * next_spacing))
+    }
+  }
+
+  ()
+}
+
+// Returns a position's number among those of its turn. It has to have the game's shape.
+pub inline fn Encoder.number_of(self, position: Position) -> Int? {
+  if (position.reserves & @unread_reserves) != 0 or not position.spill.is_empty() { return none }
+
+  match @style {
+    :fixed => @read_fixed(position)
+    :varied => @read_varied(position)
+    :with_reserves => @read_with_reserves(position)
+    :wide => @read_wide(position)
+    :any => @read_any(position)
+  }
+}
+
+// These are `simd` for the sake of the bit instructions that come with AVX2.
+simd fn Encoder.read_fixed(self, position: Position) -> Int? { @read(position, :fixed) }
+simd fn Encoder.read_varied(self, position: Position) -> Int? { @read(position, :varied) }
+
+simd fn Encoder.read_with_reserves(self, position: Position) -> Int? {
+  @read(position, :with_reserves)
+}
+
+simd fn Encoder.read_wide(self, position: Position) -> Int? { @read(position, :wide) }
+simd fn Encoder.read_any(self, position: Position) -> Int? { @read(position, :any) }
+
+// The layers are written out in place of a loop. That saves a quarter of the instructions, and
+// gives each layer its own branches, which go the same way for every position.
+inline fn Encoder.read(self, position: Position, style: Style) -> Int? {
+  if style.is_wide and @unread_slots.any(slot => position.boards[slot] != 0) { return none }
+
+  var sum = Sum { number: if style.has_links { 0 } else { @only_offset } }
+  _ = sum.add_four(position, @links, @fenced[..4], style, :fenced)
+    and sum.add_four(position, @links, @fenced[4..], style, :fenced)
+
+  if sum.fork == nowhere { return none }
+  _ = sum.add_four(position, @links, @open[..4], style, :open)
+    and sum.add_four(position, @links, @open[4..8], style, :open)
+    and sum.add_four(position, @links, @open[8..], style, :open)
+
+  if sum.fork == nowhere { none } else { sum.number }
+}
+
+// What the layers so far come to. Its methods return whether to go on to the next layer. Their
+// style and reach are only folded in if they're passed as arguments, and not if they're fields.
+type Sum { number: Int, fork: u16 = 0, occupied: Board = [0; max_words] }
+
+inline fn Sum.add_four(
+  edit self,
+  position: Position,
+  links: Links,
+  readings: [Reading],
+  style: Style,
+  reach: Reach,
+) -> Bool {
+  @add(position, links, readings[0], style, reach)
+    and @add(position, links, readings[1], style, reach)
+    and @add(position, links, readings[2], style, reach)
+    and @add(position, links, readings[3], style, reach)
+}
+
+// Each depth has its own copy of the code.
+inline fn Sum.add(
+  edit self,
+  position: Position,
+  links: Links,
+  reading: Reading,
+  style: Style,
+  reach: Reach,
+) -> Bool {
+  if reading.depth is :one {
+    return @add_layer(position, links, reading, style, reach, :one)
+  }
+
+  if reading.depth is :two {
+    return @add_layer(position, links, reading, style, reach, :two)
+  }
+
+  reading.depth is :four and @add_layer(position, links, reading, style, reach, :four)
+}
+
+inline fn Sum.add_layer(
+  edit self,
+  position: Position,
+  links: Links,
+  reading: Reading,
+  style: Style,
+  reach: Reach,
+  depth: Depth,
+) -> Bool {
+  word = if style.is_wide { reading.word } else { 0 }
+  var pieces = position.boards[reading.slot], blocked = @occupied[word]
+  if reach is :fenced {
+    blocked |= reading.outside
+    if style.has_links { pieces &= reading.watched }
+  }
+
+  if (pieces & blocked) != 0 { return @refuse() }
+  @occupied[word] |= pieces
+  blocked |= pieces
+
+  if not style.has_links {
+    if pieces.count_ones() != reading.only_count { return @refuse() }
+    @number += share(pieces, blocked, depth, reading.only_weight)
+    return true
+  }
+
+  var link = @fork + pieces.count_ones() * reading.count_step
+  if style.has_reserves {
+    link += Int((position.reserves >> reading.reserve_shift) & reading.reserve_mask)
+  }
+
+  if link >= reading.links_end { return @refuse() }
+  @number += links.offsets[link]
+  @number += share(pieces, blocked, depth, links.weights[link])
+  @fork = links.nexts[link]
+  true
+}
+
+inline fn Sum.refuse(edit self) -> Bool {
+  @fork = nowhere
+  false
+}
+
+// Returns the pieces' rank times the weight. `blocked` includes them. Up to the depth, a piece that
+// isn't there counts as if it stood above the whole word, which `surplus_rank` undoes.
+inline fn share(pieces: u64, blocked: u64, depth: Depth, weight: Weight) -> Share {
+  var rank = open_below(pieces, blocked)
+  if depth is :one { return rank * weight }
+
+  var left = without_lowest(pieces)
+  rank += pair_terms[open_below(left, blocked)]
+  if depth is :two { return rank * weight }
+
+  if pieces.count_ones() > 4 {
+    hint.cold_path()
+    return rank_of_many(pieces, ~blocked | pieces) * weight
+  }
+
+  for k in 2..4 {
+    left = without_lowest(left)
+    rank += terms[k][open_below(left, blocked)]
+  }
+
+  rank * weight
+}
+
+simd fn rank_of_many(pieces: u64, free: u64) -> Int {
+  hint.no_inline()
+  rank_of(pieces, free)
+}
+
+inline fn without_lowest(pieces: u64) -> u64 { pieces & (pieces -% 1) }
+
+// Counts the squares below the lowest piece that aren't blocked.
+inline fn open_below(pieces: u64, blocked: u64) -> Int { (~blocked & (pieces -% 1)).count_ones() }
+
+fn surplus_rank(depth: Depth, count: Int, room: Int) -> Int {
+  var surplus = 0
+  for k in count..depth.pieces { surplus += terms[k][room - count] }
+  surplus
+}
+
+// terms[k][n] is what a piece adds to the rank if it has k pieces and n empty squares below it,
+// which is C(n + k, k + 1).
+const terms: [[u32; 65]; 4] = term_table()
+
+type PairTerm = Int where 0 <= it < 4096
+const pair_terms: [PairTerm; 65] = arrays.map(terms[1], term => PairTerm(term))
+
+fn term_table() -> [[u32; 65]; 4] {
+  var rows = [[u32(0); 65]; 4]
+  for n in 1..=64 {
+    rows[0][n] = u32(n)
+    for k in 1..4 { rows[k][n] = rows[k][n - 1] + rows[k - 1][n] }
+  }
+
+  rows
+}
