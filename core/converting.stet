@@ -9,7 +9,8 @@ import ./graph { layers_of }
 import ./plan { Step }
 import ./position { Position, board_slot }
 import ./ranges { Range }
-import ./subsets { next_subset, rank_of, with_rank }
+import ./sparse { SparseDecoder, sparse_decoder_for }
+import ./subsets { Run, next_subset, rank_of, with_rank }
 import ./tables { Tables }
 
 // This is enough work to hide the cost of handing it to a thread.
@@ -25,6 +26,7 @@ pub type Numbering {
   tables: Tables,
   empty: Position,
   encoder: Encoder?,
+  sparse: SparseDecoder?,
   forbidden: List<u64>,     // For each slot of a position, the bits that no step looks at.
   reserveless: List<Size>,  // The groups that have no step for their reserve.
 }
@@ -53,6 +55,7 @@ pub fn Numbering.new(game: Description, max_effort: Size = default_max_effort) -
   layers = if total > 0 { layers_of(plan.steps, tables, empty) } else { none }
   Numbering {
     encoder: if layers is some(found) { encoder_for(found, empty) } else { none },
+    sparse: if layers is some(found) { sparse_decoder_for(found) } else { none },
     total,
     per_turn,
     players: game.players,
@@ -126,22 +129,40 @@ pub fn Numbering.position_at(self, number: Int) -> Position? {
 
 // Overwrites a position with the one that has this number. Use it in place of `position_at` in a
 // hot loop, since it doesn't make a new Position.
-pub fn Numbering.load(self, number: Int, edit position: Position) {
+pub inline fn Numbering.load(self, number: Int, edit position: Position) {
   require 0 <= number < @total
 
-  _ = @decode(number, edit position)
+  within_turn = @load_turn(number, edit position)
+  if @sparse is some(decoder) { return decoder.load(within_turn, edit position) }
+  _ = @decode(within_turn, edit position)
 }
 
-// The pieces that change fastest as the numbers go up, and the squares that they range over. Until
-// they reach their last subset, the next number differs only in them. With no pieces, it's a run of
-// one number.
-data Run { slot: Size = 0, pieces: u64 = 0, free: u64 = 0 }
+// The same, and also returns the run that the position is in.
+fn Numbering.load_run(self, number: Int, edit position: Position) -> Run {
+  within_turn = @load_turn(number, edit position)
+  if @sparse is some(decoder) { return decoder.load_run(within_turn, edit position) }
+  @decode(within_turn, edit position)
+}
 
-inline fn Numbering.decode(self, number: Int, edit position: Position) -> Run {
-  if position.has_shape_of(@empty) { position.clear() } else { position = @empty }
+// Gives a position this game's shape and the number's turn, and returns the rest of the number.
+inline fn Numbering.load_turn(self, number: Int, edit position: Position) -> Int {
+  if not position.has_shape_of(@empty) or position.spill.size != @empty.spill.size {
+    @reset(edit position)
+  }
+
   (turn, within_turn) = @turn_weight.divide(number)
   position.turn = turn
+  within_turn
+}
 
+fn Numbering.reset(self, edit position: Position) {
+  hint.no_inline()
+  if position.has_shape_of(@empty) { position.clear() } else { position = @empty }
+}
+
+fn Numbering.decode(self, within_turn: Int, edit position: Position) -> Run {
+  hint.no_inline()
+  position.clear()
   with_empty_board(position.word_count, (edit occupied) => {
     var left = within_turn, node = @tables.root, run = Run {}
     for step in @steps {
@@ -184,7 +205,7 @@ pub fn Numbering.each<E>(self, range: Range, visit: fn(Int, Position) fails E) f
       position.board(run.slot) ^= run.pieces ^ pieces
       run.pieces = pieces
     } else {
-      run = @decode(number, edit position)
+      run = @load_run(number, edit position)
     }
 
     visit(number, position)

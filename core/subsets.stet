@@ -56,6 +56,11 @@ pub inline fn with_rank(rank: Int, size: Int, free: u64) -> u64 {
   pieces | nth_bit(free, totals, left)
 }
 
+// The pieces that change fastest as the numbers go up, and the squares that they range over. Until
+// they reach their last subset, the next number differs only in them. With no pieces, it's a run of
+// one number.
+pub data Run { slot: Size = 0, pieces: u64 = 0, free: u64 = 0 }
+
 // Returns the subset of `free` that has the next rank after `pieces`, or none if that's the last.
 pub inline fn next_subset(pieces: u64, free: u64) -> u64? {
   // The carry clears the lowest row of neighboring pieces, and lands on the free square above it.

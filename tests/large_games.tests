@@ -98,6 +98,18 @@ test "totals at the edge of overflow round-trip" {
   expect_round_trips(game, edit rng)
 }
 
+test "games that use every inline slot round-trip" {
+  var rng = random.new(3)
+  single = Group { pieces: :exactly(1) }
+  last = each(single, Group { pieces: :up_to(1) })
+  game = each(
+    Description { board_size: each(70, 128), groups: List.filled(7, single) + [last] },
+    Description { board_size: 6, groups: List.filled(15, Group { pieces: :up_to(1) }) + [last] },
+  )
+
+  expect_round_trips(game, edit rng)
+}
+
 test "generated games round-trip" (seed: u64) {
   var rng = random.new(seed)
   var game = Description { board_size: 1 + rng.below(140), groups: [] }

@@ -1,0 +1,292 @@
+// Turns numbers into positions for a compact game that never has more than eight pieces on its
+// board, with hardly a branch that depends on the number.
+//
+// The layers are gathered into a few stages, and each stage lists all of its choices. A choice
+// gives each of its pieces as a place: how many squares below it are still empty when it's put
+// down. The eight places are the bytes of one word, so they're turned into squares together.
+
+import ./divisor { Divisor }
+import ./graph { Board, Branch, Layer, Slot, Word }
+import ./guide { Guide, Section }
+import ./position { Position, inline_slots }
+import ./subsets { Run, with_rank }
+
+const max_pieces = 8
+const max_layers = 20  // A Future holds a digit for each.
+const one_per_byte: u64 = 0x0101_0101_0101_0101
+const top_of_each_byte: u64 = 0x8080_8080_8080_8080
+
+// The bytes that have no piece go to this slot, which is then emptied.
+const spare_slot = inline_slots - 1
+
+// A stage takes in another layer if that leaves it with no more choices than this.
+const stage_size = 2048
+const max_choices = 1 << 15
+const cells_per_choice = 4
+
+// A row has the choices of one stage in one state, in the order of their numbers, and then one
+// more that only marks the end. They start at `first`.
+data Row { first: u16 = 0, section: Section = Section {} }
+
+data Choice { start: Int, places: u64, outcome: u16 }
+
+// What many choices have in common.
+data Outcome {
+  slots: u64,  // Each piece's byte has its slot, as an xor with the spare one.
+  reserves: u64,
+  next: Row,
+  run: Spot?,
+}
+
+// Where the pieces are that change fastest as the numbers go up.
+data Spot { slot: Slot, word: Word, squares: u64 }
+
+// If a stage's choices all have the same weight, a division finds one.
+type Stage = even(Divisor) | uneven
+
+pub type SparseDecoder {
+  stages: List<Stage> = [],  // This leaves out the last, whose choices have one number each.
+  root: Row = Row {},
+  choices: List<Choice> = [],
+  outcomes: List<Outcome> = [],
+  guide: Guide = Guide(),
+  spare_mask: u64,  // This keeps the spare slot if a game needs it for its own pieces.
+}
+
+// Overwrites the pieces of a position that has the game's shape and no spill.
+pub simd fn SparseDecoder.load(self, number: Int, edit position: Position) {
+  _ = @decode(number, edit position)
+}
+
+// The same, and also returns the run that the position is in.
+pub simd fn SparseDecoder.load_run(self, number: Int, edit position: Position) -> Run {
+  spot = @outcomes[@decode(number, edit position)].run else return Run {}
+
+  var occupied: u64 = 0
+  for group in 0..position.group_count { occupied |= position.bits(group, spot.word) }
+  pieces = position.boards[spot.slot] & spot.squares
+  Run { slot: spot.slot, pieces, free: spot.squares & (~occupied | pieces) }
+}
+
+// Returns the last stage's outcome.
+inline fn SparseDecoder.decode(self, number: Int, edit position: Position) -> u16 {
+  var left = number, row = @root, places: u64 = 0, slots = spare_slot * one_per_byte
+  var reserves: u64 = 0
+  for stage in @stages {
+    var at = 0
+    match stage {
+      :even(weight) => {
+        (index, rest) = weight.divide(left)
+        (at, left) = (row.first + index, rest)
+      }
+      :uneven => {
+        at = @guide.guess(row.section, left)
+        at += Int(@choices[at + 1].start <= left)
+        while @choices[at + 1].start <= left { at += 1 }
+        left -= @choices[at].start
+      }
+    }
+
+    outcome = @outcomes[@choices[at].outcome]
+    places |= @choices[at].places
+    slots ^= outcome.slots
+    reserves |= outcome.reserves
+    row = outcome.next
+  }
+
+  last = @choices[row.first + left]
+  outcome = @outcomes[last.outcome]
+  position.reserves = reserves | outcome.reserves
+  put_down(squares_at(places | last.places), slots ^ outcome.slots, edit position.boards)
+  position.boards[spare_slot] &= @spare_mask
+  last.outcome
+}
+
+// Turns eight places into squares. Going back from the last piece, it takes each one off the board
+// again, which raises the place of every later piece that's above it.
+inline fn squares_at(places: u64) -> u64 {
+  var raised = places | top_of_each_byte
+  for piece in reverse 0..max_pieces - 1 {
+    place = (places >> (piece * 8)) & 0xff
+    is_above = (raised -% place *% one_per_byte) & (top_of_each_byte <<% (piece * 8 + 8))
+    raised +%= is_above >> 7
+  }
+
+  raised ^ top_of_each_byte
+}
+
+inline fn put_down(squares: u64, slots: u64, edit boards: [u64; inline_slots]) {
+  boards = [0; inline_slots]
+  for piece in 0..max_pieces {
+    boards[(slots >> (piece * 8)) % inline_slots] |= u64(1) << ((squares >> (piece * 8)) % 64)
+  }
+}
+
+// The pieces so far of a position that's being set up, and what its current stage has added.
+data Setup {
+  fork: Size = 0,
+  occupied: Board = [0, 0],
+  placed: Size = 0,
+  start: Int = 0,
+  weight: Int = 0,
+  places: u64 = 0,
+  slots: u64 = 0,
+  reserves: u64 = 0,
+  run: Spot? = none,
+}
+
+// Returns none if the game has too many pieces, or its stages would have too many choices.
+pub fn sparse_decoder_for(layers: [Layer]) -> SparseDecoder? {
+  if layers.is_empty() or layers.size > max_layers { return none }
+
+  // A piece's place in a set with gaps depends on the very squares of the pieces before it. Only
+  // the first stage knows those, so it has to reach the last such set.
+  last_scattered = layers.find_last_where(layer => not is_unbroken(layer.squares)) else 0
+  needs_spare = layers.any(layer => layer.slot == spare_slot)
+  var decoder = SparseDecoder { spare_mask: if needs_spare { u64.max_value() } else { 0 } }
+  var states: List<Setup> = [Setup {}], exits = List<Exit>(), at = 0
+  while at < layers.size {
+    var rows = states.map(state => List.filled(1, state))
+    first = at
+    while at < layers.size {
+      size = rows.sum(row => row.sum(setup => choice_count(layers[at], setup)) + 1)
+      if at > max(first, last_scattered) and size > stage_size { break }
+      if size > max_choices - decoder.choices.size { return none }
+      for edit row in rows { row = try extended(row, layers[at]) }
+      at += 1
+    }
+
+    (states, exits) = decoder.add_stage(rows, exits, later: layers[at..])
+  }
+
+  if needs_spare and states.any(state => state.placed < max_pieces) { return none }
+  decoder
+}
+
+fn is_unbroken(squares: u64) -> Bool { ((squares +% (squares & (0 -% squares))) & squares) == 0 }
+
+fn choice_count(layer: Layer, setup: Setup) -> i128 {
+  layer.forks[setup.fork].branches.sum(branch => i128(branch.ways))
+}
+
+// Follows each setup with each choice that the layer gives it.
+fn extended(setups: [Setup], layer: Layer) -> List<Setup>? {
+  var longer = List<Setup>()
+  for setup in setups {
+    free = layer.squares & ~setup.occupied[layer.word]
+    for branch in layer.forks[setup.fork].branches {
+      if setup.placed + branch.count > max_pieces { return none }
+      for rank in 0..branch.ways {
+        longer.push(setup.after(layer, branch, rank, with_rank(rank, branch.count, free)))
+      }
+    }
+  }
+
+  longer
+}
+
+fn Setup.after(self, layer: Layer, branch: Branch, rank: Int, pieces: u64) -> Setup {
+  var next = Setup {
+    ..self,
+    fork: branch.next,
+    start: @start + branch.offset + rank * branch.weight,
+    weight: branch.weight,
+    reserves: @reserves | (u64(branch.held) << layer.reserve_shift()),
+  }
+
+  var left = pieces
+  while left != 0 {
+    bit = left.trailing_zeros()
+    place = layer.word * 64 + bit - next.pieces_below(layer.word, bit)
+    next.places |= u64(place) << (next.placed * 8)
+    next.slots |= u64(layer.slot ^ spare_slot) << (next.placed * 8)
+    next.occupied[layer.word] |= u64(1) << bit
+    next.placed += 1
+    left &= left - 1
+  }
+
+  if pieces != 0 {
+    spot = Spot { slot: layer.slot, word: layer.word, squares: layer.squares }
+    next.run = if branch.weight == 1 { spot } else { none }
+  }
+
+  next
+}
+
+fn Setup.pieces_below(self, word: Word, bit: Int) -> Int {
+  below = @occupied[word] & ((u64(1) << bit) - 1)
+  below.count_ones() + @occupied[..word].sum(bits => bits.count_ones())
+}
+
+// Two setups can share their later rows if this is the same, since a piece in an unbroken set gets
+// its place from its rank and from how many pieces are below that set.
+data Future { fork: Size, placed: Size, pieces_below: u64 }
+
+fn Setup.future(self, later: [Layer]) -> Future {
+  var pieces_below: u64 = 0
+  for layer in later {
+    first_bit = if layer.squares == 0 { 0 } else { layer.squares.trailing_zeros() }
+    pieces_below = pieces_below * (max_pieces + 1) + u64(@pieces_below(layer.word, first_bit))
+  }
+
+  Future { fork: @fork, placed: @placed, pieces_below }
+}
+
+// An outcome, and which of the next stage's states it leads to.
+data Exit { outcome: Size, state: Size }
+
+// Adds a row for each state, and points the last stage's exits at them. Returns the states and the
+// exits for the next stage.
+fn SparseDecoder.add_stage(
+  edit self,
+  rows: [List<Setup>],
+  entrances: [Exit],
+  later: [Layer],
+) -> (List<Setup>, List<Exit>) {
+  weight = rows[0][0].weight
+  is_even = rows.all(row => row.all(setup => setup.weight == weight))
+  if not later.is_empty() {
+    @stages.push(if is_even { :even(Divisor(weight)) } else { :uneven })
+  }
+
+  var states = List<Setup>(), state_of = Map<Future, Size>(), added = List<Row>()
+  var exits = List<Exit>(), outcome_of = Map<(Outcome, Size), Size>()
+  @choices.reserve(rows.sum(setups => setups.size + 1))
+  for setups in rows {
+    ends = setups.map(setup => setup.start + setup.weight)
+    var row = Row { first: u16(@choices.size) }
+    if not is_even {
+      row.section = @guide.add(ends, row.first, ends.size * cells_per_choice)
+    }
+
+    added.push(row)
+
+    for setup in setups {
+      state = state_of.get_or_insert(setup.future(later), states.size)
+      if state == states.size {
+        states.push(Setup { fork: setup.fork, occupied: setup.occupied, placed: setup.placed })
+      }
+
+      outcome = Outcome {
+        slots: setup.slots,
+        reserves: setup.reserves,
+        next: Row {},
+        run: setup.run,
+      }
+
+      index = outcome_of.get_or_insert((outcome, state), @outcomes.size)
+      if index == @outcomes.size {
+        @outcomes.push(outcome)
+        exits.push(Exit { outcome: index, state })
+      }
+
+      @choices.push(Choice { start: setup.start, places: setup.places, outcome: u16(index) })
+    }
+
+    @choices.push(Choice { start: ends[ends.size - 1], places: 0, outcome: 0 })
+  }
+
+  if entrances.is_empty() { @root = added[0] }
+  for entrance in entrances { @outcomes[entrance.outcome].next = added[entrance.state] }
+  (states, exits)
+}
