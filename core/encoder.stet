@@ -9,6 +9,7 @@ import arrays
 import hint
 import ./graph { Board, Layer, Slot, Word, max_words }
 import ./position { Position }
+import ./short_subsets { short_rank_of }
 import ./subsets { rank_of }
 
 // A layer is open if its group may stand anywhere in the word, and else it's fenced. The plan has
@@ -290,7 +291,7 @@ inline fn Sum.add_layer(
 
   if not style.has_links {
     if pieces.count_ones() != reading.only_count { return @refuse() }
-    @number += share(pieces, blocked, depth, reading.only_weight)
+    @number += share(pieces, blocked, reading.outside, depth, reading.only_weight)
     return true
   }
 
@@ -301,7 +302,7 @@ inline fn Sum.add_layer(
 
   if link >= reading.links_end { return @refuse() }
   @number += links.offsets[link]
-  @number += share(pieces, blocked, depth, links.weights[link])
+  @number += share(pieces, blocked, reading.outside, depth, links.weights[link])
   @fork = links.nexts[link]
   true
 }
@@ -313,7 +314,7 @@ inline fn Sum.refuse(edit self) -> Bool {
 
 // Returns the pieces' rank times the weight. `blocked` includes them. Up to the depth, a piece that
 // isn't there counts as if it stood above the whole word, which `surplus_rank` undoes.
-inline fn share(pieces: u64, blocked: u64, depth: Depth, weight: Weight) -> Share {
+inline fn share(pieces: u64, blocked: u64, outside: u64, depth: Depth, weight: Weight) -> Share {
   var rank = open_below(pieces, blocked)
   if depth is :one { return rank * weight }
 
@@ -323,7 +324,7 @@ inline fn share(pieces: u64, blocked: u64, depth: Depth, weight: Weight) -> Shar
 
   if pieces.count_ones() > 4 {
     hint.cold_path()
-    return rank_of_many(pieces, ~blocked | pieces) * weight
+    return rank_of_many(pieces, (~blocked & ~outside) | pieces) * weight
   }
 
   for k in 2..4 {
@@ -336,7 +337,11 @@ inline fn share(pieces: u64, blocked: u64, depth: Depth, weight: Weight) -> Shar
 
 simd fn rank_of_many(pieces: u64, free: u64) -> Int {
   hint.no_inline()
-  rank_of(pieces, free)
+  if u32.of(free) is some(short) {
+    short_rank_of(u32(pieces), short)
+  } else {
+    rank_of(pieces, free)
+  }
 }
 
 inline fn without_lowest(pieces: u64) -> u64 { pieces & (pieces -% 1) }
