@@ -9,7 +9,7 @@ import ./divisor { Divisor }
 import ./graph { Board, Branch, Layer, Slot, Word }
 import ./guide { Guide, Section }
 import ./position { Position, inline_slots }
-import ./subsets { Run, with_rank }
+import ./subsets { Run, is_unbroken, with_rank }
 
 const max_pieces = 8
 const max_layers = 20  // A Future holds a digit for each.
@@ -162,8 +162,6 @@ pub fn sparse_decoder_for(layers: [Layer]) -> SparseDecoder? {
   if needs_spare and states.any(state => state.placed < max_pieces) { return none }
   decoder
 }
-
-fn is_unbroken(squares: u64) -> Bool { ((squares +% (squares & (0 -% squares))) & squares) == 0 }
 
 fn choice_count(layer: Layer, setup: Setup) -> i128 {
   layer.forks[setup.fork].branches.sum(branch => i128(branch.ways))

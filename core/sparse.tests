@@ -12,11 +12,3 @@ test "places become the squares that they count up to" (seeds: [u8; 8]) {
 
 expect squares_at(0x7879_7a7b_7c7d_7e7f) == 0x7879_7a7b_7c7d_7e7f
 expect squares_at(0x7878_7878_7878_7878) == 0x7f7e_7d7c_7b7a_7978
-
-test is_unbroken {
-  0                     => true
-  0b0111_0000           => true
-  0b0101_0000           => false
-  0xffff_ffff_ffff_ffff => true
-  0x8000_0000_0000_0001 => false
-}

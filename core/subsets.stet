@@ -72,6 +72,9 @@ pub inline fn next_subset(pieces: u64, free: u64) -> u64? {
   next
 }
 
+// Whether a set's squares lie side by side.
+pub fn is_unbroken(squares: u64) -> Bool { ((squares +% lowest_bit(squares)) & squares) == 0 }
+
 inline fn lowest_bit(mask: u64) -> u64 { mask & (0 -% mask) }
 
 // Ranks share a bucket if their six leading bits agree, so they differ by less than 1 part in 32.

@@ -70,3 +70,11 @@ test "next_subset goes through the ranks in order, and then stops" {
     expect next_subset(with_rank(ranks - 1, size, free), free) is none
   }
 }
+
+test is_unbroken {
+  0                     => true
+  0b0111_0000           => true
+  0b0101_0000           => false
+  0xffff_ffff_ffff_ffff => true
+  0x8000_0000_0000_0001 => false
+}
