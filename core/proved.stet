@@ -5,7 +5,7 @@ import ./position { Position }
 // Whichever of two identical pieces goes on which square, the position is the very same value, so
 // nothing that's computed from it can differ.
 pub fn swapping_changes_nothing(start: Position, group: Int, a: Int, b: Int) -> Bool {
-  tested claim result
+  claim result
 
   var straight = copy start, swapped = copy start
   straight.place(group, a)

@@ -3,7 +3,7 @@
 //
 // The layers are gathered into a few stages, and each stage lists all of its choices. A choice
 // gives each of its pieces as a place: how many squares below it are still empty when it's put
-// down. The eight places are the bytes of one word, so they're turned into squares together.
+// down. The eight places are the bytes of one vector, so they're turned into squares together.
 
 import ./divisor { Divisor }
 import ./graph { Board, Branch, Layer, Slot, Word }
@@ -13,14 +13,19 @@ import ./subsets { Run, is_unbroken, with_rank }
 
 const max_pieces = 8
 const max_layers = 20  // A Future holds a digit for each.
-const one_per_byte: u64 = 0x0101_0101_0101_0101
-const top_of_each_byte: u64 = 0x8080_8080_8080_8080
+
+// The pieces' bytes, in the smallest vector that there is.
+const lane_count = 16
+type Lanes = [i8; lane_count]
+
+// Each piece's slot, as an xor with the spare one.
+type Slots = [u8; lane_count]
 
 // The bytes that have no piece go to this slot, which is then emptied.
 const spare_slot = inline_slots - 1
 
 // A stage takes in another layer if that leaves it with no more choices than this.
-const stage_size = 2048
+const stage_size = 4096
 const max_choices = 1 << 15
 const cells_per_choice = 4
 
@@ -31,12 +36,7 @@ data Row { first: u16 = 0, section: Section = Section {} }
 data Choice { start: Int, places: u64, outcome: u16 }
 
 // What many choices have in common.
-data Outcome {
-  slots: u64,  // Each piece's byte has its slot, as an xor with the spare one.
-  reserves: u64,
-  next: Row,
-  run: Spot?,
-}
+data Outcome { slots: Slots, reserves: u64, next: Row, run: Spot? }
 
 // Where the pieces are that change fastest as the numbers go up.
 data Spot { slot: Slot, word: Word, squares: u64 }
@@ -70,7 +70,7 @@ pub simd fn SparseDecoder.load_run(self, number: Int, edit position: Position) -
 
 // Returns the last stage's outcome.
 inline fn SparseDecoder.decode(self, number: Int, edit position: Position) -> u16 {
-  var left = number, row = @root, places: u64 = 0, slots = spare_slot * one_per_byte
+  var left = number, row = @root, places: u64 = 0, slots = [u8(spare_slot); lane_count]
   var reserves: u64 = 0
   for stage in @stages {
     var at = 0
@@ -89,7 +89,7 @@ inline fn SparseDecoder.decode(self, number: Int, edit position: Position) -> u1
 
     outcome = @outcomes[@choices[at].outcome]
     places |= @choices[at].places
-    slots ^= outcome.slots
+    add_slots(edit slots, outcome.slots)
     reserves |= outcome.reserves
     row = outcome.next
   }
@@ -97,28 +97,52 @@ inline fn SparseDecoder.decode(self, number: Int, edit position: Position) -> u1
   last = @choices[row.first + left]
   outcome = @outcomes[last.outcome]
   position.reserves = reserves | outcome.reserves
-  put_down(squares_at(places | last.places), slots ^ outcome.slots, edit position.boards)
+  add_slots(edit slots, outcome.slots)
+  put_down(squares_at(places | last.places), slots, edit position.boards)
   position.boards[spare_slot] &= @spare_mask
   last.outcome
 }
 
-// Turns eight places into squares. Going back from the last piece, it takes each one off the board
-// again, which raises the place of every later piece that's above it.
-inline fn squares_at(places: u64) -> u64 {
-  var raised = places | top_of_each_byte
-  for piece in reverse 0..max_pieces - 1 {
-    place = (places >> (piece * 8)) & 0xff
-    is_above = (raised -% place *% one_per_byte) & (top_of_each_byte <<% (piece * 8 + 8))
-    raised +%= is_above >> 7
-  }
-
-  raised ^ top_of_each_byte
+inline fn add_slots(edit slots: Slots, more: Slots) {
+  for lane in 0..lane_count { slots[lane] ^= more[lane] }
 }
 
-inline fn put_down(squares: u64, slots: u64, edit boards: [u64; inline_slots]) {
+// Turns eight places into squares. Going back from the last piece, it takes each one off the board
+// again, which raises the place of every later piece that's above it.
+inline fn squares_at(places: u64) -> Lanes {
+  var squares = lanes_of(places), below = copy squares
+  for lane in 0..lane_count { below[lane] -%= 1 }
+
+  for piece in reverse 0..max_pieces - 1 {
+    var limits = [i8(0); lane_count]
+    for lane in 0..lane_count { limits[lane] = max(below[piece], least_limits[piece][lane]) }
+    for lane in 0..lane_count {
+      squares[lane] -%= if squares[lane] > limits[lane] { -1 } else { 0 }
+    }
+  }
+
+  squares
+}
+
+// No place is above the limit for a lane that doesn't come after the piece.
+const least_limits: [Lanes; max_pieces] = least_limit_table()
+
+fn least_limit_table() -> [Lanes; max_pieces] {
+  var rows = [[i8.min_value(); lane_count]; max_pieces]
+  for piece, edit row in rows { row[..=piece].fill(i8.max_value()) }
+  rows
+}
+
+inline fn lanes_of(bytes: u64) -> Lanes {
+  var lanes = [i8(0); lane_count]
+  for lane in 0..max_pieces { lanes[lane] = i8.wrap(bytes >> (lane * 8)) }
+  lanes
+}
+
+inline fn put_down(squares: Lanes, slots: Slots, edit boards: [u64; inline_slots]) {
   boards = [0; inline_slots]
   for piece in 0..max_pieces {
-    boards[(slots >> (piece * 8)) % inline_slots] |= u64(1) << ((squares >> (piece * 8)) % 64)
+    boards[slots[piece] % inline_slots] |= u64(1) << (u64(u8.wrap(squares[piece])) % 64)
   }
 }
 
@@ -130,7 +154,7 @@ data Setup {
   start: Int = 0,
   weight: Int = 0,
   places: u64 = 0,
-  slots: u64 = 0,
+  slots: Slots = [0; lane_count],
   reserves: u64 = 0,
   run: Spot? = none,
 }
@@ -197,7 +221,7 @@ fn Setup.after(self, layer: Layer, branch: Branch, rank: Int, pieces: u64) -> Se
     bit = left.trailing_zeros()
     place = layer.word * 64 + bit - next.pieces_below(layer.word, bit)
     next.places |= u64(place) << (next.placed * 8)
-    next.slots |= u64(layer.slot ^ spare_slot) << (next.placed * 8)
+    next.slots[next.placed] = u8(layer.slot ^ spare_slot)
     next.occupied[layer.word] |= u64(1) << bit
     next.placed += 1
     left &= left - 1
