@@ -69,7 +69,7 @@ pub fn Numbering.empty_position(self) -> Position { @empty }
 pub inline fn Numbering.number_of(self, position: Position) -> Int? {
   if not position.has_shape_of(@empty) or position.turn >= @players { return none }
 
-  within_turn = if @encoder is some(encoder) {
+  within_turn = try if @encoder is some(encoder) {
     encoder.number_of(position)
   } else if @total > 0 {
     @general.number_of(position)
@@ -77,7 +77,7 @@ pub inline fn Numbering.number_of(self, position: Position) -> Int? {
     none
   }
 
-  position.turn * @per_turn + try within_turn
+  position.turn * @per_turn + within_turn
 }
 
 // Returns the position that has this number, or none if it isn't from 0 to `total - 1`.

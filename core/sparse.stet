@@ -36,7 +36,7 @@ data Row { first: u16 = 0, section: Section = Section {} }
 data Choice { start: Int, places: u64, outcome: u16 }
 
 // What many choices have in common.
-data Outcome { slots: Slots, reserves: u64, next: Row, run: Spot? }
+data Outcome { slots: Slots, reserves: u64, next: Row = Row {}, run: Spot? }
 
 // Where the pieces are that change fastest as the numbers go up.
 data Spot { slot: Slot, word: Word, squares: u64 }
@@ -161,50 +161,74 @@ data Setup {
 
 // Returns none if the game has too many pieces, or its stages would have too many choices.
 pub fn sparse_decoder_for(layers: [Layer]) -> SparseDecoder? {
-  if layers.is_empty() or layers.size > max_layers { return none }
+  if layers.is_empty() or layers.size > max_layers or most_pieces(layers) > max_pieces {
+    return none
+  }
 
-  // A piece's place in a set with gaps depends on the very squares of the pieces before it. Only
-  // the first stage knows those, so it has to reach the last such set.
-  last_scattered = layers.find_last_where(layer => not is_unbroken(layer.squares)) else 0
   needs_spare = layers.any(layer => layer.slot == spare_slot)
   var decoder = SparseDecoder { spare_mask: if needs_spare { u64.max_value() } else { 0 } }
   var states: List<Setup> = [Setup {}], exits = List<Exit>(), at = 0
   while at < layers.size {
-    var rows = states.map(state => List.filled(1, state))
-    first = at
-    while at < layers.size {
-      size = rows.sum(row => row.sum(setup => choice_count(layers[at], setup)) + 1)
-      if at > max(first, last_scattered) and size > stage_size { break }
-      if size > max_choices - decoder.choices.size { return none }
-      for edit row in rows { row = try extended(row, layers[at]) }
-      at += 1
-    }
-
-    (states, exits) = decoder.add_stage(rows, exits, later: layers[at..])
+    (length, size) = try next_stage(layers[at..], states, room: max_choices - decoder.choices.size)
+    decoder.choices.reserve(size)
+    (states, exits) =
+      decoder.add_stage(layers[at..at + length], layers[at + length..], states, exits)
+    at += length
   }
 
   if needs_spare and states.any(state => state.placed < max_pieces) { return none }
   decoder
 }
 
-fn choice_count(layer: Layer, setup: Setup) -> i128 {
-  layer.forks[setup.fork].branches.sum(branch => i128(branch.ways))
-}
-
-// Follows each setup with each choice that the layer gives it.
-fn extended(setups: [Setup], layer: Layer) -> List<Setup>? {
-  var longer = List<Setup>()
-  for setup in setups {
-    free = layer.squares & ~setup.occupied[layer.word]
-    for branch in layer.forks[setup.fork].branches {
-      if setup.placed + branch.count > max_pieces { return none }
-      for rank in 0..branch.ways {
-        longer.push(setup.after(layer, branch, rank, with_rank(rank, branch.count, free)))
-      }
-    }
+fn most_pieces(layers: [Layer]) -> Int {
+  var most = List<Int>()
+  for layer in reverse layers {
+    most = layer.forks.map(fork => {
+      counts = fork.branches.map(
+        branch => branch.count + (if most.is_empty() { 0 } else { most[branch.next] })
+      )
+      counts.max() else panic("a fork has a branch")
+    })
   }
 
-  longer
+  most[0]
+}
+
+// Returns how many of the layers the next stage takes, and the size of its rows.
+fn next_stage(layers: [Layer], states: [Setup], room: Int) -> (Int, Int)? {
+  // A piece's place in a set with gaps depends on the very squares of the pieces before it. Only
+  // the first stage knows those, so it has to reach the last such set.
+  least = (layers.find_last_where(layer => not is_unbroken(layer.squares)) else 0) + 1
+
+  var paths_to = Map<Size, i128>(), size = 0
+  for state in states { paths_to.get_or_insert(state.fork, 0) += 1 }
+  for length, layer in layers {
+    var next = Map<Size, i128>()
+    for fork, paths in paths_to {
+      for branch in layer.forks[fork].branches {
+        next.get_or_insert(branch.next, 0) += paths * i128(branch.ways)
+      }
+    }
+
+    longer_size = next.values().sum() + i128(states.size)
+    if length >= least and longer_size > min(stage_size, room) { return (length, size) }
+    if longer_size > room { return none }
+    (paths_to, size) = (next, Int(longer_size))
+  }
+
+  (layers.size, size)
+}
+
+// Visits each way to go on through the layers, in the order of their numbers.
+fn Setup.each_choice(self, layers: [Layer], visit: fn(Setup)) {
+  layer = layers.first() else return visit(self)
+  free = layer.squares & ~@occupied[layer.word]
+  for branch in layer.forks[@fork].branches {
+    for rank in 0..branch.ways {
+      @after(layer, branch, rank, with_rank(rank, branch.count, free))
+        .each_choice(layers[1..], visit)
+    }
+  }
 }
 
 fn Setup.after(self, layer: Layer, branch: Branch, rank: Int, pieces: u64) -> Setup {
@@ -261,54 +285,49 @@ data Exit { outcome: Size, state: Size }
 // exits for the next stage.
 fn SparseDecoder.add_stage(
   edit self,
-  rows: [List<Setup>],
-  entrances: [Exit],
+  layers: [Layer],
   later: [Layer],
+  states: [Setup],
+  entrances: [Exit],
 ) -> (List<Setup>, List<Exit>) {
-  weight = rows[0][0].weight
-  is_even = rows.all(row => row.all(setup => setup.weight == weight))
+  last = layers[layers.size - 1]
+  weight = last.forks[0].branches[0].weight
+  is_even = not last.any_branch(branch => branch.weight != weight)
   if not later.is_empty() {
     @stages.push(if is_even { :even(Divisor(weight)) } else { :uneven })
   }
 
-  var states = List<Setup>(), state_of = Map<Future, Size>(), added = List<Row>()
+  var next_states = List<Setup>(), state_of = Map<Future, Size>(), rows = List<Row>()
   var exits = List<Exit>(), outcome_of = Map<(Outcome, Size), Size>()
-  @choices.reserve(rows.sum(setups => setups.size + 1))
-  for setups in rows {
-    ends = setups.map(setup => setup.start + setup.weight)
-    var row = Row { first: u16(@choices.size) }
-    if not is_even {
-      row.section = @guide.add(ends, row.first, ends.size * cells_per_choice)
-    }
-
-    added.push(row)
-
-    for setup in setups {
-      state = state_of.get_or_insert(setup.future(later), states.size)
-      if state == states.size {
-        states.push(Setup { fork: setup.fork, occupied: setup.occupied, placed: setup.placed })
+  for state in states {
+    var row = Row { first: u16(@choices.size) }, end = 0
+    state.each_choice(layers, setup => {
+      next = state_of.get_or_insert(setup.future(later), next_states.size)
+      if next == next_states.size {
+        next_states.push(Setup { fork: setup.fork, occupied: setup.occupied, placed: setup.placed })
       }
 
-      outcome = Outcome {
-        slots: setup.slots,
-        reserves: setup.reserves,
-        next: Row {},
-        run: setup.run,
-      }
-
-      index = outcome_of.get_or_insert((outcome, state), @outcomes.size)
+      outcome = Outcome { slots: setup.slots, reserves: setup.reserves, run: setup.run }
+      index = outcome_of.get_or_insert((outcome, next), @outcomes.size)
       if index == @outcomes.size {
         @outcomes.push(outcome)
-        exits.push(Exit { outcome: index, state })
+        exits.push(Exit { outcome: index, state: next })
       }
 
       @choices.push(Choice { start: setup.start, places: setup.places, outcome: u16(index) })
+      end = setup.start + setup.weight
+    })
+
+    @choices.push(Choice { start: end, places: 0, outcome: 0 })
+    if not is_even {
+      ends = @choices[row.first + 1..].map(choice => choice.start)
+      row.section = @guide.add(ends, row.first, ends.size * cells_per_choice)
     }
 
-    @choices.push(Choice { start: ends[ends.size - 1], places: 0, outcome: 0 })
+    rows.push(row)
   }
 
-  if entrances.is_empty() { @root = added[0] }
-  for entrance in entrances { @outcomes[entrance.outcome].next = added[entrance.state] }
-  (states, exits)
+  if entrances.is_empty() { @root = rows[0] }
+  for entrance in entrances { @outcomes[entrance.outcome].next = rows[entrance.state] }
+  (next_states, exits)
 }
