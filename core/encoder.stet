@@ -135,7 +135,7 @@ pub fn encoder_for(layers: [Layer], empty: Position) -> Encoder? {
 }
 
 fn is_open(layer: Layer, empty: Position) -> Bool {
-  layer.squares.count_ones() == min(empty.board_size - layer.word * 64, 64)
+  layer.squares.count_ones() == empty.squares_in(layer.word)
 }
 
 // How far apart the first links of a layer's forks are. Those between are for the reserve.

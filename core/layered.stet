@@ -103,10 +103,14 @@ inline fn LayeredDecoder.decode_bytes(
     var at = @guide.guess(section, left)
     while @branches[at].end <= left { at += 1 }
     branch = @branches[at]
-    (rank, rest) = branch.weight.divide(left - branch.start)
-    (left, section) = (rest, branch.next)
+    (left, section) = (left - branch.start, branch.next)
     reserves |= branch.reserves
 
+    // A long board's pieces take a branch each anyway, and many of its layers have none.
+    if not is_short and branch.count == 0 { continue }
+
+    (rank, rest) = branch.weight.divide(left)
+    left = rest
     if not is_short { occupied = words[spot.word] }
     free = spot.squares & ~occupied
     pieces = if is_short {

@@ -112,7 +112,9 @@ pub inline fn Position.set_reserve(edit self, group: Int, count: Size) {
     rest = count - low
   }
 
-  if rest != 0 or not @spill.is_empty() { @spill_reserve(group, rest) }
+  if rest != 0 or (not @spill.is_empty() and @spilled_reserve_at(group) < @spill.size) {
+    @spill_reserve(group, rest)
+  }
 }
 
 inline fn Position.inline_reserve(self, group: Size) -> Size {
@@ -122,7 +124,6 @@ inline fn Position.inline_reserve(self, group: Size) -> Size {
 
 fn Position.spill_reserve(edit self, group: Size, rest: Size) {
   at = @spilled_reserve_at(group)
-  if rest == 0 and at >= @spill.size { return }
   @spill.grow_to(at + 1, 0)
   @spill[at] = u64(rest)
   while @spill.size > @spilled_reserve_at(0) and @spill.last() == 0 { _ = @spill.pop() }
@@ -155,6 +156,13 @@ internal inline fn Position.clear(edit self) {
   @spill.truncate(@spilled_reserve_at(0))
   @spill.fill(0)
 }
+
+internal inline fn Position.has_any_reserve(self) -> Bool {
+  @reserves != 0 or @spill.size > @spilled_reserve_at(0)
+}
+
+// How many of a word's bits are squares of the board.
+internal fn Position.squares_in(self, word: Int) -> Int { min(@board_size - word * 64, 64) }
 
 internal inline fn Position.has_shape_of(self, other: Position) -> Bool {
   @board_size == other.board_size and @group_count == other.group_count
