@@ -1,9 +1,31 @@
 // Shares one Numbering among real threads, which the ordinary tests run one after another.
-import numbering { Numbering }
+import numbering { Description, Numbering }
 import parallel
 import ../examples/games
 
+// Walks a piece of each eighth of a large game.
+fn sample(game: Description) {
+  numbers = Numbering(game)
+  var agrees = List.filled(125_000, false)
+  for part in numbers.all().split(8) {
+    numbers.fill(
+      edit agrees,
+      (number, position) => numbers.number_of(position) == number
+        and numbers.position_at(number) == position,
+      part.start,
+    )
+
+    if agrees.has(false) { panic("a large game's position didn't come back") }
+  }
+}
+
 fn main() {
+  sample(games.rook_ending())
+  sample(games.checkers(8))
+  sample(games.morris())
+  sample(games.dobutsu())
+  sample(games.xiangqi_ending())
+
   numbers = Numbering(games.checkers(4))
 
   var found = List.filled(numbers.total, false)

@@ -110,6 +110,26 @@ test "games that use every inline slot round-trip" {
   expect_round_trips(game, edit rng)
 }
 
+test "games at the limits of the fast methods round-trip" {
+  var rng = random.new(4)
+  single = Group { pieces: :exactly(1) }
+  game = each(
+    Description {
+      board_size: 64,
+      groups: List.filled(4, single)
+        + [Group { pieces: :exactly(each(3, 4, 5)), squares: :between(8, 55) }],
+    },
+    Description { board_size: 13, groups: List.filled(each(12, 13), single) },
+    Description { board_size: 32, groups: List.filled(2, Group { pieces: :up_to(16) }) },
+    Description {
+      board_size: 4,
+      groups: List.filled(2, Group { pieces: :up_to(17), reserve: :up_to(each(15, 16)) }),
+    },
+  )
+
+  expect_round_trips(game, edit rng)
+}
+
 test "generated games round-trip" (seed: u64) {
   var rng = random.new(seed)
   var game = Description { board_size: 1 + rng.below(140), groups: [] }
