@@ -1,7 +1,6 @@
 // Converts positions to numbers and back, each way by the fastest method that suits the game. They
 // all give the same numbers.
 
-import hint
 import ./counting { default_max_effort, survey }
 import ./description { Description, Refusal }
 import ./divisor { Divisor }
@@ -123,7 +122,6 @@ inline fn Numbering.load_turn(self, number: Int, edit position: Position) -> Int
 }
 
 fn Numbering.reset(self, edit position: Position) {
-  hint.no_inline()
   if position.has_shape_of(@empty) { position.clear() } else { position = @empty }
 }
 

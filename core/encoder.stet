@@ -5,8 +5,6 @@
 // finding one takes no search. A count that isn't allowed leads outside the links of its layer, or
 // of the next one.
 
-import arrays
-import hint
 import ./graph { Board, Layer, Slot, Word, max_words }
 import ./position { Position }
 import ./short_subsets { short_rank_of }
@@ -323,7 +321,6 @@ inline fn share(pieces: u64, blocked: u64, outside: u64, depth: Depth, weight: W
   if depth is :two { return rank * weight }
 
   if pieces.count_ones() > 4 {
-    hint.cold_path()
     return rank_of_many(pieces, (~blocked & ~outside) | pieces) * weight
   }
 
@@ -336,7 +333,6 @@ inline fn share(pieces: u64, blocked: u64, outside: u64, depth: Depth, weight: W
 }
 
 simd fn rank_of_many(pieces: u64, free: u64) -> Int {
-  hint.no_inline()
   if u32.of(free) is some(short) {
     short_rank_of(u32(pieces), short)
   } else {
@@ -360,7 +356,7 @@ fn surplus_rank(depth: Depth, count: Int, room: Int) -> Int {
 const terms: [[u32; 65]; 4] = term_table()
 
 type PairTerm = Int where 0 <= it < 4096
-const pair_terms: [PairTerm; 65] = arrays.map(terms[1], term => PairTerm(term))
+const pair_terms: [PairTerm; 65] = pair_term_table()
 
 fn term_table() -> [[u32; 65]; 4] {
   var rows = [[u32(0); 65]; 4]
@@ -370,4 +366,10 @@ fn term_table() -> [[u32; 65]; 4] {
   }
 
   rows
+}
+
+fn pair_term_table() -> [PairTerm; 65] {
+  var row = [PairTerm(0); 65]
+  for n, term in terms[1] { row[n] = term }
+  row
 }

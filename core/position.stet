@@ -1,6 +1,5 @@
 // A position, which holds each group's squares as a set of bits.
 
-import hint
 import ./description { Description }
 
 // A position holds this many words of squares, and this many reserves, without allocating.
@@ -144,7 +143,6 @@ internal inline fn board_slot(group: Size, word: Size, group_count: Size) -> Int
 
 internal inline fn Position.board(self, slot: Size) -> edit u64 {
   if slot < inline_slots { return @boards[slot] }
-  hint.cold_path()
   @spill[slot - inline_slots]
 }
 
