@@ -72,17 +72,19 @@ A Position has a `turn`, and these methods, which each take a group first: `plac
 A description's numbers never change, so you can save a table. Reordering its groups may give other numbers.
 
 ## Speed
-These are millions of calls a second, on one core of a 2.1 GHz Xeon, and all but `each` are for random positions. Each game's tables take less than a millisecond to build. To time your machine, run `stet build bench/main.stet -o tmp/bench && tmp/bench`.
+These are millions of calls a second, on one core of a busy 2 GHz Xeon, and all but `each` are for random positions. Each game's tables take about a millisecond to build. To time your machine, run `stet build bench/main.stet -o tmp/bench && tmp/bench`. bench/solver.stet times a whole job: 10 million round trips and a solver's pass over 10 million positions, for each game.
 
 | Game | Positions | `number_of` | `load` | `each` |
 |-|-:|-:|-:|-:|
-| Chess, 7 pieces | 1.3 × 10^12 | 17 | 8 | 150 |
-| Checkers, any 8 pieces | 8.1 × 10^11 | 10 | 6 | 270 |
-| Nine men's morris | 1.9 × 10^12 | 15 | 4 | 220 |
-| Dobutsu shogi | 3.1 × 10^9 | 9 | 4 | 23 |
-| Xiangqi, 8 pieces | 1.8 × 10^8 | 12 | 6 | 150 |
+| Chess, 7 pieces | 1.3 × 10^12 | 36 | 19 | 210 |
+| Checkers, any 8 pieces | 8.1 × 10^11 | 28 | 11 | 250 |
+| Nine men's morris | 1.9 × 10^12 | 28 | 19 | 210 |
+| Dobutsu shogi | 3.1 × 10^9 | 21 | 17 | 58 |
+| Xiangqi, 8 pieces | 1.8 × 10^8 | 26 | 21 | 230 |
 
-A conversion takes longer for each group, each 64 squares, and each way that sets cross without one holding the other. Six or eight groups on squares chosen at random convert at under a million a second.
+Those speeds are for compact games: up to 16 groups on 64 squares or 8 groups on 128, with fewer than 16 pieces in any reserve, and sets that seldom cross. Their positions take 192 bytes, and making or copying one doesn't allocate. `load` is fastest with at most eight pieces on the board, or at most 32 squares.
+
+Other games get the same numbers by a general method, at a few million a second or less. A conversion then takes longer for each group, each 64 squares, and each way that sets cross without one holding the other. Six or eight groups on squares chosen at random, or seven pieces on a Go board, convert at around a million a second or under.
 
 ## What's proved, and what's tested
 These are proved:
@@ -92,6 +94,7 @@ These are proved:
 
 The rest is only tested:
 - Totals, and that exactly the allowed positions are numbered, without gaps and both ways. Generated small games are compared, on every arrangement, with a plain version of the rules. Large games are sampled, up to a total of 2^63 - 1.
+- That every method gives the same numbers. They're compared with a plain count of the positions that come first, on real and generated games.
 - The totals for checkers and dobutsu shogi, and the demo's solution, match the known ones.
 - `each` and `fill` give each number its own position, also on real threads.
 - A few numbers of real games are pinned, to catch a change that would spoil saved tables.

@@ -38,6 +38,10 @@ pub fn Numbering.new(game: Description, max_effort: Size = default_max_effort) -
   claim before Tables.new { survey returned _ }
   claim if fails { Tables.new never called }
 
+  // Nor are the fast converters' tables, since they're all made from these layers.
+  claim before layers_of { survey returned _ }
+  claim if fails { layers_of never called }
+
   (plan, total) = survey(game, max_effort)
   per_turn = total / game.players
   empty = Position(game)
