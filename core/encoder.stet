@@ -21,7 +21,7 @@ const max_links = 4096
 const nowhere = u16.max_value()
 
 // Within these ranges a sum over all layers can't overflow, so it needs no test. A game that's
-// beyond them, which would take petabytes to store, uses the general tables.
+// beyond them, whose table would take tens of terabytes, uses the general tables.
 type Weight = Int where 0 <= it < 1 << 45
 type Offset = Int where -(1 << 56) < it < 1 << 56
 type Share = Int where 0 <= it < 1 << 58

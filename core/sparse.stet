@@ -220,7 +220,10 @@ fn next_stage(layers: [Layer], states: [Setup], room: Int) -> (Int, Int)? {
 }
 
 // Visits each way to go on through the layers, in the order of their numbers.
+// allow(deep-input): It goes one deeper for each layer, and there are at most `max_layers`.
 fn Setup.each_choice(self, layers: [Layer], visit: fn(Setup)) {
+  decreases layers.size
+
   layer = layers.first() else return visit(self)
   free = layer.squares & ~@occupied[layer.word]
   for branch in layer.forks[@fork].branches {
