@@ -10,9 +10,11 @@ import ./plain { PlainNumbering }
 // it isn't.
 fn expect_round_trips(game: Description, edit rng: random.Rng) {
   numbers = Numbering(game)
+  var plain = PlainNumbering(game)
+  expect numbers.total == plain.per_turn() * game.players
   if numbers.total == 0 { return }
 
-  var position = numbers.empty_position(), plain = PlainNumbering(game)
+  var position = numbers.empty_position()
   ends: List<Int> = [0, numbers.per_turn - 1, numbers.total - 1]
   for number in ends + List.filled_by(100, _ => rng.below(numbers.total)) {
     numbers.load(number, edit position)

@@ -3,12 +3,23 @@
 import numbering { Count, Description, Group, Pool, Position, Squares }
 import random
 
-fn admits(count: Count, n: Int) -> Bool {
+pub fn admits(count: Count, n: Int) -> Bool {
   match count {
     :exactly(wanted) => n == wanted
     :up_to(most) => n <= most
     :between(least, most) => least <= n <= most
   }
+}
+
+pub table bounds_of(count: Count) -> (Int, Int) {
+  :exactly(n)           => (n, n)
+  :up_to(most)          => (0, most)
+  :between(least, most) => (least, most)
+}
+
+pub fn squares_of(game: Description, group: Size) -> List<Int> {
+  board = List.filled_by(game.board_size, square => square)
+  board.filter(square => includes(game.groups[group].squares, square))
 }
 
 fn includes(squares: Squares, square: Int) -> Bool {
