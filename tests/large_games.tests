@@ -223,22 +223,3 @@ test "a position of another game, or with too high a turn or reserve, has no num
   if each(true, false) { position.turn = 2 } else { position.set_reserve(0, 1 << 56) }
   expect numbers.number_of(position) is none
 }
-
-// Users save tables that are indexed by these numbers, so a change that fails here is a bug.
-test "the numbers are the same in every version" {
-  expect sample_text(games.rook_ending(), 1_000_000_000_000)
-    == "1: [24] [7] [62] [22] [20, 43] [42]"
-  expect sample_text(games.checkers(8), 123_456_789_012) == "0: [21] [] [5, 12, 18, 26] [9, 15, 28]"
-  expect sample_text(games.dobutsu(), 2_000_000_000) == "1: [3] [4] [2] []+ [8] [10] [] [] [6] [11]"
-  expect sample_text(games.xiangqi_ending(), 100_000_000)
-    == "1: [14] [73] [2] [84] [66, 76] [47, 67]"
-}
-
-fn sample_text(game: Description, number: Int) -> Text {
-  position = Numbering(game).position_at(number) else return "none"
-  groups = List.filled_by(
-    position.group_count,
-    group => "{position.squares(group)}" + "+".repeat(position.reserve(group)),
-  )
-  "{position.turn}: {groups.join(" ")}"
-}

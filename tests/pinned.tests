@@ -1,0 +1,92 @@
+// Users save tables that are indexed by these numbers, so a change that fails here is a bug. Never
+// update an expected value. They also catch an edit that's made to the plain version too.
+import numbering { Description, Group, Numbering, Pool, Squares }
+import ../examples/games
+
+test "the numbers are the same in every version" {
+  expect sample_text(games.rook_ending(), 1_000_000_000_000)
+    == "1: [24] [7] [62] [22] [20, 43] [42]"
+  expect sample_text(games.checkers(8), 123_456_789_012) == "0: [21] [] [5, 12, 18, 26] [9, 15, 28]"
+  expect sample_text(games.dobutsu(), 2_000_000_000) == "1: [3] [4] [2] []+ [8] [10] [] [] [6] [11]"
+  expect sample_text(games.xiangqi_ending(), 100_000_000)
+    == "1: [14] [73] [2] [84] [66, 76] [47, 67]"
+}
+
+fn sample_text(game: Description, number: Int) -> Text {
+  position = Numbering(game).position_at(number) else return "none"
+  groups = List.filled_by(
+    position.group_count,
+    group => "{position.squares(group)}" + "+".repeat(position.reserve(group)),
+  )
+  "{position.turn}: {groups.join(" ")}"
+}
+
+fn one_on(take squares: Squares) -> Group { Group { pieces: :exactly(1), squares } }
+
+test "the smaller set goes first, however large both are" {
+  game = Description { board_size: 361, groups: [one_on(:all), one_on(:between(19, 341))] }
+  expect sample_text(game, 1000) == "0: [112] [322]"
+}
+
+// Hashes the total, and the positions of 101 numbers from the first to the last.
+fn fingerprint(game: Description) -> u64 {
+  numbers = Numbering(game)
+  var hash = u64(numbers.total)
+  for number in numbers.all().split(100).map(part => part.start) + [numbers.total - 1] {
+    position = numbers.position_at(number) else panic("the game has over 100 positions")
+    expect numbers.number_of(position) == number
+    var values: List<Int> = [position.turn]
+    for group in 0..position.group_count {
+      values.extend(position.squares(group) + [-1, position.reserve(group)])
+    }
+
+    for value in values { hash = (hash ^ u64.wrap(value)) *% 0x100_0000_01b3 }
+  }
+
+  hash
+}
+
+// The first two sets are the same size, and every set crosses the others and a word's edge.
+fn crossing_sets(board_size: Size) -> Description {
+  thirds = List<Size>.filled_by(board_size / 3, at => at * 3)
+  Description {
+    board_size,
+    groups: [
+      Group { pieces: :up_to(2), squares: :between(3, board_size - 1) },
+      one_on(:between(0, board_size - 4)),
+      Group { pieces: :between(1, 2), squares: :only(thirds), reserve: :up_to(1) },
+    ],
+    pools: [Pool { groups: [0, 2], pieces: :between(2, 3) }],
+    players: 3,
+  }
+}
+
+// Each group's squares overlap the next one's, and many sets are the same size.
+fn many_groups() -> Description {
+  groups = List.filled_by(24, at => one_on(:between(at * 2, at * 2 + 2 + at % 3)))
+  Description { board_size: 52, groups }
+}
+
+fn large_reserves() -> Description {
+  hoard = Group { pieces: :between(10, 40), reserve: :between(8, 38) }
+  Description { board_size: 5, groups: [hoard, Group { ..hoard, squares: :bits(0b10110) }] }
+}
+
+fn largest_total() -> Description {
+  Description { board_size: 63, groups: [Group { pieces: :between(1, 63) }], players: 1 }
+}
+
+test fingerprint {
+  games.rook_ending()    => 0xa113_35df_78f6_c0f6
+  games.checkers(8)      => 0xf6c9_6df5_d04c_689c
+  games.morris()         => 0xf951_b7ee_2e02_91d3
+  games.dobutsu()        => 0xf8b6_b20e_545e_a563
+  games.xiangqi_ending() => 0xdaec_cfe2_efeb_c6c3
+  crossing_sets(70)      => 0xb5f4_66e1_9346_613d
+  crossing_sets(129)     => 0x0d7b_7ea0_5bf9_c3b7
+  crossing_sets(361)     => 0x4523_2197_85d3_f3a0
+  crossing_sets(1100)    => 0x036a_d584_1dc5_45fd
+  many_groups()          => 0xcf4c_36a9_b2d3_d1d9
+  large_reserves()       => 0x1b17_ed09_4f5a_091c
+  largest_total()        => 0xb3c6_cb70_99b6_8145
+}
