@@ -1,4 +1,5 @@
 import ../examples/games
+import ../tests/samples { Method, samples }
 
 // A slip in choosing a method gives the right answers slowly, which no other test would notice.
 test "real games get the fast methods" {
@@ -21,4 +22,19 @@ test "loading clears a reserve that was too large to be inline" {
   position.set_reserve(1, 1000)
   numbers.load(12_345, edit position)
   expect numbers.position_at(12_345) == position
+}
+
+// test/every_position.stet only covers the methods that its games get.
+test "the games that are tried in full get the methods that they were chosen for" {
+  for sample in samples() {
+    numbers = Numbering(sample.game)
+    decoder: Method = match numbers.decoder {
+      :sparse(_) => :sparse
+      :layered(_) => :layered
+      :general => :general
+    }
+
+    expect (sample.name, decoder, numbers.encoder is not none)
+      == (sample.name, sample.decoder, sample.has_encoder)
+  }
 }

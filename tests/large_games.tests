@@ -2,8 +2,10 @@
 import numbering { Count, Description, Group, Numbering, Pool, Position, Range, Squares, count }
 import random
 import ../examples/games
-import ./model { is_allowed, some_count }
+import ./model { some_count }
 import ./plain { PlainNumbering }
+import ./rules { is_allowed }
+import ./samples { samples }
 
 // Each number gives an allowed position that has that number, here and in the plain version.
 // Changing it gives a position that comes back from its own number if it's allowed, and has none if
@@ -76,6 +78,12 @@ test "real games round-trip" {
     games.xiangqi_ending(),
   )
   expect_round_trips(game, edit rng)
+}
+
+// test/every_position.stet relies on this for their totals.
+test "the games that are tried in full agree with the plain version" {
+  var rng = random.new(5)
+  for sample in samples() { expect_round_trips(sample.game, edit rng) }
 }
 
 test "totals at the edge of overflow round-trip" {

@@ -1,57 +1,6 @@
-// A plain version of the spec, which tries every arrangement of a small game, and a maker of such
-// games. It uses the package's types and none of its logic.
-import numbering { Count, Description, Group, Pool, Position, Squares }
+// Makes small games, and lists all of their arrangements.
+import numbering { Count, Description, Group, Pool, Position }
 import random
-
-pub fn admits(count: Count, n: Int) -> Bool {
-  match count {
-    :exactly(wanted) => n == wanted
-    :up_to(most) => n <= most
-    :between(least, most) => least <= n <= most
-  }
-}
-
-pub table bounds_of(count: Count) -> (Int, Int) {
-  :exactly(n)           => (n, n)
-  :up_to(most)          => (0, most)
-  :between(least, most) => (least, most)
-}
-
-pub fn squares_of(game: Description, group: Size) -> List<Int> {
-  board = List.filled_by(game.board_size, square => square)
-  board.filter(square => includes(game.groups[group].squares, square))
-}
-
-fn includes(squares: Squares, square: Int) -> Bool {
-  match squares {
-    :all => true
-    :between(first, last) => first <= square <= last
-    :only(list) => list.any(each => each == square)
-    :bits(bits) => square < 64 and ((bits >> square) & 1) == 1
-  }
-}
-
-pub fn is_allowed(game: Description, position: Position) -> Bool {
-  var occupied = List<Int>(), totals = List<Int>()
-  for index, group in game.groups {
-    squares = position.squares(index)
-    if squares.any(square => occupied.has(square) or not includes(group.squares, square)) {
-      return false
-    }
-
-    total = squares.size + position.reserve(index)
-    if not admits(group.pieces, total) or not admits(group.reserve, position.reserve(index)) {
-      return false
-    }
-
-    occupied.extend(squares)
-    totals.push(total)
-  }
-
-  position.turn < game.players and game.pools.all(pool => {
-    admits(pool.pieces, Set.of(pool.groups).keys().sum(group => totals[group]))
-  })
-}
 
 // A game whose pieces only use a few squares, and never have more than `max_reserve` in reserve.
 pub data SmallGame { game: Description, squares: List<Size> }

@@ -2,7 +2,7 @@
 // works from the description alone, and counts the positions that come first. It mustn't call any
 // of the package's logic, or one edit could change the numbers on both sides.
 import numbering { Count, Description, Position }
-import ./model { admits, bounds_of, squares_of }
+import ./rules { admits, bounds_of, squares_of }
 
 // Positions are ordered by their turn, and then step by step: first by how many pieces the step
 // has, and then by which of its free squares they're on. A step with no squares is a reserve.

@@ -1,7 +1,8 @@
 // Compares the package with the plain version, on every arrangement of generated games.
 import numbering { Description, Group, Numbering, Pool, count }
-import ./model { SmallGame, is_allowed, small_game }
+import ./model { SmallGame, small_game }
 import ./plain { PlainNumbering }
+import ./rules { is_allowed }
 
 test "the total is how many arrangements are allowed" (seed: u64) {
   small = small_game(seed)
