@@ -27,7 +27,7 @@ pub type Numbering {
   general: GeneralConverter,
   encoder: Encoder?,
   decoder: Decoder,
-}
+} where 0 <= per_turn <= total and players * per_turn <= total
 
 type Decoder = sparse(SparseDecoder) | layered(LayeredDecoder) | general
 
@@ -70,6 +70,13 @@ pub fn Numbering.empty_position(self) -> Position { @empty }
 
 // Returns a position's number, or none if the description doesn't allow it.
 pub inline fn Numbering.number_of(self, position: Position) -> Int? {
+  // Another ending's position never gets a number, and nor does a turn that no player has.
+  claim if position.board_size != @empty.board_size { result is none }
+  claim if position.group_count != @empty.group_count { result is none }
+  claim if position.turn >= @players { result is none }
+
+  claim if result is some(number) { 0 <= number < @total }
+
   if not position.has_shape_of(@empty) or position.turn >= @players { return none }
 
   within_turn = try if @encoder is some(encoder) {
@@ -80,7 +87,17 @@ pub inline fn Numbering.number_of(self, position: Position) -> Int? {
     none
   }
 
-  position.turn * @per_turn + within_turn
+  @with_turn(position.turn, within_turn)
+}
+
+// Puts a number among those of its turn. One that's too large would reach another turn's entries.
+inline fn Numbering.with_turn(self, turn: Size, within_turn: Int) -> Int {
+  require turn < @players
+
+  claim 0 <= result < @total
+
+  if not (0 <= within_turn < @per_turn) { panic("a converter's number is within its turn") }
+  turn * @per_turn + within_turn
 }
 
 // Returns the position that has this number, or none if it isn't from 0 to `total - 1`.
@@ -139,14 +156,18 @@ pub fn Numbering.each<E>(self, range: Range, visit: fn(Int, Position) fails E) f
 
   var position = @empty_position(), run = Run {}
   for number in range.start..range.end {
-    if next_subset(run.pieces, run.free) is some(pieces) {
-      position.board(run.slot) ^= run.pieces ^ pieces
-      run.pieces = pieces
-    } else {
-      run = @load_run(number, edit position)
-    }
-
+    @advance(number, edit position, edit run)
     visit(number, position)
+  }
+}
+
+// Moves a walk on to this number from the one before. A walk starts with an empty run.
+inline fn Numbering.advance(self, number: Int, edit position: Position, edit run: Run) {
+  if next_subset(run.pieces, run.free) is some(pieces) {
+    position.board(run.slot) ^= run.pieces ^ pieces
+    run.pieces = pieces
+  } else {
+    run = @load_run(number, edit position)
   }
 }
 
@@ -161,9 +182,11 @@ pub fn Numbering.fill<T: Owned>(
   require 0 <= first <= @total, values.size <= @total - first
 
   values.parallel_chunks(fill_chunk_size, (at, edit chunk) => {
-    start = first + at
-    @each(Range { start, end: start + chunk.size }, (number, position) => {
-      chunk[number - start] = value_of(number, position)
-    })
+    var position = @empty_position(), run = Run {}
+    for offset in 0..chunk.size {
+      number = first + at + offset
+      @advance(number, edit position, edit run)
+      chunk[offset] = value_of(number, position)
+    }
   })
 }

@@ -143,6 +143,7 @@ internal inline fn board_slot(group: Size, word: Size, group_count: Size) -> Int
 
 internal inline fn Position.board(self, slot: Size) -> edit u64 {
   if slot < inline_slots { return @boards[slot] }
+  if slot - inline_slots >= @spill.size { panic("a position has a slot for each group's word") }
   @spill[slot - inline_slots]
 }
 
