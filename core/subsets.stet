@@ -4,33 +4,90 @@
 // counting only free squares and starting from 0, their rank is C(p1, 1) + C(p2, 2) + …. So the
 // subsets of one size are ranked in the order of their masks.
 
+part proofs/subsets
+
 const one_per_byte: u64 = 0x0101_0101_0101_0101
 const top_of_each_byte: u64 = 0x8080_8080_8080_8080
 
-// binomials[k][n] is C(n, k). The largest, C(64, 32), is below 2^61.
-const binomials: [[Int; 65]; 65] = pascals_triangle()
+// rows[k][n] is C(n, k). The largest, C(64, 32), is below 2^61.
+type Binomials { rows: [[Int; 65]; 65] }
+  claim every k in 0..65 {
+    every n in 0..65 { @rows[k][n] == choose(n, k) }
+  }
 
-// guesses[k][b] is the place of the highest of k pieces, for the lowest rank in bucket b.
-const guesses: [[u8; bucket_count]; 65] = guess_table()
+const binomials: Binomials = pascals_triangle()
+
+// rows[k][b] is the place of the highest of k pieces, for the lowest rank in bucket b.
+type Guesses { rows: [[u8; bucket_count]; 65] }
+  claim every k in 2..65 {
+    every b in 0..bucket_count { is_guess(Int(@rows[k][b]), k, b) }
+  }
+
+const guesses: Guesses = guess_table()
 const bucket_count = 1824  // This covers every rank below 2^61.
 
 // bits_of_bytes[byte][n] is the position of the byte's nth set bit.
 const bits_of_bytes: [[u8; 8]; 256] = bits_of_bytes_table()
 
+// C(n, k), by Pascal's rule.
+pub spec fn choose(n: Int, k: Int) -> Int {
+  decreases max(n, 0)
+  claim result >= 0
+
+  if k == 0 { 1 } else if n <= 0 or k < 0 { 0 } else { choose(n - 1, k) + choose(n - 1, k - 1) }
+}
+
+// Counts a mask's squares below `end`.
+pub spec fn count_below(mask: u64, end: Int) -> Int {
+  decreases max(end, 0)
+  claim 0 <= result <= max(end, 0)
+
+  if end <= 0 { 0 } else { count_below(mask, end - 1) + Int(has_bit(mask, end - 1)) }
+}
+
+// The sum at the top of this file, for the pieces below `end`.
+pub spec fn rank_below(pieces: u64, free: u64, end: Int) -> Int {
+  decreases max(end, 0)
+  claim result >= 0
+
+  if end <= 0 { return 0 }
+  if not has_bit(pieces, end - 1) { return rank_below(pieces, free, end - 1) }
+  rank_below(pieces, free, end - 1) + choose(count_below(free, end - 1), count_below(pieces, end))
+}
+
+pub spec fn is_within(pieces: u64, free: u64) -> Bool { (pieces & ~free) == 0 }
+
 // The number of ways to put identical pieces on some of a word's squares.
-pub inline fn binomial(squares: Int, pieces: Int) -> Int { binomials[pieces][squares] }
+pub inline fn binomial(squares: Int, pieces: Int) -> Int {
+  claim result == choose(squares, pieces)
+
+  binomials.rows[pieces][squares]
+}
 
 // Returns the rank of `pieces` among the subsets of `free` that have as many bits.
 pub inline fn rank_of(pieces: u64, free: u64) -> Int {
+  claim result == rank_below(pieces, free, 64)
+
   // Whether a step has one piece or none is hard to predict, so the first takes no branch.
   var rank = place_of_lowest(pieces, free) * Int(pieces != 0)
   var left = pieces & (pieces -% 1), seen = 1
+  spec var done = min(pieces.trailing_zeros() + 1, 64)
+  proof next_piece(pieces, free, pieces, 0)
+  proof choose_one(place_of_lowest(pieces, free))
   while left != 0 {
+    invariant 0 <= done <= 64 and left == from_square(pieces, done)
+    invariant rank == rank_below(pieces, free, done)
+    invariant left == 0 or seen == count_below(pieces, done)
+    decreases left
+
+    proof next_piece(pieces, free, left, done)
+    spec done = left.trailing_zeros() + 1
     seen += 1
     rank += binomial(place_of_lowest(left, free), seen)
     left &= left - 1
   }
 
+  proof next_piece(pieces, free, left, done)
   rank
 }
 
@@ -42,18 +99,69 @@ inline fn place_of_lowest(pieces: u64, free: u64) -> Int {
 // Returns the subset of `free` that has `size` bits and this rank. The rank has to be below
 // `binomial(free.count_ones(), size)`.
 pub inline fn with_rank(rank: Int, size: Int, free: u64) -> u64 {
+  spec is_valid = 0 <= rank < choose(free.count_ones(), size)
+  claim if is_valid { is_within(result, free) and result.count_ones() == size }
+  claim if is_valid { rank_below(result, free, 64) == rank }
+
+  proof if is_valid { subset_is_right(rank, size, free) }
   if size == 0 { return 0 }
 
   totals = running_totals(free)
   var pieces: u64 = 0, left = rank
   for k in reverse 2..size + 1 {
-    guess = Int(guesses[k][bucket_of(left)])
-    place = guess + Int(binomial(guess + 1, k) <= left)
+    invariant if is_valid { 0 <= left < choose(free.count_ones(), k - 1) }
+    invariant if is_valid {
+      (pieces | subset_below(left, k - 1, free, 64)) == subset_below(rank, size, free, 64)
+    }
+
+    place = highest_place(left, k)
+    piece = nth_bit(free, totals, place)
+    proof if is_valid {
+      place_exists(left, k, place, free.count_ones())
+      highest_piece(left, k, free, place, piece, pieces)
+    }
+
     left -= binomial(place, k)
-    pieces |= nth_bit(free, totals, place)
+    pieces |= piece
   }
 
-  pieces | nth_bit(free, totals, left)
+  last = nth_bit(free, totals, left)
+  proof if is_valid {
+    choose_one(free.count_ones())
+    choose_one(left)
+    choose_one(left + 1)
+    highest_piece(left, 1, free, left, last, pieces)
+    prove (pieces | last) == subset_below(rank, size, free, 64)
+  }
+
+  pieces | last
+}
+
+// Returns how many free squares are below the highest of the k pieces that have this rank.
+inline fn highest_place(rank: Int, k: Int) -> Int {
+  claim if k >= 2 and 0 <= rank < choose(64, k) { is_highest_place(result, rank, k) }
+
+  bucket = bucket_of(rank)
+  guess = guesses.at(k, bucket)
+  proof if k >= 2 and 0 <= rank < choose(64, k) { guess_is_close(guess, k, bucket, rank) }
+  guess + Int(binomial(guess + 1, k) <= rank)
+}
+
+inline fn Guesses.at(self, k: Int, bucket: Int) -> Int {
+  claim if k >= 2 { is_guess(result, k, bucket) }
+
+  Int(@rows[k][bucket])
+}
+
+// Every subset has a rank below the number of such subsets, and that rank gives it back.
+pub fn every_subset_comes_back(pieces: u64, free: u64) -> Bool {
+  claim if is_within(pieces, free) { result }
+
+  rank = rank_of(pieces, free)
+  proof rank_is_unique(pieces, free)
+  found = with_rank(rank, pieces.count_ones(), free)
+  proof rank_is_unique(found, free)
+  0 <= rank < binomial(free.count_ones(), pieces.count_ones()) and found == pieces
 }
 
 // The pieces that change fastest as the numbers go up, and the squares that they range over. Until
@@ -80,6 +188,8 @@ inline fn lowest_bit(mask: u64) -> u64 { mask & (0 -% mask) }
 // Ranks share a bucket if their six leading bits agree, so they differ by less than 1 part in 32.
 // For k >= 2, C(n + 1, k) exceeds C(n, k) by more than that, so a guess is at most one too low.
 inline fn bucket_of(rank: Int) -> Int {
+  claim if 0 <= result < bucket_count { is_in_bucket(rank, result) }
+
   dropped = (u64(rank) >> 6).bit_width()
   dropped * 32 + (rank >> dropped)
 }
@@ -99,33 +209,91 @@ inline fn running_totals(mask: u64) -> u64 {
 // Returns just the nth set bit of a mask, given its running totals. One subtraction compares n with
 // all eight totals, which finds the bit's byte with no branch.
 inline fn nth_bit(mask: u64, totals: u64, n: Int) -> u64 {
-  passed = (((u64(n) *% one_per_byte) | top_of_each_byte) -% totals) & top_of_each_byte
-  shift = passed.count_ones() * 8
+  spec exists = totals == running_totals(mask) and 0 <= n < mask.count_ones()
+  claim if exists { is_nth_bit(result, mask, n) }
+
+  shift = bytes_passed(totals, n) * 8
   below = u8.wrap((totals <<% 8) >> shift)
-  u64(1) << (shift + bits_of_bytes[u8.wrap(mask >> shift)][n - below])
+  bit = bit_of_byte(u8.wrap(mask >> shift), n - below)
+  proof if exists {
+    totals_rise(mask)
+    finds_the_byte(totals, n)
+    totals_count_bytes(mask, bytes_passed(totals, n))
+    bit_in_a_byte(mask, bytes_passed(totals, n), bit, n)
+  }
+
+  u64(1) << (shift + bit)
 }
 
-fn pascals_triangle() -> [[Int; 65]; 65] {
+// Counts the running totals that are at most n.
+inline fn bytes_passed(totals: u64, n: Int) -> Int { passed_flags(totals, n).count_ones() }
+
+inline fn passed_flags(totals: u64, n: Int) -> u64 {
+  (((u64(n) *% one_per_byte) | top_of_each_byte) -% totals) & top_of_each_byte
+}
+
+inline fn bit_of_byte(byte: u8, n: Int) -> Int {
+  claim if n < byte.count_ones() { is_nth_of_byte(result, byte, n) } by { cases n }
+
+  bits_of_bytes[byte][n]
+}
+
+fn pascals_triangle() -> Binomials {
   var rows = [[0; 65]; 65]
   rows[0] = [1; 65]
-  for k in 1..=64 {
-    for n in 1..=64 { rows[k][n] = rows[k][n - 1] + rows[k - 1][n - 1] }
+  for k in 1..65 {
+    invariant every j in 0..k {
+      every n in 0..65 { rows[j][n] == choose(n, j) }
+    }
+
+    var row = [0; 65]
+    for n in 1..65 {
+      invariant every m in 0..n { row[m] == choose(m, k) }
+
+      row[n] = row[n - 1] + rows[k - 1][n - 1]
+    }
+
+    rows[k] = row
   }
 
-  rows
+  Binomials { rows }
 }
 
-fn guess_table() -> [[u8; bucket_count]; 65] {
+fn guess_table() -> Guesses {
   var rows = [[u8(0); bucket_count]; 65]
-  for k in 2..=64 {
-    var place = 0
-    for bucket in 0..bucket_count {
-      while place < 63 and binomial(place + 1, k) <= lowest_in_bucket(bucket) { place += 1 }
-      rows[k][bucket] = u8(place)
+  for k in 2..65 {
+    invariant every j in 2..k {
+      every b in 0..bucket_count { is_guess(Int(rows[j][b]), j, b) }
     }
+
+    rows[k] = guess_row(k)
   }
 
-  rows
+  Guesses { rows }
+}
+
+fn guess_row(k: Int) -> [u8; bucket_count] {
+  require 2 <= k <= 64
+
+  claim every b in 0..bucket_count { is_guess(Int(result[b]), k, b) }
+
+  var row = [u8(0); bucket_count], place = 0
+  for bucket in 0..bucket_count {
+    invariant every b in 0..bucket { is_guess(Int(row[b]), k, b) }
+    invariant 0 <= place <= 63 and choose(place, k) <= lowest_in_bucket(bucket)
+
+    while place < 63 and binomial(place + 1, k) <= lowest_in_bucket(bucket) {
+      invariant 0 <= place <= 63 and choose(place, k) <= lowest_in_bucket(bucket)
+
+      place += 1
+    }
+
+    proof buckets_rise(bucket)
+    prove is_guess(place, k, bucket)
+    row[bucket] = u8(place)
+  }
+
+  row
 }
 
 fn bits_of_bytes_table() -> [[u8; 8]; 256] {
