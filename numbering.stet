@@ -4,8 +4,9 @@
 pub module
 
 import ./core/converting
-import ./core/counting { default_max_effort, survey }
+import ./core/counting { default_max_effort, exact_total, survey }
 import ./core/description
+import ./core/plan { Plan }
 import ./core/position as positions
 import ./core/ranges
 
@@ -21,5 +22,8 @@ pub type Range = ranges.Range
 
 // Returns how many positions a description allows, without building its tables.
 pub fn count(game: Description, max_effort: Size = default_max_effort) -> Int fails Refusal {
+  claim if succeeds { result == exact_total(Plan(game), game.players) }
+  claim if fails :overflow { exact_total(Plan(game), game.players) > Int.max_value() }
+
   survey(game, max_effort).1
 }

@@ -1,13 +1,14 @@
 // Converts positions to numbers and back, each way by the fastest method that suits the game. They
 // all give the same numbers.
 
-import ./counting { default_max_effort, survey }
+import ./counting { default_max_effort, exact_total, survey }
 import ./description { Description, Refusal }
 import ./divisor { Divisor }
 import ./encoder { Encoder, encoder_for }
 import ./general { GeneralConverter }
 import ./graph { Layer, layers_of }
 import ./layered { LayeredDecoder, layered_decoder_for }
+import ./plan { Plan }
 import ./position { Position }
 import ./ranges { Range }
 import ./sparse { SparseDecoder, sparse_decoder_for }
@@ -34,6 +35,16 @@ type Decoder = sparse(SparseDecoder) | layered(LayeredDecoder) | general
 // Counts a description's positions, and builds the tables that convert them.
 pub fn Numbering.new(game: Description, max_effort: Size = default_max_effort) -> Numbering
     fails Refusal {
+  claim if succeeds { result.total == exact_total(Plan(game), game.players) }
+  claim if fails :overflow { exact_total(Plan(game), game.players) > Int.max_value() }
+
+  // These are what `number_of` holds a position to.
+  claim if succeeds {
+    result.players == game.players and result.empty.board_size == game.board_size
+  }
+
+  claim if succeeds { result.empty.group_count == game.groups.size }
+
   // No table is built for a description that's refused.
   claim before Tables.new { survey returned _ }
   claim if fails { Tables.new never called }

@@ -7,7 +7,7 @@
 // Regions merge as groups are finished, which keeps the number of states small.
 
 import ./description { Count, Description, Group }
-import ./subsets { binomial }
+import ./subsets { binomial, choose }
 
 // `start` is none if the description rules out every position before any step is taken.
 pub data Plan { start: State?, steps: List<Step> }
@@ -145,6 +145,8 @@ pub fn Step.choices(self, state: State) -> (Int, Int) {
 
 // In how many ways this step can place that many pieces.
 pub fn Step.ways(self, state: State, pieces: Size) -> Int {
+  claim result == if @region is some(region) { choose(region.room(state), pieces) } else { 1 }
+
   if @region is some(region) { binomial(region.room(state), pieces) } else { 1 }
 }
 
