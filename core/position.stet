@@ -1,5 +1,7 @@
 // A position, which holds each group's squares as a set of bits.
 
+part proofs/position
+
 import ./description { Description }
 
 // A position holds this many words of squares, and this many reserves, without allocating.
@@ -41,6 +43,8 @@ pub fn Position.new(game: Description) -> Position {
 pub inline fn Position.bits(self, group: Int, word: Int = 0) -> u64 {
   require 0 <= group < @group_count, 0 <= word < @word_count
 
+  claim never panics
+
   @board(board_slot(group, word, @group_count))
 }
 
@@ -77,6 +81,12 @@ pub inline fn Position.place(edit self, group: Int, square: Int) {
   require 0 <= group < @group_count, 0 <= square < @board_size
   require not @has(group, square)
 
+  claim never panics
+  claim @is_flip_of(old self, @spot(group, square))
+  claim @differs_at_most_at(old self, group, square) and @has(group, square)
+
+  proof slots_are_distinct(group, square / 64, @group_count)
+  proof one_bit_changes(@bits(group, square / 64), square)
   @board(board_slot(group, square / 64, @group_count)) |= bit_for(square)
 }
 
@@ -84,11 +94,32 @@ pub inline fn Position.remove(edit self, group: Int, square: Int) {
   require 0 <= group < @group_count, 0 <= square < @board_size
   require @has(group, square)
 
+  claim never panics
+  claim @is_flip_of(old self, @spot(group, square))
+  claim @differs_at_most_at(old self, group, square) and not @has(group, square)
+
+  proof slots_are_distinct(group, square / 64, @group_count)
+  proof one_bit_changes(@bits(group, square / 64), square)
   @board(board_slot(group, square / 64, @group_count)) ^= bit_for(square)
+}
+
+// Whether two positions agree on all but one square of one group.
+pub spec fn Position.differs_at_most_at(self, other: Position, group: Int, square: Int) -> Bool {
+  @board_size == other.board_size
+    and @group_count == other.group_count
+    and @turn == other.turn
+    and every owner in 0..@group_count {
+      every at in 0..@board_size {
+        (owner == group and at == square) or @has(owner, at) == other.has(owner, at)
+      }
+    }
 }
 
 // Moves one piece. It doesn't capture, so remove any other piece that's on `to`.
 pub inline fn Position.move(edit self, group: Int, from: Int, to: Int) {
+  claim @is_move_of(old self, @spot(group, from), @spot(group, to))
+  claim @has(group, to) and (from == to or not @has(group, from))
+
   @remove(group, from)
   @place(group, to)
 }

@@ -1,0 +1,127 @@
+// How placing, removing and moving a piece change what a position stores.
+
+part of position
+
+// Where one square of one group is stored.
+internal spec data Spot { slot: Int, bit: u64 }
+
+internal spec fn Position.spot(self, group: Size, square: Size) -> Spot {
+  Spot { slot: square / 64 * @group_count + group, bit: bit_for(square) }
+}
+
+// Whether two positions are stored alike, but for one bit.
+internal spec fn Position.is_flip_of(self, other: Position, spot: Spot) -> Bool {
+  opaque
+
+  @has_frame_of(other)
+    and every at in 0..@stored_count() { @stored(at) == flipped(other.stored(at), at, spot) }
+}
+
+// Whether two positions agree on all but the contents of `boards` and `spill`.
+spec fn Position.has_frame_of(self, other: Position) -> Bool {
+  @board_size == other.board_size
+    and @group_count == other.group_count
+    and @word_count == other.word_count
+    and @turn == other.turn
+    and @reserves == other.reserves
+    and @spill.size == other.spill.size
+}
+
+spec fn Position.stored_count(self) -> Int { inline_slots + @spill.size }
+
+spec fn Position.stored(self, at: Int) -> u64 {
+  if 0 <= at < inline_slots { @boards[at] } else { @spill.get(at - inline_slots) else 0 }
+}
+
+spec fn flipped(word: u64, slot: Int, spot: Spot) -> u64 { word ^ spot.bit_in(slot) }
+
+spec fn Spot.bit_in(self, slot: Int) -> u64 {
+  if slot == @slot { @bit } else { 0 }
+}
+
+internal spec fn Position.is_move_of(self, other: Position, from: Spot, to: Spot) -> Bool {
+  opaque
+
+  @has_frame_of(other)
+    and every at in 0..@stored_count() { @stored(at) == moved(other.stored(at), at, from, to) }
+}
+
+spec fn moved(word: u64, slot: Int, from: Spot, to: Spot) -> u64 {
+  flipped(flipped(word, slot, from), slot, to)
+}
+
+proof fn same_words_are_equal(a: Position, b: Position) {
+  require a.has_frame_of(b), every at in 0..a.stored_count() { a.stored(at) == b.stored(at) }
+  claim a == b
+
+  prove every at in 0..inline_slots { a.boards[at] == b.boards[at] } by {
+    prove a.stored(at) == b.stored(at)
+  }
+
+  prove every at in 0..a.spill.size { a.spill[at] == b.spill[at] } by {
+    prove a.stored(at + inline_slots) == b.stored(at + inline_slots)
+  }
+}
+
+internal proof fn two_flips_cancel(start: Position, middle: Position, end: Position, spot: Spot) {
+  require middle.is_flip_of(start, spot), end.is_flip_of(middle, spot)
+  claim end == start
+
+  prove every word: u64 {
+    every bit: u64 { (word ^ bit ^ bit) == word }
+  }
+
+  same_words_are_equal(end, start)
+}
+
+proof fn word_comes_back(word: u64, slot: Int, a: Spot, b: Spot, spare: Spot) {
+  claim moved(moved(moved(word, slot, a, spare), slot, b, a), slot, spare, b) == word
+
+  bits_cancel(word, a.bit_in(slot), b.bit_in(slot), spare.bit_in(slot))
+}
+
+proof fn bits_cancel(word: u64, a: u64, b: u64, spare: u64) {
+  claim (word ^ a ^ spare ^ b ^ a ^ spare ^ b) == word by bits
+}
+
+internal proof fn three_moves_cancel(
+  start: Position,
+  first: Position,
+  second: Position,
+  end: Position,
+  a: Spot,
+  b: Spot,
+  spare: Spot,
+) {
+  require first.is_move_of(start, a, spare),
+    second.is_move_of(first, b, a),
+    end.is_move_of(second, spare, b)
+  claim end == start
+
+  prove every at in 0..end.stored_count() { end.stored(at) == start.stored(at) } by {
+    word_comes_back(start.stored(at), at, a, b, spare)
+  }
+
+  same_words_are_equal(end, start)
+}
+
+proof fn slots_are_distinct(group: Int, word: Int, group_count: Int) {
+  require 0 <= group < group_count
+
+  claim every other in 0..group_count {
+    every at: Size {
+      if at * group_count + other == word * group_count + group { other == group and at == word }
+    }
+  }
+}
+
+proof fn one_bit_changes(bits: u64, square: Size) {
+  claim ((bits | bit_for(square)) & bit_for(square)) != 0
+  claim if (bits & bit_for(square)) == 0 { (bits | bit_for(square)) == (bits ^ bit_for(square)) }
+  claim every other: Size {
+    if other % 64 != square % 64 {
+      ((bits | bit_for(square)) & bit_for(other)) == (bits & bit_for(other))
+        and ((bits ^ bit_for(square)) & bit_for(other)) == (bits & bit_for(other))
+    }
+  }
+}
