@@ -87,14 +87,22 @@ Those speeds are for compact games: up to 16 groups on 64 squares or 8 groups on
 Other games get the same numbers by a general method, at a few million a second or less. A conversion then takes longer for each group, each 64 squares, and each way that sets cross without one holding the other. Six or eight groups on squares chosen at random, or seven pieces on a Go board, convert at around a million a second or under.
 
 ## What's proved, and what's tested
-These are proved:
-- Placing two identical pieces in either order gives the same position, so swapping them can't change its number.
-- `Numbering` builds tables only after the count has succeeded, and none for a description that it refuses. That the count refuses the right descriptions is only tested.
-- The ranges from `split` lie end to end, cover the whole range, and differ in size by at most one.
+A description is first turned into a *plan*: a list of steps, each of which puts some of a group's pieces in one region or in reserve. The proofs start from the plan. **That its steps allow exactly the description's positions is only tested.** Each proof is about calls that return, so it doesn't rule out a panic.
 
-The rest is only tested:
-- Totals, and that exactly the allowed positions are numbered, without gaps and both ways. Generated small games are compared, on every arrangement, with a plain version of the rules. Large games are sampled, up to a total of 2^63 - 1.
-- That every method gives the same numbers. They're compared with a plain count of the positions that come first, on real and generated games.
+These are proved:
+- **Totals.** A total is exactly the number of ways to take the plan's steps, for all players. `:overflow` is only given if that's above 2^63 - 1. When a description is refused for another reason is only tested.
+- **Refusals.** `Numbering` builds tables only after the count has succeeded, and none for a description that it refuses.
+- **The arithmetic under the conversions.** The table of binomials and the division by a reciprocal are exact. `rank_of` numbers the ways to put identical pieces on a word's free squares without gaps, by a fixed formula, and `with_rank` is its inverse.
+- **Other games' positions.** A position with another board size or number of groups, or with a turn that no player has, gets no number.
+- **Swapping.** Two identical pieces give the same number whether they're placed in either order, trade squares by `move`, or are removed and put back the other way round. `place` and `remove` change no square but the one that they name.
+- **Dividing the work.** The ranges from `split` lie end to end, cover the whole range, and differ in size by at most one. `each` visits every number of its range once, in order, and `fill` works out every item from its own number. Those two are proved for callbacks that record the number. That the right position comes with it is only tested.
+
+This is checked on every call: `number_of` panics if it would return a number outside its turn's share of the total.
+
+The rest is only tested, and that includes the round trip as a whole:
+- **That exactly the allowed positions are numbered, without gaps and both ways.** Generated small games are compared, on every arrangement, with a plain version of the rules. Eighteen games that reach each method's larger cases are tried on all of their 4 million positions, and on a changed copy of each. Larger games are sampled, up to a total of 2^63 - 1.
+- **That every method gives the same numbers and totals.** They're compared, on real and generated games, with a plain version that has its own plan and its own arithmetic.
+- **That the numbers never change.** Twelve games have their totals and 101 numbers each pinned, on boards of up to 1,100 squares.
 - The totals for checkers and dobutsu shogi, and the demo's solution, match the known ones.
 - `each` and `fill` give each number its own position, also on real threads.
-- A few numbers of real games are pinned, to catch a change that would spoil saved tables.
+- The example above runs in a new project, whose check warns of nothing inside the package. The package still has guards on its tables' indexes and sums, which `stet add` counts.
