@@ -23,7 +23,7 @@ pub spec fn exact_total(plan: Plan, players: Int) -> Int {
 }
 
 // In how many ways all of these steps can be taken.
-spec fn endings(steps: [Step], state: State) -> Int {
+pub spec fn endings(steps: [Step], state: State) -> Int {
   opaque
 
   decreases (steps.size, 1, 0)
@@ -35,7 +35,7 @@ spec fn endings(steps: [Step], state: State) -> Int {
 }
 
 // The same, if the first step places from `least` pieces up to, but not including, `end`.
-spec fn endings_placing(steps: [Step], state: State, least: Int, end: Int) -> Int {
+pub spec fn endings_placing(steps: [Step], state: State, least: Int, end: Int) -> Int {
   decreases (steps.size, 0, max(end - least, 0))
   claim result >= 0
 
@@ -47,9 +47,9 @@ spec fn endings_placing(steps: [Step], state: State, least: Int, end: Int) -> In
 }
 
 // To a proof, these two are none where the step would panic, and then so would the count.
-fn known_choices(step: Step, state: State) -> (Int, Int)? { step.choices(state) }
+pub fn known_choices(step: Step, state: State) -> (Int, Int)? { step.choices(state) }
 
-fn known_outcome(step: Step, state: State, pieces: Size) -> (Int, State)? {
+pub fn known_outcome(step: Step, state: State, pieces: Size) -> (Int, State)? {
   (step.ways(state, pieces), step.after(state, pieces))
 }
 

@@ -6,6 +6,9 @@
 //
 //     edge.offset + (the subset's rank) * edge.weight
 
+part proofs/tables
+
+import ./counting { endings, endings_placing, known_choices, known_outcome }
 import ./divisor { Divisor }
 import ./plan { Plan, State, Step }
 
@@ -24,20 +27,84 @@ pub data Edge {
 const end = Node { first_edge: 0, edge_count: 0, least: 0 }
 
 // A node, and in how many ways a position can be finished from it.
-data Future { node: Node, endings: Int }
+data Future { node: Node, endings: Int } where endings >= 0
+
+// Whether a node, and all that it leads to, has the right edges for taking these steps from a
+// state.
+pub spec fn describes(edges: [Edge], node: Node, steps: [Step], state: State) -> Bool {
+  opaque
+
+  decreases (steps.size, 1)
+
+  if steps.is_empty() { return true }
+  (least, most) = known_choices(steps[0], state) else return false
+  (node.edge_count == 0 or (least <= node.least and node.least + node.edge_count <= most + 1))
+    and every count in least..most + 1 { describes_count(edges, node, steps, state, least, count) }
+}
+
+// A count has an edge unless it's a dead end. Its offset is how many positions have a lower count.
+pub spec fn describes_count(
+  edges: [Edge],
+  node: Node,
+  steps: [Step],
+  state: State,
+  least: Int,
+  count: Int,
+) -> Bool {
+  opaque
+
+  decreases (steps.size, 0)
+
+  if steps.is_empty() or not (0 <= count <= 1 << 56) { return false }
+  (_, next) = known_outcome(steps[0], state, count) else return false
+  if not (0 <= count - node.least < node.edge_count) { return endings(steps[1..], next) == 0 }
+  edge = edges.get(node.first_edge + count - node.least) else return false
+  edge.offset == endings_placing(steps, state, least, count)
+    and edge.weight.value == max(endings(steps[1..], next), 1)
+    and describes(edges, edge.next, steps[1..], next)
+}
 
 // The plan's total has to fit in an Int. No count here exceeds it, since each state can be reached.
 pub fn Tables.new(plan: Plan) -> Tables {
+  claim if plan.start is some(state) { describes(result.edges, result.root, plan.steps, state) }
+
   start = plan.start else return Tables { root: end, edges: [] }
 
   var states: List<State> = [start], layers = List<List<Fork>>()
-  for step in plan.steps { layers.push(take_step(step, edit states)) }
+  spec var history: List<List<State>> = [states]
+  for at, step in plan.steps {
+    invariant layers.size == at and history.size == at + 1
+    invariant history[0] == [start] and history[at] == states
+    invariant every i in 0..at {
+      is_layer(plan.steps[i], history[i], layers[i], history[i + 1])
+    }
 
-  var edges = List<Edge>(), futures = states.map(_ => Future { node: end, endings: 1 })
-  for forks in reverse layers {
-    futures = forks.map(fork => add_node(edit edges, fork, futures))
+    layers.push(take_step(step, edit states))
+    spec history = history + [states]
   }
 
+  var edges = List<Edge>(), futures = states.map(_ => Future { node: end, endings: 1 })
+  proof last_futures(edges, futures, plan.steps[layers.size..], states)
+  for at, forks in reverse layers {
+    invariant are_futures(edges, futures, plan.steps[at..], history[at])
+
+    spec later_edges = edges
+    spec later = futures
+    futures = add_nodes(edit edges, forks, futures)
+    prove plan.steps[at..][1..] == plan.steps[at + 1..]
+    proof layer_is_described(
+      later_edges,
+      edges,
+      later,
+      futures,
+      forks,
+      plan.steps[at..],
+      history[at],
+      history[at + 1],
+    )
+  }
+
+  prove are_futures(edges, futures, plan.steps, history[0])
   Tables { root: futures[0].node, edges }
 }
 
@@ -47,14 +114,17 @@ data Choice { pieces: Size, ways: Int, next: Size }
 
 // Returns each state's fork, and replaces the states with those that they lead to.
 fn take_step(step: Step, edit states: List<State>) -> List<Fork> {
+  claim is_layer(step, old states, result, states)
+
   var indexes = Map<State, Size>(), forks = List<Fork>()
-  for state in states {
-    (least, most) = step.choices(state)
-    var fork = List<Choice>()
-    for pieces in least..=most {
-      unused_index = indexes.size
-      next = indexes.get_or_insert(step.after(state, pieces), unused_index)
-      fork.push(Choice { pieces, ways: step.ways(state, pieces), next })
+  for at, state in states {
+    invariant are_indexes(indexes) and forks.size == at
+    invariant every i in 0..at { is_fork(step, states[i], forks[i], indexes.keys()) }
+
+    spec known = indexes.keys()
+    fork = fork_from(step, state, edit indexes)
+    prove every i in 0..at { is_fork(step, states[i], forks[i], indexes.keys()) } by {
+      fork_outlasts_new_states(step, states[i], forks[i], known, indexes.keys())
     }
 
     forks.push(fork)
@@ -64,24 +134,87 @@ fn take_step(step: Step, edit states: List<State>) -> List<Fork> {
   forks
 }
 
+fn fork_from(step: Step, state: State, edit indexes: Map<State, Size>) -> Fork {
+  proved require are_indexes(indexes)
+  claim are_indexes(indexes) and extends(indexes.keys(), (old indexes).keys())
+  claim is_fork(step, state, result, indexes.keys())
+
+  (least, most) = step.choices(state)
+  var fork = List<Choice>()
+  for pieces in least..most + 1 {
+    invariant are_indexes(indexes) and extends(indexes.keys(), (old indexes).keys())
+    invariant fork.size == pieces - least
+    invariant every i in 0..fork.size {
+      fork[i].pieces == least + i and is_choice(step, state, fork[i], indexes.keys())
+    }
+
+    next = index_of(edit indexes, step.after(state, pieces))
+    fork.push(Choice { pieces, ways: step.ways(state, pieces), next })
+  }
+
+  fork
+}
+
+// A state that's new gets the next index.
+fn index_of(edit indexes: Map<State, Size>, take state: State) -> Size {
+  proved require are_indexes(indexes)
+  claim are_indexes(indexes) and extends(indexes.keys(), (old indexes).keys())
+  claim result < indexes.keys().size and indexes.keys()[result] == old state
+
+  unused_index = indexes.size
+  indexes.get_or_insert(state, unused_index)
+}
+
+fn add_nodes(edit edges: List<Edge>, forks: [Fork], later: [Future]) -> List<Future> {
+  claim extends(edges, old edges) and result.size == forks.size
+  claim every i in 0..forks.size { is_node_for(edges, result[i], forks[i], later) }
+
+  var futures = List<Future>()
+  for at, fork in forks {
+    invariant extends(edges, old edges) and futures.size == at
+    invariant every i in 0..at { is_node_for(edges, futures[i], forks[i], later) }
+
+    spec known = edges
+    future = add_node(edit edges, fork, later)
+    prove every i in 0..at { is_node_for(edges, futures[i], forks[i], later) } by {
+      node_outlasts_new_edges(known, edges, futures[i], forks[i], later)
+    }
+
+    futures.push(future)
+  }
+
+  futures
+}
+
 // A node's first and last edges always lead somewhere. One between them may not, as when pools only
 // allow an even count. That one has the same offset as the edge after it, so no number selects it.
 fn add_node(edit edges: List<Edge>, fork: Fork, futures: [Future]) -> Future {
-  first = fork.find_where(choice => futures[choice.next].endings > 0)
-    else return Future { node: end, endings: 0 }
+  claim extends(edges, old edges) and is_node_for(edges, result, fork, futures)
+
+  found = fork.find_where(choice => futures[choice.next].endings > 0)
+  prove every i in 0..(found else fork.size) { future_of(fork, futures, i).endings == 0 }
+  proof dead_ends_add_nothing(fork, futures, 0, found else fork.size)
+  first = found else return Future { node: end, endings: 0 }
 
   last = fork.find_last_where(choice => futures[choice.next].endings > 0)
     else panic("the first search found one")
 
   node = Node { first_edge: edges.size, edge_count: last - first + 1, least: fork[first].pieces }
-  var endings = 0
-  for choice in fork[first..last + 1] {
-    future = futures[choice.next]
-    edges.push(Edge { offset: endings, weight: Divisor(max(future.endings, 1)), next: future.node })
-    endings += choice.ways * future.endings
+  var offset = 0
+  for at in first..last + 1 {
+    invariant extends(edges, old edges) and edges.size == node.first_edge + at - first
+    invariant offset == offset_of(fork, futures, at)
+    invariant every i in first..at {
+      is_edge_for(edges[node.first_edge + i - first], fork, futures, i)
+    }
+
+    future = futures[fork[at].next]
+    edges.push(Edge { offset, weight: Divisor(max(future.endings, 1)), next: future.node })
+    offset += fork[at].ways * future.endings
   }
 
-  Future { node, endings }
+  proof dead_ends_add_nothing(fork, futures, last + 1, fork.size)
+  Future { node, endings: offset }
 }
 
 // A few edges are quicker to scan than to bisect, since no comparison waits for another.
