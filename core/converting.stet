@@ -44,6 +44,7 @@ pub fn Numbering.new(game: Description, max_effort: Size = default_max_effort) -
   }
 
   claim if succeeds { result.empty.group_count == game.groups.size }
+  claim if succeeds { result.general.is_for(Plan(game), game.groups.size) }
 
   // No table is built for a description that's refused.
   claim before Tables.new { survey returned _ }
@@ -65,7 +66,7 @@ pub fn Numbering.new(game: Description, max_effort: Size = default_max_effort) -
     turn_weight: Divisor(max(per_turn, 1)),  // With no positions, nothing is ever divided.
     encoder: if layers is some(found) { encoder_for(found, empty) } else { none },
     decoder: if layers is some(found) { decoder_for(found, game.board_size) } else { :general },
-    general: GeneralConverter(plan.steps, tables, empty),
+    general: GeneralConverter(plan, tables, empty),
     empty,
   }
 }

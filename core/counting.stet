@@ -41,10 +41,12 @@ pub spec fn endings_placing(steps: [Step], state: State, least: Int, end: Int) -
 
   if steps.is_empty() or end <= least { return 0 }
   fewer = endings_placing(steps, state, least, end - 1)
-  if not (0 <= end - 1 <= 1 << 56) { return fewer }
+  if not is_size(end - 1) { return fewer }
   (ways, next) = known_outcome(steps[0], state, end - 1) else return fewer
   fewer + max(ways, 0) * endings(steps[1..], next)
 }
+
+pub spec fn is_size(count: Int) -> Bool { 0 <= count <= 1 << 56 }
 
 // To a proof, these two are none where the step would panic, and then so would the count.
 pub fn known_choices(step: Step, state: State) -> (Int, Int)? { step.choices(state) }

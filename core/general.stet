@@ -1,10 +1,13 @@
 // Converts any game's positions to numbers and back, straight from its Tables, which have the
 // formula. Games that aren't compact have no faster way.
 
-import ./plan { Step }
+part proofs/general
+
+import ./counting { endings, endings_placing, is_size, known_choices, known_outcome }
+import ./plan { Plan, State, Step }
 import ./position { Position, board_slot }
-import ./subsets { Run, rank_of, with_rank }
-import ./tables { Tables }
+import ./subsets { Run, choose, rank_below, rank_of, with_rank }
+import ./tables { Edge, Node, Tables, describes, describes_count }
 
 // Where a step's pieces are. A step for the reserve has no squares.
 type Spot { group: Size, slot: Size, word: Size, squares: u64 }
@@ -14,16 +17,82 @@ pub type GeneralConverter {
   tables: Tables,
   forbidden: List<(Size, u64)>,  // Each slot that has squares which no step looks at, and those.
   reserveless: List<Size>,       // The groups that have no step for their reserve.
+  group_count: ProofOnly<Size>,
+  plan: ProofOnly<Plan>,
+}
+  claim @spots.size == @plan.steps.size
+    and every at, spot in @spots { is_spot_for(spot, @plan.steps[at], @group_count) }
+  claim if @plan.start is some(start) { describes(@tables.edges, @tables.root, @plan.steps, start) }
+
+pub spec fn GeneralConverter.is_for(self, plan: Plan, group_count: Int) -> Bool {
+  @plan == plan and @group_count == group_count
 }
 
-pub fn GeneralConverter.new(
-  steps: [Step],
-  take tables: Tables,
-  empty: Position,
-) -> GeneralConverter {
+// What the steps from `at` on add to a position's number, or none if one of them doesn't allow it.
+// Each adds the positions that have fewer pieces there, or as many with a lower rank.
+spec fn number_from(steps: [Step], at: Int, state: State, position: Position) -> Int? {
+  opaque
+
+  decreases max(steps.size - at, 0)
+
+  if not (0 <= at < steps.size) { return 0 }
+  (least, most) = try known_choices(steps[at], state)
+  count = count_in(steps[at], position)
+  pieces = pieces_in(steps[at], position)
+  free = free_in(steps, at, position)
+  if not (least <= count <= most) or (pieces & ~free) != 0 { return none }
+  if not is_size(count) { return none }
+
+  (_, next) = try known_outcome(steps[at], state, count)
+  rest = try number_from(steps, at + 1, next, position)
+  endings_placing(steps[at..], state, least, count)
+    + rank_below(pieces, free, 64) * endings(steps[at + 1..], next)
+    + rest
+}
+
+spec fn pieces_in(step: Step, position: Position) -> u64 {
+  region = step.region else return 0
+  position.stored(region.word * position.group_count + step.group) & region.squares
+}
+
+spec fn count_in(step: Step, position: Position) -> Int {
+  if step.region is none {
+    position.held(step.group)
+  } else {
+    pieces_in(step, position).count_ones()
+  }
+}
+
+spec fn free_in(steps: [Step], at: Int, position: Position) -> u64 {
+  require 0 <= at < steps.size
+
+  region = steps[at].region else return 0
+  region.squares & ~taken_before(steps, at, position, region.word)
+}
+
+// The squares of one word that the steps before `at` have pieces on.
+spec fn taken_before(steps: [Step], at: Int, position: Position, word: Int) -> u64 {
+  decreases max(at, 0)
+
+  if not (0 < at <= steps.size) { return 0 }
+  earlier = taken_before(steps, at - 1, position, word)
+  is_here = steps[at - 1].region is some(region) and region.word == word
+  if is_here { earlier | pieces_in(steps[at - 1], position) } else { earlier }
+}
+
+pub fn GeneralConverter.new(plan: Plan, take tables: Tables, empty: Position) -> GeneralConverter {
+  proved require if plan.start is some(start) {
+    describes(tables.edges, tables.root, plan.steps, start)
+  }
+
+  claim result.is_for(plan, empty.group_count)
+
   var seen = List.filled(empty.group_count * empty.word_count, u64(0))
   var has_reserve = List.filled(empty.group_count, false), spots = List<Spot>()
-  for step in steps {
+  for at, step in plan.steps {
+    invariant spots.size == at
+      and every i, spot in spots { is_spot_for(spot, plan.steps[i], empty.group_count) }
+
     if step.region is some(region) {
       slot = board_slot(step.group, region.word, empty.group_count)
       spots.push(Spot { group: step.group, slot, word: region.word, squares: region.squares })
@@ -48,40 +117,106 @@ pub fn GeneralConverter.new(
     tables,
     forbidden,
     reserveless: groups.filter(group => not has_reserve[group]),
+    group_count: proof_only(empty.group_count),
+    plan: proof_only(plan),
   }
 }
 
 // Returns a position's number among those of its turn. It has to have the game's shape, and the
 // game has to have a position.
 pub simd fn GeneralConverter.number_of(self, position: Position) -> Int? {
-  if @forbidden.any(((slot, squares)) => (position.board(slot) & squares) != 0) { return none }
-  if position.has_any_reserve() and @reserveless.any(group => position.reserve(group) != 0) {
-    return none
+  claim if @plan.start is some(start) and position.group_count == @group_count {
+    if @has_stray(position) {
+      result is none
+    } else {
+      result == number_from(@plan.steps, 0, start, position)
+    }
   }
 
-  with_empty_board(position.word_count, (edit occupied) => {
-    var number = 0, node = @tables.root
-    for spot in @spots {
-      var count = 0, rank = 0
-      if spot.squares != 0 {
-        pieces = position.board(spot.slot) & spot.squares
-        if (pieces & occupied[spot.word]) != 0 { return none }
-        count = pieces.count_ones()
-        rank = rank_of(pieces, spot.squares & ~occupied[spot.word])
-        occupied[spot.word] |= pieces
-      } else {
-        count = position.reserve(spot.group)
-      }
+  if @has_stray(position) { return none }
+  with_empty_board(position.word_count, (edit occupied) => @add_steps(position, edit occupied))
+}
 
-      choice = count - node.least
-      if not (0 <= choice < node.edge_count) { return none }
-      edge = @tables.edges[node.first_edge + choice]
-      number += edge.offset + rank * edge.weight.value
-      node = edge.next
+// Whether a position has a piece where no step looks.
+inline fn GeneralConverter.has_stray(self, position: Position) -> Bool {
+  @forbidden.any(((slot, squares)) => (position.board(slot) & squares) != 0)
+    or (position.has_any_reserve() and @reserveless.any(group => position.reserve(group) != 0))
+}
+
+inline fn GeneralConverter.add_steps(self, position: Position, edit occupied: [u64]) -> Int? {
+  proved require every word in occupied { word == 0 }
+  claim if @plan.start is some(start) and position.group_count == @group_count {
+    result == number_from(@plan.steps, 0, start, position)
+  }
+
+  spec steps = @plan.steps
+  spec applies = @plan.start is not none and position.group_count == @group_count
+  spec var state = @plan.start else State { tallies: [], occupied: [] }
+  spec whole = number_from(steps, 0, state, position)
+
+  var number = 0, node = @tables.root
+  for at, spot in @spots {
+    invariant if applies { describes(@tables.edges, node, steps[at..], state) }
+    invariant if applies {
+      whole == plus(number, number_from(steps, at, state, position))
     }
 
-    some(number)
-  })
+    invariant if applies {
+      every word, squares in occupied { squares == taken_before(steps, at, position, word) }
+    }
+
+    prove is_spot_for(spot, steps[at], @group_count)
+    proof if applies {
+      edge_takes_the_step(@tables.edges, node, steps, at, state, position)
+    }
+
+    (count, rank) = try spot.read(position, edit occupied, proof_only(Place { steps, at, applies }))
+    choice = count - node.least
+    if not (0 <= choice < node.edge_count) { return none }
+    edge = @tables.edges[node.first_edge + choice]
+    number += edge.offset + rank * edge.weight.value
+    node = edge.next
+    spec state = state_after(steps[at], state, position)
+  }
+
+  number
+}
+
+// Returns how many pieces a step has and their rank, or none if one is on an occupied square.
+inline fn Spot.read(
+  self,
+  position: Position,
+  edit occupied: [u64],
+  place: ProofOnly<Place>,
+) -> (Int, Int)? {
+  spec steps = place.steps
+  spec at = place.at
+  proved require 0 <= at < steps.size
+  proved require if place.applies { is_spot_for(self, steps[at], position.group_count) }
+  proved require if place.applies {
+    every word, squares in occupied { squares == taken_before(steps, at, position, word) }
+  }
+
+  claim if place.applies {
+    (result is none) == ((pieces_in(steps[at], position) & ~free_in(steps, at, position)) != 0)
+  }
+
+  claim if place.applies and result is some((count, rank)) {
+    count == count_in(steps[at], position)
+      and rank == rank_below(pieces_in(steps[at], position), free_in(steps, at, position), 64)
+      and every word, squares in occupied { squares == taken_before(steps, at + 1, position, word) }
+  }
+
+  proof no_pieces_rank_first(free_in(steps, at, position), 64)
+  if @squares == 0 { return (position.reserve(@group), 0) }
+
+  pieces = position.board(@slot) & @squares
+  prove if place.applies { pieces == pieces_in(steps[at], position) }
+  free = @squares & ~occupied[@word]
+  proof collisions_agree(position.stored(@slot), @squares, occupied[@word])
+  if (pieces & occupied[@word]) != 0 { return none }
+  occupied[@word] |= pieces
+  (pieces.count_ones(), rank_of(pieces, free))
 }
 
 // Overwrites the pieces of a position that has the game's shape, and returns the run that it's in.

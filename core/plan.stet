@@ -25,7 +25,7 @@ pub data Region {
   squares: u64,
   id: Size,
   next_id: Size?,  // The region that has these squares for later groups, if any may use them.
-}
+} where squares != 0
 
 // The range that one of a state's tallies has to be in after a step.
 pub data Quota { tally: Size, least: Size, most: Size, is_last: Bool }
@@ -133,6 +133,8 @@ fn add_quota(edit steps: [Step], tally: Size, count: Count, is_counted: fn(Step)
 // Returns the fewest and the most pieces that this step can place. If it's stuck, the first is
 // the larger.
 pub fn Step.choices(self, state: State) -> (Int, Int) {
+  claim if @region is some(region) { result.1 <= region.room(state) }
+
   var least: Int = @least, most: Int = @most
   if @region is some(region) { most = min(most, region.room(state)) }
   for quota in @quotas {

@@ -8,7 +8,7 @@
 
 part proofs/tables
 
-import ./counting { endings, endings_placing, known_choices, known_outcome }
+import ./counting { endings, endings_placing, is_size, known_choices, known_outcome }
 import ./divisor { Divisor }
 import ./plan { Plan, State, Step }
 
@@ -55,7 +55,7 @@ pub spec fn describes_count(
 
   decreases (steps.size, 0)
 
-  if steps.is_empty() or not (0 <= count <= 1 << 56) { return false }
+  if steps.is_empty() or not is_size(count) { return false }
   (_, next) = known_outcome(steps[0], state, count) else return false
   if not (0 <= count - node.least < node.edge_count) { return endings(steps[1..], next) == 0 }
   edge = edges.get(node.first_edge + count - node.least) else return false

@@ -29,8 +29,14 @@ spec fn Position.has_frame_of(self, other: Position) -> Bool {
 
 spec fn Position.stored_count(self) -> Int { inline_slots + @spill.size }
 
-spec fn Position.stored(self, at: Int) -> u64 {
+internal spec fn Position.stored(self, at: Int) -> u64 {
   if 0 <= at < inline_slots { @boards[at] } else { @spill.get(at - inline_slots) else 0 }
+}
+
+// A group's reserve, as it's stored.
+internal spec fn Position.held(self, group: Size) -> Int {
+  spilled_at = max(@group_count * @word_count, inline_slots) + group
+  @inline_reserve(group) + Int(@stored(spilled_at))
 }
 
 spec fn flipped(word: u64, slot: Int, spot: Spot) -> u64 { word ^ spot.bit_in(slot) }
