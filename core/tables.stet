@@ -222,8 +222,25 @@ const max_scanned_edges = 8
 
 // Returns which of a node's edges holds this number, counting both from the node's first.
 pub inline fn Tables.edge_holding(self, node: Node, number: Int) -> Int {
+  spec is_valid = @offsets_rise(node) and node.edge_count > 0 and @offset_at(node, 0) <= number
+  claim if is_valid {
+    0 <= result < node.edge_count and @offset_at(node, result) <= number
+  }
+
+  claim if is_valid {
+    result + 1 == node.edge_count or number < @offset_at(node, result + 1)
+  }
+
   var base = 0, candidates = node.edge_count
   while candidates > max_scanned_edges {
+    invariant if is_valid {
+      0 <= base < base + candidates <= node.edge_count and @offset_at(node, base) <= number
+    }
+
+    invariant if is_valid {
+      base + candidates == node.edge_count or number < @offset_at(node, base + candidates)
+    }
+
     half = candidates / 2
     base += half * Int(@edges[node.first_edge + base + half].offset <= number)
     candidates -= half
@@ -231,8 +248,21 @@ pub inline fn Tables.edge_holding(self, node: Node, number: Int) -> Int {
 
   var found = base
   for at in base + 1..base + candidates {
+    invariant if is_valid { base <= found < at and @offset_at(node, found) <= number }
+    invariant if is_valid { found + 1 == at or number < @offset_at(node, found + 1) }
+
     found += Int(@edges[node.first_edge + at].offset <= number)
   }
 
   found
+}
+
+spec fn Tables.offset_at(self, node: Node, choice: Int) -> Int {
+  @edges.get(node.first_edge + choice)?.offset else 0
+}
+
+spec fn Tables.offsets_rise(self, node: Node) -> Bool {
+  every high in 0..node.edge_count {
+    every low in 0..high { @offset_at(node, low) <= @offset_at(node, high) }
+  }
 }
