@@ -92,7 +92,7 @@ A description is first turned into a *plan*: a list of steps, each of which puts
 These are proved:
 - **Totals.** A total is exactly the number of ways to take the plan's steps, for all players. `:overflow` is only given if that's above 2^63 - 1. When a description is refused for another reason is only tested.
 - **Refusals.** `Numbering` builds tables only after the count has succeeded, and none for a description that it refuses.
-- **The arithmetic under the conversions.** The table of binomials and the division by a reciprocal are exact. `rank_of` numbers the ways to put identical pieces on a word's free squares without gaps, by a fixed formula, and `with_rank` is its inverse.
+- **The arithmetic under the conversions.** The table of binomials and the division by a reciprocal are exact. `rank_of` numbers the ways to put identical pieces on a word's free squares without gaps, by a fixed formula, and `with_rank` is its inverse. The fast encoder's sum for up to four pieces is that rank plus a known surplus. Given offsets that rise, the general decoder's search finds the right edge.
 - **The tables.** Every offset and weight in the main tables is the plan's exact count, and only dead ends are left out. Building the fast methods' tables from those is only tested.
 - **The general way to a number,** which games that aren't compact use. It refuses two pieces on one square and a count that a step doesn't allow, and any number that it gives is the one that the plan's formula defines. Its only other refusal is of a piece or a reserve where no step looks, and finding those is only tested.
 - **Other games' positions.** A position with another board size or number of groups, or with a turn that no player has, gets no number.
@@ -101,7 +101,7 @@ These are proved:
 
 This is checked on every call: `number_of` panics if it would return a number outside its turn's share of the total.
 
-The rest is only tested, and that includes the round trip as a whole:
+The rest is only tested, and that includes the round trip as a whole, the fast encoder's links, the three decoders, the byte tables for short subsets, and the step from one position to the next:
 - **That exactly the allowed positions are numbered, without gaps and both ways.** Generated small games are compared, on every arrangement, with a plain version of the rules. Eighteen games that reach each method's larger cases are tried on all of their 4 million positions, and on a changed copy of each. Larger games are sampled, up to a total of 2^63 - 1.
 - **That every method gives the same numbers and totals.** They're compared, on real and generated games, with a plain version that has its own plan and its own arithmetic.
 - **That the numbers never change.** Twelve games have their totals and 101 numbers each pinned, on boards of up to 1,100 squares.

@@ -5,10 +5,15 @@
 // finding one takes no search. A count that isn't allowed leads outside the links of its layer, or
 // of the next one.
 
+part proofs/encoder
+
 import ./graph { Board, Layer, Slot, Word, max_words }
 import ./position { Position }
 import ./short_subsets { short_rank_of }
-import ./subsets { rank_of }
+import ./subsets {
+  choose, choose_one, counts_agree, from_square, gap_adds_nothing, is_within, next_piece,
+  rank_below, rank_of,
+}
 
 // A layer is open if its group may stand anywhere in the word, and else it's fenced. The plan has
 // the open ones last, and they take less work.
@@ -313,10 +318,17 @@ inline fn Sum.refuse(edit self) -> Bool {
 // Returns the pieces' rank times the weight. `blocked` includes them. Up to the depth, a piece that
 // isn't there counts as if it stood above the whole word, which `surplus_rank` undoes.
 inline fn share(pieces: u64, blocked: u64, outside: u64, depth: Depth, weight: Weight) -> Share {
+  spec count = pieces.count_ones()
+  claim if is_within(pieces, blocked) and depth is not :unused and count <= depth.pieces {
+    result == padded_rank(pieces, blocked, 64, depth.pieces) * weight
+  }
+
+  proof first_terms(pieces, blocked)
   var rank = open_below(pieces, blocked)
   if depth is :one { return rank * weight }
 
   var left = without_lowest(pieces)
+  proof one_more_term(pieces, blocked, left, 1, rank)
   rank += pair_terms[open_below(left, blocked)]
   if depth is :two { return rank * weight }
 
@@ -325,11 +337,33 @@ inline fn share(pieces: u64, blocked: u64, outside: u64, depth: Depth, weight: W
   }
 
   for k in 2..4 {
+    invariant has_ranked(pieces, blocked, without_lowest(left), k, rank)
+
     left = without_lowest(left)
+    proof one_more_term(pieces, blocked, left, k, rank)
     rank += terms[k][open_below(left, blocked)]
   }
 
+  proof all_are_ranked(pieces, blocked, without_lowest(left), 4, rank)
   rank * weight
+}
+
+// The rank of the pieces below `end`, and the surplus for those that are missing up to a depth.
+spec fn padded_rank(pieces: u64, blocked: u64, end: Int, depth: Int) -> Int {
+  opaque
+
+  rank_below(pieces, ~blocked | pieces, end)
+    + missing_terms(pieces.count_ones(), depth, (~blocked).count_ones())
+}
+
+spec fn missing_terms(count: Int, depth: Int, empty: Int) -> Int {
+  decreases max(depth - count, 0)
+
+  if depth <= count {
+    0
+  } else {
+    missing_terms(count, depth - 1, empty) + choose(empty + depth - 1, depth)
+  }
 }
 
 simd fn rank_of_many(pieces: u64, free: u64) -> Int {
@@ -346,8 +380,16 @@ inline fn without_lowest(pieces: u64) -> u64 { pieces & (pieces -% 1) }
 inline fn open_below(pieces: u64, blocked: u64) -> Int { (~blocked & (pieces -% 1)).count_ones() }
 
 fn surplus_rank(depth: Depth, count: Int, room: Int) -> Int {
+  claim result == missing_terms(count, depth.pieces, room - count)
+
   var surplus = 0
-  for k in count..depth.pieces { surplus += terms[k][room - count] }
+  for k in count..depth.pieces {
+    invariant surplus == missing_terms(count, k, room - count)
+
+    surplus += terms[k][room - count]
+    proof terms_are_binomials(k, room - count)
+  }
+
   surplus
 }
 

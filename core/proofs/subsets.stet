@@ -2,13 +2,13 @@
 
 part of subsets
 
-proof fn choose_one(n: Int) {
+internal proof fn choose_one(n: Int) {
   require n >= 0
   claim choose(n, 1) == n
 }
 
 // A mask's squares from `start` up.
-spec fn from_square(mask: u64, start: Int) -> u64 {
+internal spec fn from_square(mask: u64, start: Int) -> u64 {
   if 0 <= start < 64 { mask & (u64.max_value() <<% start) } else { 0 }
 }
 
@@ -20,7 +20,7 @@ proof fn one_more_bit(mask: u64, at: Int) {
   }
 }
 
-proof fn counts_agree(mask: u64, end: Int) {
+internal proof fn counts_agree(mask: u64, end: Int) {
   require 0 <= end <= 64
   decreases end
   claim count_below(mask, end) == (mask ^ from_square(mask, end)).count_ones()
@@ -38,7 +38,7 @@ proof fn whole_counts_agree(mask: u64) {
   prove (mask ^ from_square(mask, 64)) == mask by bits
 }
 
-proof fn gap_adds_nothing(pieces: u64, free: u64, start: Int, end: Int) {
+internal proof fn gap_adds_nothing(pieces: u64, free: u64, start: Int, end: Int) {
   require 0 <= start <= end <= 64, from_square(pieces, start) == from_square(pieces, end)
   decreases end
   claim count_below(pieces, end) == count_below(pieces, start)
@@ -52,7 +52,7 @@ proof fn gap_adds_nothing(pieces: u64, free: u64, start: Int, end: Int) {
 }
 
 // What the lowest of the pieces that are left adds to the rank.
-proof fn next_piece(pieces: u64, free: u64, left: u64, done: Int) {
+internal proof fn next_piece(pieces: u64, free: u64, left: u64, done: Int) {
   require 0 <= done <= 64, left == from_square(pieces, done)
 
   spec end = min(left.trailing_zeros() + 1, 64)
