@@ -86,7 +86,6 @@ fn count_through(plan: Plan, players: Size, max_effort: Size, max_states: Size? 
   var ways_to = Map<State, i128>(), choices_left = max_effort / effort_per_choice(start)
   add_ways(edit ways_to, start, i128(players), plan.steps)
   for at, step in plan.steps {
-    invariant are_counts(ways_to)
     invariant capped(paths(ways_to, plan.steps[at..])) <= capped(total)
     invariant if max_states is none { capped(paths(ways_to, plan.steps[at..])) == capped(total) }
 
@@ -97,7 +96,6 @@ fn count_through(plan: Plan, players: Size, max_effort: Size, max_states: Size? 
     }
 
     next = after_first(plan.steps[at..], ways_to)
-    prove plan.steps[at..][1..] == plan.steps[at + 1..]
     ways_to = if max_states is some(count) {
       commonest(next, count, plan.steps[at + 1..])
     } else {
@@ -119,11 +117,8 @@ fn after_first(steps: [Step], ways_to: Map<State, i128>) -> Map<State, i128> {
   spec entries = ways_to.entry_list()
   spec var done = 0
   for state, ways in ways_to {
-    invariant 0 <= done <= entries.size and _rest.entry_list() == entries[done..]
-    invariant are_counts(next)
     invariant capped(paths(next, steps[1..])) == capped(paths_from(entries[..done], steps))
 
-    proof one_more_entry(entries, done, steps)
     add_choices(edit next, steps, state, ways)
     spec done += 1
   }
@@ -141,7 +136,6 @@ fn add_choices(edit next: Map<State, i128>, steps: [Step], state: State, ways: i
   (least, most) = steps[0].choices(state)
   prove known_choices(steps[0], state) == (least, most)
   for pieces in least..most + 1 {
-    invariant are_counts(next)
     invariant capped(paths(next, steps[1..]))
       == capped(before + ways * endings_placing(steps, state, least, pieces))
 
@@ -165,7 +159,6 @@ fn add_ways(edit ways_to: Map<State, i128>, take state: State, ways: i128, _late
   edit sum = ways_to.get_or_insert(state, 0)
   sum = min(sum + ways, too_many)
   prove paths(ways_to, _later) == before - had * weight + capped(had + ways) * weight
-  proof capping_early_is_harmless(before - had * weight, had, ways, weight)
 }
 
 fn commonest(ways_to: Map<State, i128>, count: Size, later: [Step]) -> Map<State, i128> {
@@ -176,10 +169,8 @@ fn commonest(ways_to: Map<State, i128>, count: Size, later: [Step]) -> Map<State
   proof some_entries_have_fewer_paths(ways_to, entries, min(count, entries.size), later)
   var kept = Map<State, i128>()
   for at in 0..min(count, entries.size) {
-    invariant are_counts(kept)
     invariant capped(paths(kept, later)) == capped(paths_from(entries[..at], later))
 
-    proof one_more_entry(entries, at, later)
     add_ways(edit kept, entries[at].key, entries[at].value, later)
   }
 

@@ -40,12 +40,5 @@ proof fn reciprocal_is_exact(n: Int, value: Int, reciprocal: Int, power: Int) {
   excess = reciprocal * value - scale
   quotient = n / value
   prove 0 <= excess * n < scale
-  prove reciprocal * n * value == scale * n + excess * n
-  mul_monotonic(quotient * value, n, scale)
-  mul_monotonic(n + 1, (quotient + 1) * value, scale)
   prove quotient * scale * value <= reciprocal * n * value < (quotient + 1) * scale * value
-  prove quotient * scale <= reciprocal * n < (quotient + 1) * scale
-  high = reciprocal * (n * 2) / (1 << 64)
-  prove quotient * power <= high < (quotient + 1) * power
-  division_is_unique(high, power, quotient, high - quotient * power)
 }

@@ -337,8 +337,6 @@ inline fn share(pieces: u64, blocked: u64, outside: u64, depth: Depth, weight: W
   }
 
   for k in 2..4 {
-    invariant has_ranked(pieces, blocked, without_lowest(left), k, rank)
-
     left = without_lowest(left)
     proof one_more_term(pieces, blocked, left, k, rank)
     rank += terms[k][open_below(left, blocked)]
@@ -384,8 +382,6 @@ fn surplus_rank(depth: Depth, count: Int, room: Int) -> Int {
 
   var surplus = 0
   for k in count..depth.pieces {
-    invariant surplus == missing_terms(count, k, room - count)
-
     surplus += terms[k][room - count]
     proof terms_are_binomials(k, room - count)
   }

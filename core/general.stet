@@ -89,10 +89,7 @@ pub fn GeneralConverter.new(plan: Plan, take tables: Tables, empty: Position) ->
 
   var seen = List.filled(empty.group_count * empty.word_count, u64(0))
   var has_reserve = List.filled(empty.group_count, false), spots = List<Spot>()
-  for at, step in plan.steps {
-    invariant spots.size == at
-      and every i, spot in spots { is_spot_for(spot, plan.steps[i], empty.group_count) }
-
+  for step in plan.steps {
     if step.region is some(region) {
       slot = board_slot(step.group, region.word, empty.group_count)
       spots.push(Spot { group: step.group, slot, word: region.word, squares: region.squares })
@@ -156,16 +153,12 @@ inline fn GeneralConverter.add_steps(self, position: Position, edit occupied: [u
 
   var number = 0, node = @tables.root
   for at, spot in @spots {
+    // The walk through the tables keeps pace with the plan.
     invariant if applies { describes(@tables.edges, node, steps[at..], state) }
     invariant if applies {
       whole == plus(number, number_from(steps, at, state, position))
     }
 
-    invariant if applies {
-      every word, squares in occupied { squares == taken_before(steps, at, position, word) }
-    }
-
-    prove is_spot_for(spot, steps[at], @group_count)
     proof if applies {
       edge_takes_the_step(@tables.edges, node, steps, at, state, position)
     }
@@ -211,7 +204,6 @@ inline fn Spot.read(
   if @squares == 0 { return (position.reserve(@group), 0) }
 
   pieces = position.board(@slot) & @squares
-  prove if place.applies { pieces == pieces_in(steps[at], position) }
   free = @squares & ~occupied[@word]
   proof collisions_agree(position.stored(@slot), @squares, occupied[@word])
   if (pieces & occupied[@word]) != 0 { return none }

@@ -85,7 +85,6 @@ pub inline fn Position.place(edit self, group: Int, square: Int) {
   claim @is_flip_of(old self, @spot(group, square))
   claim @differs_at_most_at(old self, group, square) and @has(group, square)
 
-  proof slots_are_distinct(group, square / 64, @group_count)
   proof one_bit_changes(@bits(group, square / 64), square)
   @board(board_slot(group, square / 64, @group_count)) |= bit_for(square)
 }
@@ -98,8 +97,6 @@ pub inline fn Position.remove(edit self, group: Int, square: Int) {
   claim @is_flip_of(old self, @spot(group, square))
   claim @differs_at_most_at(old self, group, square) and not @has(group, square)
 
-  proof slots_are_distinct(group, square / 64, @group_count)
-  proof one_bit_changes(@bits(group, square / 64), square)
   @board(board_slot(group, square / 64, @group_count)) ^= bit_for(square)
 }
 

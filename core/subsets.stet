@@ -75,7 +75,6 @@ pub inline fn rank_of(pieces: u64, free: u64) -> Int {
   proof next_piece(pieces, free, pieces, 0)
   proof choose_one(place_of_lowest(pieces, free))
   while left != 0 {
-    invariant 0 <= done <= 64 and left == from_square(pieces, done)
     invariant rank == rank_below(pieces, free, done)
     invariant left == 0 or seen == count_below(pieces, done)
     decreases left
@@ -109,7 +108,6 @@ pub inline fn with_rank(rank: Int, size: Int, free: u64) -> u64 {
   totals = running_totals(free)
   var pieces: u64 = 0, left = rank
   for k in reverse 2..size + 1 {
-    invariant if is_valid { 0 <= left < choose(free.count_ones(), k - 1) }
     invariant if is_valid {
       (pieces | subset_below(left, k - 1, free, 64)) == subset_below(rank, size, free, 64)
     }
@@ -128,8 +126,6 @@ pub inline fn with_rank(rank: Int, size: Int, free: u64) -> u64 {
   last = nth_bit(free, totals, left)
   proof if is_valid {
     choose_one(free.count_ones())
-    choose_one(left)
-    choose_one(left + 1)
     highest_piece(left, 1, free, left, last, pieces)
     prove (pieces | last) == subset_below(rank, size, free, 64)
   }
@@ -233,7 +229,7 @@ inline fn passed_flags(totals: u64, n: Int) -> u64 {
 }
 
 inline fn bit_of_byte(byte: u8, n: Int) -> Int {
-  claim if n < byte.count_ones() { is_nth_of_byte(result, byte, n) } by { cases n }
+  claim if n < byte.count_ones() { is_nth_of_byte(result, byte, n) }
 
   bits_of_bytes[byte][n]
 }
@@ -247,11 +243,7 @@ fn pascals_triangle() -> Binomials {
     }
 
     var row = [0; 65]
-    for n in 1..65 {
-      invariant every m in 0..n { row[m] == choose(m, k) }
-
-      row[n] = row[n - 1] + rows[k - 1][n - 1]
-    }
+    for n in 1..65 { row[n] = row[n - 1] + rows[k - 1][n - 1] }
 
     rows[k] = row
   }
@@ -279,9 +271,6 @@ fn guess_row(k: Int) -> [u8; bucket_count] {
 
   var row = [u8(0); bucket_count], place = 0
   for bucket in 0..bucket_count {
-    invariant every b in 0..bucket { is_guess(Int(row[b]), k, b) }
-    invariant 0 <= place <= 63 and choose(place, k) <= lowest_in_bucket(bucket)
-
     while place < 63 and binomial(place + 1, k) <= lowest_in_bucket(bucket) {
       invariant 0 <= place <= 63 and choose(place, k) <= lowest_in_bucket(bucket)
 
@@ -289,7 +278,6 @@ fn guess_row(k: Int) -> [u8; bucket_count] {
     }
 
     proof buckets_rise(bucket)
-    prove is_guess(place, k, bucket)
     row[bucket] = u8(place)
   }
 

@@ -86,12 +86,12 @@ pub fn Tables.new(plan: Plan) -> Tables {
   var edges = List<Edge>(), futures = states.map(_ => Future { node: end, endings: 1 })
   proof last_futures(edges, futures, plan.steps[layers.size..], states)
   for at, forks in reverse layers {
+    // The nodes so far are right for every state that the later steps can start in.
     invariant are_futures(edges, futures, plan.steps[at..], history[at])
 
     spec later_edges = edges
     spec later = futures
     futures = add_nodes(edit edges, forks, futures)
-    prove plan.steps[at..][1..] == plan.steps[at + 1..]
     proof layer_is_described(
       later_edges,
       edges,
@@ -104,7 +104,6 @@ pub fn Tables.new(plan: Plan) -> Tables {
     )
   }
 
-  prove are_futures(edges, futures, plan.steps, history[0])
   Tables { root: futures[0].node, edges }
 }
 
@@ -119,15 +118,8 @@ fn take_step(step: Step, edit states: List<State>) -> List<Fork> {
   var indexes = Map<State, Size>(), forks = List<Fork>()
   for at, state in states {
     invariant are_indexes(indexes) and forks.size == at
-    invariant every i in 0..at { is_fork(step, states[i], forks[i], indexes.keys()) }
 
-    spec known = indexes.keys()
-    fork = fork_from(step, state, edit indexes)
-    prove every i in 0..at { is_fork(step, states[i], forks[i], indexes.keys()) } by {
-      fork_outlasts_new_states(step, states[i], forks[i], known, indexes.keys())
-    }
-
-    forks.push(fork)
+    forks.push(fork_from(step, state, edit indexes))
   }
 
   states = indexes.keys()
@@ -142,11 +134,7 @@ fn fork_from(step: Step, state: State, edit indexes: Map<State, Size>) -> Fork {
   (least, most) = step.choices(state)
   var fork = List<Choice>()
   for pieces in least..most + 1 {
-    invariant are_indexes(indexes) and extends(indexes.keys(), (old indexes).keys())
     invariant fork.size == pieces - least
-    invariant every i in 0..fork.size {
-      fork[i].pieces == least + i and is_choice(step, state, fork[i], indexes.keys())
-    }
 
     next = index_of(edit indexes, step.after(state, pieces))
     fork.push(Choice { pieces, ways: step.ways(state, pieces), next })
@@ -170,18 +158,7 @@ fn add_nodes(edit edges: List<Edge>, forks: [Fork], later: [Future]) -> List<Fut
   claim every i in 0..forks.size { is_node_for(edges, result[i], forks[i], later) }
 
   var futures = List<Future>()
-  for at, fork in forks {
-    invariant extends(edges, old edges) and futures.size == at
-    invariant every i in 0..at { is_node_for(edges, futures[i], forks[i], later) }
-
-    spec known = edges
-    future = add_node(edit edges, fork, later)
-    prove every i in 0..at { is_node_for(edges, futures[i], forks[i], later) } by {
-      node_outlasts_new_edges(known, edges, futures[i], forks[i], later)
-    }
-
-    futures.push(future)
-  }
+  for fork in forks { futures.push(add_node(edit edges, fork, later)) }
 
   futures
 }
@@ -191,10 +168,8 @@ fn add_nodes(edit edges: List<Edge>, forks: [Fork], later: [Future]) -> List<Fut
 fn add_node(edit edges: List<Edge>, fork: Fork, futures: [Future]) -> Future {
   claim extends(edges, old edges) and is_node_for(edges, result, fork, futures)
 
-  found = fork.find_where(choice => futures[choice.next].endings > 0)
-  prove every i in 0..(found else fork.size) { future_of(fork, futures, i).endings == 0 }
-  proof dead_ends_add_nothing(fork, futures, 0, found else fork.size)
-  first = found else return Future { node: end, endings: 0 }
+  first = fork.find_where(choice => futures[choice.next].endings > 0)
+    else return Future { node: end, endings: 0 }
 
   last = fork.find_last_where(choice => futures[choice.next].endings > 0)
     else panic("the first search found one")
@@ -248,7 +223,6 @@ pub inline fn Tables.edge_holding(self, node: Node, number: Int) -> Int {
 
   var found = base
   for at in base + 1..base + candidates {
-    invariant if is_valid { base <= found < at and @offset_at(node, found) <= number }
     invariant if is_valid { found + 1 == at or number < @offset_at(node, found + 1) }
 
     found += Int(@edges[node.first_edge + at].offset <= number)

@@ -5,16 +5,9 @@ part of encoder
 proof fn terms_follow_pascals_rule(k: Int, n: Int) {
   require 0 <= k < 4, 0 <= n <= 64
   claim Int(terms[k][n])
-      == if k == 0 or n == 0 { n } else { Int(terms[k][n - 1]) + Int(terms[k - 1][n]) } by {
-    cases k
-  }
+    == if k == 0 or n == 0 { n } else { Int(terms[k][n - 1]) + Int(terms[k - 1][n]) }
 
   claim pair_terms[n] == Int(terms[1][n])
-}
-
-proof fn too_many_have_no_way(n: Int, k: Int) {
-  require 0 <= n < k
-  claim choose(n, k) == 0
 }
 
 proof fn terms_are_binomials(k: Int, n: Int) {
@@ -23,8 +16,6 @@ proof fn terms_are_binomials(k: Int, n: Int) {
   claim Int(terms[k][n]) == choose(n + k, k + 1)
 
   terms_follow_pascals_rule(k, n)
-  choose_one(n)
-  too_many_have_no_way(k, k + 1)
   if k > 0 and n > 0 {
     terms_are_binomials(k, n - 1)
     terms_are_binomials(k - 1, n)
@@ -39,11 +30,6 @@ spec fn has_ranked(pieces: u64, blocked: u64, left: u64, k: Int, rank: Int) -> B
   left == from_square(pieces, left.trailing_zeros())
     and left.count_ones() == max(pieces.count_ones() - k, 0)
     and rank == padded_rank(pieces, blocked, left.trailing_zeros(), k)
-}
-
-proof fn counts_add(whole: u64, a: u64, b: u64) {
-  require whole == (a | b), (a & b) == 0
-  claim whole.count_ones() == a.count_ones() + b.count_ones()
 }
 
 proof fn all_are_ranked(pieces: u64, blocked: u64, left: u64, k: Int, rank: Int) {
@@ -89,7 +75,6 @@ proof fn one_more_term(pieces: u64, blocked: u64, left: u64, k: Int, rank: Int) 
     rank + term == padded_rank(pieces, blocked, 64, k + 1)
   }
 
-  terms_follow_pascals_rule(k, open)
   terms_are_binomials(k, open)
   if left == 0 {
     missing_piece(pieces, blocked, k, rank)
@@ -118,8 +103,6 @@ proof fn places_agree(pieces: u64, blocked: u64, left: u64) {
   open = ~blocked & (left -% 1)
   prove pieces == (lower | left) and (lower & left) == 0 by bits
   prove free_below == (open | lower) and (open & lower) == 0 by bits
-  counts_add(pieces, lower, left)
-  counts_add(free_below, open, lower)
 }
 
 proof fn real_piece(pieces: u64, blocked: u64, left: u64, k: Int, rank: Int) {

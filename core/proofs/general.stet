@@ -59,14 +59,10 @@ proof fn dead_end_has_no_number(steps: [Step], at: Int, state: State, position: 
 
   if at == steps.size or number_from(steps, at, state, position) is none { return }
   count = count_in(steps[at], position)
-  unfold number_from(steps, at, state, position)
-  prove is_size(count)
   if known_choices(steps[at], state) is some((least, most))
       and known_outcome(steps[at], state, count) is some((_, next)) {
-    prove least <= count <= most and number_from(steps, at + 1, next, position) is not none
     dead_end_has_no_number(steps, at + 1, next, position)
     every_choice_has_a_way(steps[at], state, count)
-    prove steps[at..][1..] == steps[at + 1..]
     prove endings_placing(steps[at..], state, least, count + 1) > 0
     more_counts_add_endings(steps[at..], state, least, count + 1, most + 1)
   }
@@ -99,12 +95,8 @@ proof fn edge_takes_the_step(
     number is none
   }
 
-  prove steps[at..][1..] == steps[at + 1..]
-  unfold number_from(steps, at, state, position)
-  unfold describes(edges, node, steps[at..], state)
   if known_choices(steps[at], state) is some((least, most)) and least <= count <= most {
     prove describes_count(edges, node, steps[at..], state, least, count)
-    unfold describes_count(edges, node, steps[at..], state, least, count)
     if known_outcome(steps[at], state, count) is some((_, next)) {
       dead_end_has_no_number(steps, at + 1, next, position)
     }

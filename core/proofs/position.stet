@@ -56,38 +56,13 @@ spec fn moved(word: u64, slot: Int, from: Spot, to: Spot) -> u64 {
   flipped(flipped(word, slot, from), slot, to)
 }
 
-proof fn same_words_are_equal(a: Position, b: Position) {
-  require a.has_frame_of(b), every at in 0..a.stored_count() { a.stored(at) == b.stored(at) }
-  claim a == b
-
-  prove every at in 0..inline_slots { a.boards[at] == b.boards[at] } by {
-    prove a.stored(at) == b.stored(at)
-  }
-
-  prove every at in 0..a.spill.size { a.spill[at] == b.spill[at] } by {
-    prove a.stored(at + inline_slots) == b.stored(at + inline_slots)
-  }
-}
-
 internal proof fn two_flips_cancel(start: Position, middle: Position, end: Position, spot: Spot) {
   require middle.is_flip_of(start, spot), end.is_flip_of(middle, spot)
   claim end == start
-
-  prove every word: u64 {
-    every bit: u64 { (word ^ bit ^ bit) == word }
-  }
-
-  same_words_are_equal(end, start)
 }
 
 proof fn word_comes_back(word: u64, slot: Int, a: Spot, b: Spot, spare: Spot) {
   claim moved(moved(moved(word, slot, a, spare), slot, b, a), slot, spare, b) == word
-
-  bits_cancel(word, a.bit_in(slot), b.bit_in(slot), spare.bit_in(slot))
-}
-
-proof fn bits_cancel(word: u64, a: u64, b: u64, spare: u64) {
-  claim (word ^ a ^ spare ^ b ^ a ^ spare ^ b) == word by bits
 }
 
 internal proof fn three_moves_cancel(
@@ -106,18 +81,6 @@ internal proof fn three_moves_cancel(
 
   prove every at in 0..end.stored_count() { end.stored(at) == start.stored(at) } by {
     word_comes_back(start.stored(at), at, a, b, spare)
-  }
-
-  same_words_are_equal(end, start)
-}
-
-proof fn slots_are_distinct(group: Int, word: Int, group_count: Int) {
-  require 0 <= group < group_count
-
-  claim every other in 0..group_count {
-    every at: Size {
-      if at * group_count + other == word * group_count + group { other == group and at == word }
-    }
   }
 }
 

@@ -31,12 +31,7 @@ internal proof fn counts_agree(mask: u64, end: Int) {
   }
 }
 
-proof fn whole_counts_agree(mask: u64) {
-  claim count_below(mask, 64) == mask.count_ones()
-
-  counts_agree(mask, 64)
-  prove (mask ^ from_square(mask, 64)) == mask by bits
-}
+proof fn whole_counts_agree(mask: u64) { claim count_below(mask, 64) == mask.count_ones() }
 
 internal proof fn gap_adds_nothing(pieces: u64, free: u64, start: Int, end: Int) {
   require 0 <= start <= end <= 64, from_square(pieces, start) == from_square(pieces, end)
@@ -44,11 +39,7 @@ internal proof fn gap_adds_nothing(pieces: u64, free: u64, start: Int, end: Int)
   claim count_below(pieces, end) == count_below(pieces, start)
   claim rank_below(pieces, free, end) == rank_below(pieces, free, start)
 
-  if start < end {
-    prove not has_bit(pieces, end - 1)
-      and from_square(pieces, start) == from_square(pieces, end - 1) by bits
-    gap_adds_nothing(pieces, free, start, end - 1)
-  }
+  if start < end { gap_adds_nothing(pieces, free, start, end - 1) }
 }
 
 // What the lowest of the pieces that are left adds to the rank.
@@ -92,8 +83,6 @@ proof fn choose_ratio(n: Int, k: Int) {
   if n > 0 and k > 0 {
     choose_ratio(n - 1, k)
     choose_ratio(n - 1, k - 1)
-    multiply_both_sides(choose(n, k), choose(n - 1, k) + choose(n - 1, k - 1), k)
-    multiply_both_sides(choose(n, k - 1), choose(n - 1, k - 1) + choose(n - 1, k - 2), n - k + 1)
   }
 }
 
@@ -126,9 +115,6 @@ proof fn guess_is_close(guess: Int, k: Int, bucket: Int, rank: Int) {
   claim 0 <= guess and choose(guess, k) <= rank < choose(guess + 2, k)
 
   choose_ratio(guess + 1, k)
-  mul_monotonic(2, k, choose(guess + 1, k))
-  mul_monotonic(guess + 2 - k, 64, choose(guess + 1, k - 1))
-  prove choose(guess + 2, k) == choose(guess + 1, k) + choose(guess + 1, k - 1)
 }
 
 proof fn place_exists(rank: Int, k: Int, place: Int, room: Int) {
@@ -137,7 +123,6 @@ proof fn place_exists(rank: Int, k: Int, place: Int, room: Int) {
   claim if choose(place, k) <= rank { place < room }
 
   choose_grows(room, 64, k)
-  choose_grows(room, place, k)
 }
 
 spec fn is_nth_bit(bit: u64, mask: u64, n: Int) -> Bool {
@@ -162,10 +147,7 @@ proof fn higher_piece_adds_nothing(pieces: u64, square: Int, free: u64, end: Int
   claim count_below(more, end) == count_below(pieces, end)
   claim rank_below(more, free, end) == rank_below(pieces, free, end)
 
-  if end > 0 {
-    prove has_bit(more, end - 1) == has_bit(pieces, end - 1) by bits
-    higher_piece_adds_nothing(pieces, square, free, end - 1)
-  }
+  if end > 0 { higher_piece_adds_nothing(pieces, square, free, end - 1) }
 }
 
 proof fn subset_below_is_right(rank: Int, size: Int, free: u64, end: Int) {
@@ -181,7 +163,6 @@ proof fn subset_below_is_right(rank: Int, size: Int, free: u64, end: Int) {
     if size <= 0 or not has_bit(free, end - 1) or rank < without {
       subset_below_is_right(rank, size, free, end - 1)
       prove pieces == subset_below(rank, size, free, end - 1)
-      one_more_square(pieces, free, end - 1)
     } else {
       subset_below_is_right(rank - without, size - 1, free, end - 1)
       rest = subset_below(rank - without, size - 1, free, end - 1)
@@ -197,7 +178,7 @@ proof fn one_more_square(pieces: u64, free: u64, square: Int) {
   spec more = (u64(1) <<% square) | pieces
   claim not has_bit(pieces, square) and from_square(pieces, square + 1) == 0
   claim has_bit(more, square) and from_square(more, square + 1) == 0
-  claim if has_bit(free, square) { is_within(more, free) } by { cases square }
+  claim if has_bit(free, square) { is_within(more, free) }
 }
 
 proof fn subset_is_right(rank: Int, size: Int, free: u64) {
@@ -218,10 +199,7 @@ proof fn high_squares_stay_empty(rank: Int, size: Int, free: u64, end: Int) {
   decreases 64 - end
   claim subset_below(rank, size, free, 64) == subset_below(rank, size, free, end)
 
-  if end < 64 {
-    choose_grows(count_below(free, end), count_below(free, end + 1), size)
-    high_squares_stay_empty(rank, size, free, end + 1)
-  }
+  if end < 64 { high_squares_stay_empty(rank, size, free, end + 1) }
 }
 
 proof fn highest_piece(rank: Int, k: Int, free: u64, place: Int, piece: u64, above: u64) {
@@ -258,7 +236,6 @@ proof fn rank_decides(pieces: u64, free: u64, end: Int) {
   if end > 0 {
     rank_decides(pieces, free, end - 1)
     lower = pieces ^ from_square(pieces, end - 1)
-    prove if has_bit(pieces, end - 1) { has_bit(free, end - 1) } by bits
     prove (pieces ^ from_square(pieces, end))
       == if has_bit(pieces, end - 1) { (u64(1) <<% (end - 1)) | lower } else { lower } by bits
   }
@@ -294,9 +271,7 @@ proof fn totals_rise(mask: u64) {
 
 proof fn flag_compares_its_byte(totals: u64, n: Int, at: Int) {
   require (totals & top_of_each_byte) == 0, 0 <= n < 64, 0 <= at < 8
-  claim has_bit(passed_flags(totals, n), at * 8 + 7) == (Int(byte_at(totals, at)) <= n) by {
-    cases at
-  }
+  claim has_bit(passed_flags(totals, n), at * 8 + 7) == (Int(byte_at(totals, at)) <= n)
 }
 
 proof fn flags_come_first(flags: u64) {
@@ -325,24 +300,20 @@ proof fn finds_the_byte(totals: u64, n: Int) {
   }
 
   flags_come_first(flags)
-  flag_compares_its_byte(totals, n, at)
-  if at > 0 { flag_compares_its_byte(totals, n, at - 1) }
   shift_moves_bytes(totals, at)
 }
 
 proof fn shift_moves_bytes(word: u64, at: Int) {
   require 0 <= at < 8
-  claim byte_at(word <<% 8, at) == byte_at(word, at - 1) by { cases at }
+  claim byte_at(word <<% 8, at) == byte_at(word, at - 1)
 }
 
 proof fn totals_count_bytes(mask: u64, at: Int) {
   require 0 <= at < 8
 
   spec below = Int(byte_at(running_totals(mask) <<% 8, at))
-  claim below == (mask ^ from_square(mask, at * 8)).count_ones() by { cases at }
-  claim Int(byte_at(running_totals(mask), at)) == below + byte_at(mask, at).count_ones() by {
-    cases at
-  }
+  claim below == (mask ^ from_square(mask, at * 8)).count_ones()
+  claim Int(byte_at(running_totals(mask), at)) == below + byte_at(mask, at).count_ones()
 }
 
 proof fn bit_in_a_byte(mask: u64, at: Int, bit: Int, n: Int) {

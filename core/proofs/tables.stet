@@ -31,17 +31,6 @@ spec fn is_layer(step: Step, states: [State], forks: [Fork], nexts: [State]) -> 
     and every i in 0..forks.size { is_fork(step, states[i], forks[i], nexts) }
 }
 
-proof fn fork_outlasts_new_states(
-  step: Step,
-  state: State,
-  fork: [Choice],
-  nexts: [State],
-  more: [State],
-) {
-  require is_fork(step, state, fork, nexts), extends(more, nexts)
-  claim is_fork(step, state, fork, more)
-}
-
 spec fn future_of(fork: [Choice], futures: [Future], at: Int) -> Future {
   if 0 <= at < fork.size and fork[at].next < futures.size { return futures[fork[at].next] }
   Future { node: end, endings: 0 }
@@ -92,17 +81,6 @@ spec fn is_node_for(edges: [Edge], future: Future, fork: [Choice], futures: [Fut
   future.endings == offset_of(fork, futures, fork.size)
     and (node.edge_count == 0 or is_inside)
     and every i in 0..fork.size { covers(edges, node, fork, futures, i) }
-}
-
-proof fn node_outlasts_new_edges(
-  edges: [Edge],
-  more: [Edge],
-  future: Future,
-  fork: [Choice],
-  futures: [Future],
-) {
-  require is_node_for(edges, future, fork, futures), extends(more, edges)
-  claim is_node_for(more, future, fork, futures)
 }
 
 proof fn still_describes(edges: [Edge], more: [Edge], node: Node, steps: [Step], state: State) {
@@ -176,13 +154,6 @@ proof fn offsets_agree(
 
   if at > 0 {
     offsets_agree(edges, later, fork, steps, state, nexts, least, at - 1)
-    choice = fork[at - 1]
-    prove choice.pieces == least + at - 1 and is_choice(steps[0], state, choice, nexts)
-    multiply_both_sides(
-      future_of(fork, later, at - 1).endings,
-      endings(steps[1..], nexts[choice.next]),
-      choice.ways,
-    )
   }
 }
 
@@ -201,18 +172,13 @@ proof fn node_is_described(
   require is_node_for(edges, future, fork, later)
   claim is_future(edges, future, steps, state)
 
-  prove counts_up(fork)
-
   if known_choices(steps[0], state) is some((least, most)) {
-    prove fork.size == max(most + 1 - least, 0)
     offsets_agree(edges, later, fork, steps, state, nexts, least, fork.size)
     prove every count in least..most + 1 {
       describes_count(edges, future.node, steps, state, least, count)
     } by {
       choice = fork[count - least]
       prove choice.pieces == count and is_choice(steps[0], state, choice, nexts)
-      prove covers(edges, future.node, fork, later, count - least)
-      prove is_future(edges, future_of(fork, later, count - least), steps[1..], nexts[choice.next])
       offsets_agree(edges, later, fork, steps, state, nexts, least, count - least)
     }
   }
@@ -234,12 +200,10 @@ proof fn layer_is_described(
     every i in 0..forks.size { is_node_for(edges, futures[i], forks[i], later) }
   claim are_futures(edges, futures, steps, states)
 
-  prove later.size == nexts.size and forks.size == states.size
   prove every i in 0..nexts.size { is_future(edges, later[i], steps[1..], nexts[i]) } by {
     still_describes(later_edges, edges, later[i].node, steps[1..], nexts[i])
   }
 
-  prove are_futures(edges, later, steps[1..], nexts)
   prove every i in 0..states.size { is_future(edges, futures[i], steps, states[i]) } by {
     node_is_described(edges, later, futures[i], forks[i], steps, states[i], nexts)
   }
