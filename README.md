@@ -87,7 +87,7 @@ Those speeds are for compact games: up to 16 groups on 64 squares or 8 groups on
 Other games get the same numbers by a general method, at a few million a second or less. A conversion then takes longer for each group, each 64 squares, and each way that sets cross without one holding the other. Six or eight groups on squares chosen at random, or seven pieces on a Go board, convert at around a million a second or under.
 
 ## What's proved, and what's tested
-A description is first turned into a *plan*: a list of steps, each of which puts some of a group's pieces in one region or in reserve. The proofs start from the plan. **That its steps allow exactly the description's positions is only tested.** Each proof is about calls that return, so it doesn't rule out a panic.
+A description is first turned into a *plan*: a list of steps, each of which puts some of a group's pieces in one region or in reserve. The proofs start from the plan. **That its steps allow exactly the description's positions, and know how much room each region has left, is only tested.** Each proof is about calls that return, so it doesn't rule out a panic.
 
 These are proved:
 - **Totals.** A total is exactly the number of ways to take the plan's steps, for all players. `:overflow` is only given if that's above 2^63 - 1. When a description is refused for another reason is only tested.
@@ -95,7 +95,7 @@ These are proved:
 - **The arithmetic under the conversions.** The table of binomials and the division by a reciprocal are exact. `rank_of` numbers the ways to put identical pieces on a word's free squares without gaps, by a fixed formula, and `with_rank` is its inverse. The fast encoder's sum for up to four pieces is that rank plus a known surplus. Given offsets that rise, the general decoder's search finds the right edge.
 - **The tables.** Every offset and weight in the main tables is the plan's exact count, and only dead ends are left out. Building the fast methods' tables from those is only tested.
 - **The general way to a number,** which games that aren't compact use. It refuses two pieces on one square and a count that a step doesn't allow, and any number that it gives is the one that the plan's formula defines. Its only other refusal is of a piece or a reserve where no step looks, and finding those is only tested.
-- **Other games' positions.** A position with another board size or number of groups, or with a turn that no player has, gets no number.
+- **Positions of another shape.** A position with another board size or number of groups, or with a turn that no player has, gets no number. A position from another game of the same shape is judged by its pieces alone.
 - **Swapping.** Two identical pieces give the same number whether they're placed in either order, trade squares by `move`, or are removed and put back the other way round. `place` and `remove` change no square but the one that they name.
 - **Dividing the work.** The ranges from `split` lie end to end, cover the whole range, and differ in size by at most one. `each` visits every number of its range once, in order, and `fill` works out every item from its own number. Those two are proved for callbacks that record the number. That the right position comes with it is only tested.
 
