@@ -108,6 +108,8 @@ pub inline fn with_rank(rank: Int, size: Int, free: u64) -> u64 {
   totals = running_totals(free)
   var pieces: u64 = 0, left = rank
   for k in reverse 2..size + 1 {
+    // What's left is a rank for the pieces that remain.
+    invariant if is_valid { 0 <= left < choose(free.count_ones(), k - 1) }
     invariant if is_valid {
       (pieces | subset_below(left, k - 1, free, 64)) == subset_below(rank, size, free, 64)
     }
@@ -125,7 +127,10 @@ pub inline fn with_rank(rank: Int, size: Int, free: u64) -> u64 {
 
   last = nth_bit(free, totals, left)
   proof if is_valid {
+    // One piece's rank is its place.
     choose_one(free.count_ones())
+    choose_one(left)
+    choose_one(left + 1)
     highest_piece(left, 1, free, left, last, pieces)
     prove (pieces | last) == subset_below(rank, size, free, 64)
   }
