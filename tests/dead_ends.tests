@@ -1,6 +1,7 @@
 // Pools can rule out a count between two that they allow. A position with that count passes its own
 // step, and is only found out by a later one.
-import numbering { Description, Group, Numbering, Pool }
+import numbering { Description, Group, Numbering, Pool, Squares, count }
+import random
 import ./rules { is_allowed }
 
 test "a count that pools rule out has no number, even at the largest total" {
@@ -31,4 +32,55 @@ test "a count that pools rule out has no number, even at the largest total" {
   position.remove(0, 0)
   expect not is_allowed(game, position)
   expect numbers.number_of(position) is none
+}
+
+// Group 0 has the first `size` squares, and the pools only allow every `stride`th count of it.
+fn with_gaps(size: Size, stride: Size, most: Size) -> Description {
+  // Group 1 fills the other squares, so the groups after it are all in reserve.
+  others = Squares.between(size, 2 * size - 1)
+  supply = most / stride
+  held = Group { pieces: :up_to(supply), squares: others, reserve: :up_to(supply) }
+  on_board: List<Group> = [
+    Group { pieces: :between(1, size), squares: :between(0, size - 1) },
+    Group { pieces: :exactly(size), squares: others },
+  ]
+
+  equals = List<Size>.filled_by(stride, at => 3 + at)
+  var pools = equals.map(group => Pool { groups: [2, group], pieces: :exactly(supply) })
+  pools.push(Pool { groups: equals + [0], pieces: :exactly(most) })
+  groups = on_board + List.filled(stride + 1, held)
+  Description { board_size: 2 * size, groups, pools, players: 1 }
+}
+
+// Adds reserves that multiply the total, until it's as near the largest Int as they can bring it.
+fn raise_total(edit game: Description) {
+  loop {
+    room = Int.max_value() / count(game)
+    if room < 2 { return }
+    most = (if room < 1000 { room } else { 30 }) - 1
+    game.groups.push(Group { pieces: :up_to(most), squares: :only([]), reserve: :up_to(most) })
+  }
+}
+
+test "only the counts that pools allow have numbers, at small totals and the largest" (seed: u64) {
+  var rng = random.new(seed)
+  size: Size = [3, 4, 8, 12, 16, 32, 64][rng.below(7)]
+  stride = 2 + rng.below(3)
+  var game = with_gaps(size, stride, size - rng.below(2))
+  if rng.below(2) == 0 { raise_total(edit game) }
+
+  numbers = Numbering(game)
+  for number in [0, rng.below(numbers.total), numbers.total - 1] {
+    var position = numbers.position_at(number) else panic("the number is in range")
+    expect is_allowed(game, position) and numbers.number_of(position) == number
+
+    // Filling the squares from the top gives each count its highest rank.
+    for square in position.squares(0) { position.remove(0, square) }
+    for square in reverse 0..size {
+      position.place(0, square)
+      found = numbers.number_of(position)
+      expect (found is not none) == is_allowed(game, position)
+      if found is some(other) { expect numbers.position_at(other) == position }
+    }
+  }
 }
