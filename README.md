@@ -93,7 +93,7 @@ These are proved:
 - **Totals.** A total is exactly the number of ways to take the plan's steps, for all players. `:overflow` is only given if that's above 2^63 - 1. When a description is refused for another reason is only tested.
 - **Refusals.** `Numbering` builds tables only after the count has succeeded, and none for a description that it refuses.
 - **The arithmetic under the conversions.** The table of binomials and the division by a reciprocal are exact. `rank_of` numbers the ways to put identical pieces on a word's free squares without gaps, by a fixed formula, and `with_rank` is its inverse. The fast encoder's sum for up to four pieces is that rank plus a known surplus. Given offsets that rise, the general decoder's search finds the right edge.
-- **The tables.** Every offset and weight in the main tables is the plan's exact count, and only dead ends are left out. Building the fast methods' tables from those is only tested.
+- **The tables.** Every offset and weight in the main tables is the plan's exact count, except that a dead end has a weight of 1. Only dead ends are left out. Building the fast methods' tables from those is only tested.
 - **The general way to a number,** which games that aren't compact use. It refuses two pieces on one square and a count that a step doesn't allow, and any number that it gives is the one that the plan's formula defines. Its only other refusal is of a piece or a reserve where no step looks, and finding those is only tested.
 - **Positions of another shape.** A position with another board size or number of groups, or with a turn that no player has, gets no number. A position from another game of the same shape is judged by its pieces alone.
 - **Swapping.** Two identical pieces give the same number whether they're placed in either order, trade squares by `move`, or are removed and put back the other way round. `place` and `remove` change no square but the one that they name.

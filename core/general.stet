@@ -167,9 +167,19 @@ inline fn GeneralConverter.add_steps(self, position: Position, edit occupied: [u
     choice = count - node.least
     if not (0 <= choice < node.edge_count) { return none }
     edge = @tables.edges[node.first_edge + choice]
-    number += edge.offset + rank * edge.weight.value
     node = edge.next
     spec state = state_after(steps[at], state, position)
+
+    // A dead end has no numbers of its own, so adding its rank could overflow.
+    if node.edge_count == 0 and at + 1 < @spots.size {
+      proof if applies {
+        edge_takes_the_step(@tables.edges, node, steps, at + 1, state, position)
+      }
+
+      return none
+    }
+
+    number += edge.offset + rank * edge.weight.value
   }
 
   number

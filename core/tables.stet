@@ -19,7 +19,7 @@ pub data Node { first_edge: Size, edge_count: Size, least: Size }
 
 pub data Edge {
   offset: Int,      // How many positions take one of the node's earlier edges.
-  weight: Divisor,  // In how many ways a position can be finished from `next`.
+  weight: Divisor,  // In how many ways a position can be finished from `next`, or 1 if in none.
   next: Node,
 }
 

@@ -40,8 +40,9 @@ fn with_gaps(size: Size, stride: Size, most: Size) -> Description {
   others = Squares.between(size, 2 * size - 1)
   supply = most / stride
   held = Group { pieces: :up_to(supply), squares: others, reserve: :up_to(supply) }
+  least = if size == 64 { 2 } else { 1 }  // A word has 2^63 odd subsets, which would overflow.
   on_board: List<Group> = [
-    Group { pieces: :between(1, size), squares: :between(0, size - 1) },
+    Group { pieces: :between(least, size), squares: :between(0, size - 1) },
     Group { pieces: :exactly(size), squares: others },
   ]
 
