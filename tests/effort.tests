@@ -1,5 +1,6 @@
 // `max_effort` has to limit what any description can cost.
-import numbering { Description, Group, Pool, count }
+import numbering { Description, Group, Numbering, Pool, count }
+import random
 import tasks
 
 fn pool_of_all(groups: Size) -> Pool {
@@ -19,4 +20,51 @@ test "many pools on a wide board are refused before they fill the memory" {
   }
 
   expect tasks.isolated(limits_for(10_000), () => count(game, 10_000)) fails :too_intricate
+}
+
+// The board, the groups, the sets that cut it up and the pools all multiply the work.
+fn sprawling_game(edit rng: random.Rng) -> Description {
+  board_size: Size = [64, 640, 6400][rng.below(3)]
+  most: Size = [0, 1, 40, 1 << 56][rng.below(4)]
+  group = Group {
+    pieces: :up_to(most),
+    squares: :between(0, board_size / 2 - 2),
+    reserve: :up_to(most * rng.below(2)),
+  }
+
+  var groups = List.filled([1, 10, 100, 1000][rng.below(4)], group)
+  board = List<Size>.filled_by(board_size, square => square)
+  for bit in 0..rng.below(7) {
+    groups.push(Group { ..group, squares: :only(board.filter(square => (square >> bit) % 2 == 0)) })
+  }
+
+  pools = List.filled([0, 3, 30, 300][rng.below(4)], pool_of_all(groups.size))
+  Description { board_size, groups, pools }
+}
+
+test "any game is numbered or refused within the memory that its effort allows" (seed: u64) {
+  var rng = random.new(seed)
+  game = sprawling_game(edit rng)
+  max_effort: Size = [100, 1000, 10_000][rng.below(3)]
+  is_answered = tasks.isolated(limits_for(max_effort), () => {
+    numbers = Numbering(game, max_effort) catch e { return e is :too_intricate | :overflow }
+    numbers.total > 0
+  })
+
+  expect is_answered
+}
+
+// Refusing early must never turn away a game that could be counted, whose table may be saved.
+test "a game with one choice at each step is counted with just that much effort" {
+  (words, pools, effort_per_step) =
+    each((1, 0, 1), (3, 30, 1), (3, 31, 2), (247, 0, 1), (248, 0, 2))
+  game = Description {
+    board_size: words * 64,
+    groups: List.filled(5, Group { pieces: :exactly(0) }),
+    pools: List.filled(pools, pool_of_all(5)),
+  }
+
+  effort = 5 * words * effort_per_step
+  expect count(game, effort) == 2
+  expect count(game, effort - 1) fails :too_intricate
 }
