@@ -17,5 +17,5 @@
 ## Other rules
 - A square that's listed twice in a set, or a group that's listed twice in a pool, counts once.
 - A count or a span of squares that runs backward is refused, and so is a game with no players.
-- A description that's both too large and too intricate may be refused for either reason.
+- A description that's both too large and too intricate may be refused for either reason. One that has no positions may be too intricate too.
 - A position with another board size or number of groups has no number. `load` replaces it with one of the right shape.

@@ -66,7 +66,7 @@ A Position has a `turn`, and these methods, which each take a group first: `plac
 
 `count` and `Numbering` fail with a `Refusal`:
 - `:overflow` means that there are more than 2^63 - 1 positions.
-- `:too_intricate` means that counting them would pass the optional argument `max_effort`, so the total is unknown. Its default of 4 million allows a few seconds and about a gigabyte. It takes something like ten groups that each have their own scattered half of a chessboard, or four pieces on 4,096 squares.
+- `:too_intricate` means that counting them would pass the optional argument `max_effort`, so the total is unknown. Its default of 4 million allows a few seconds and about a gigabyte, or 4 GB for half a million groups in thirty pools. It takes something like ten groups that each have their own scattered half of a chessboard, or four pieces on 4,096 squares.
 - The other cases are slips in the description, such as a square that's off the board.
 
 A description's numbers never change, so you can save a table. Reordering its groups may give other numbers.
@@ -105,6 +105,7 @@ The rest is only tested, and that includes the round trip as a whole, the fast e
 - **That exactly the allowed positions are numbered, without gaps and both ways.** Generated small games are compared, on every arrangement, with a plain version of the rules. Eighteen games that reach each method's larger cases are tried on all of their 4 million positions, and on a changed copy of each. Larger games are sampled, up to a total of 2^63 - 1.
 - **That every method gives the same numbers and totals.** They're compared, on real and generated games, with a plain version that has its own plan and its own arithmetic.
 - **That the numbers never change.** Twelve games have their totals and 101 numbers each pinned, on boards of up to 1,100 squares.
+- Generated games with many groups, pools and crossing sets are numbered or refused within 2 MB, plus 2 KB for each unit of `max_effort`.
 - The totals for checkers and dobutsu shogi, and the demo's solution, match the known ones.
 - `each` and `fill` give each number its own position, also on real threads.
 - The example above runs in a new project, whose check warns of nothing inside the package. The package still has guards on its tables' indexes and sums, which `stet add` counts.

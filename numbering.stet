@@ -22,8 +22,10 @@ pub type Range = ranges.Range
 
 // Returns how many positions a description allows, without building its tables.
 pub fn count(game: Description, max_effort: Size = default_max_effort) -> Int fails Refusal {
-  claim if succeeds { result == exact_total(Plan(game), game.players) }
-  claim if fails :overflow { exact_total(Plan(game), game.players) > Int.max_value() }
+  claim if succeeds { result == exact_total(Plan(game, max_effort), game.players) }
+  claim if fails :overflow {
+    exact_total(Plan(game, max_effort), game.players) > Int.max_value()
+  }
 
   survey(game, max_effort).1
 }

@@ -35,8 +35,13 @@ type Decoder = sparse(SparseDecoder) | layered(LayeredDecoder) | general
 // Counts a description's positions, and builds the tables that convert them.
 pub fn Numbering.new(game: Description, max_effort: Size = default_max_effort) -> Numbering
     fails Refusal {
-  claim if succeeds { result.total == exact_total(Plan(game), game.players) }
-  claim if fails :overflow { exact_total(Plan(game), game.players) > Int.max_value() }
+  claim if succeeds {
+    result.total == exact_total(Plan(game, max_effort), game.players)
+  }
+
+  claim if fails :overflow {
+    exact_total(Plan(game, max_effort), game.players) > Int.max_value()
+  }
 
   // These are what `number_of` holds a position to.
   claim if succeeds {
@@ -44,7 +49,9 @@ pub fn Numbering.new(game: Description, max_effort: Size = default_max_effort) -
   }
 
   claim if succeeds { result.empty.group_count == game.groups.size }
-  claim if succeeds { result.general.is_for(Plan(game), game.groups.size) }
+  claim if succeeds {
+    result.general.is_for(Plan(game, max_effort), game.groups.size)
+  }
 
   // No table is built for a description that's refused.
   claim before Tables.new { survey returned _ }

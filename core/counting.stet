@@ -4,7 +4,7 @@
 part proofs/counting
 
 import ./description { Description, Refusal }
-import ./plan { Plan, State, Step }
+import ./plan { Plan, State, Step, max_choices }
 
 // Counting is as hard as finding a matrix's permanent, so a short description can need more time
 // and memory than any machine has. Effort is about one unit for each entry of the tables.
@@ -58,14 +58,16 @@ pub fn known_outcome(step: Step, state: State, pieces: Size) -> (Int, State)? {
 // Returns a description's plan and its total.
 pub fn survey(game: Description, max_effort: Size) -> (Plan, Int) fails Refusal {
   claim if succeeds {
-    result.0 == Plan(game) and result.1 == exact_total(Plan(game), game.players)
+    result.0 == Plan(game, max_effort)
+      and result.1 == exact_total(Plan(game, max_effort), game.players)
   }
 
-  claim if fails :overflow { exact_total(Plan(game), game.players) > Int.max_value() }
+  claim if fails :overflow {
+    exact_total(Plan(game, max_effort), game.players) > Int.max_value()
+  }
 
   game.validate()
-  if game.word_count() > max_effort / max(game.groups.size, 1) { fail :too_intricate }
-  plan = Plan(game)
+  plan = Plan(game, max_effort)
 
   // A game that's far too large, such as Go, has too many states to count in full. A few of them
   // are enough to show that it overflows.
@@ -83,7 +85,8 @@ fn count_through(plan: Plan, players: Size, max_effort: Size, max_states: Size? 
   claim if fails :overflow { total > Int.max_value() }
 
   start = plan.start else return 0
-  var ways_to = Map<State, i128>(), choices_left = max_effort / effort_per_choice(start)
+  var ways_to = Map<State, i128>()
+  var choices_left = max_choices(max_effort, start.occupied.size, start.tallies.size)
   add_ways(edit ways_to, start, i128(players), plan.steps)
   for at, step in plan.steps {
     invariant capped(paths(ways_to, plan.steps[at..])) <= capped(total)
@@ -175,9 +178,4 @@ fn commonest(ways_to: Map<State, i128>, count: Size, later: [Step]) -> Map<State
   }
 
   kept
-}
-
-// Each choice copies a state, so one with hundreds of regions or dozens of pools costs more.
-fn effort_per_choice(state: State) -> Int {
-  1 + (state.occupied.size + 8 * state.tallies.size) / 256
 }

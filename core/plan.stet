@@ -6,7 +6,7 @@
 // each may use all of it or none of it. So all that matters to them is how many pieces it has.
 // Regions merge as groups are finished, which keeps the number of states small.
 
-import ./description { Count, Description, Group }
+import ./description { Count, Description, Group, Refusal }
 import ./subsets { binomial, choose }
 
 // `start` is none if the description rules out every position before any step is taken.
@@ -36,8 +36,18 @@ pub data State {
   occupied: List<u8>,   // The pieces in each region, by its id.
 }
 
-// The description has to be valid.
-pub fn Plan.new(game: Description) -> Plan {
+// Each choice copies a state, so one with hundreds of regions or dozens of pools costs more.
+pub fn max_choices(max_effort: Size, regions: Size, tallies: Size) -> Int {
+  max_effort / (1 + (regions + 8 * tallies) / 256)
+}
+
+// The description has to be valid. A plan can be far larger than its description, so this gives up
+// as soon as `max_effort` wouldn't cover even one choice at each step.
+pub fn Plan.new(game: Description, max_effort: Size) -> Plan fails Refusal {
+  claim if fails { fails :too_intricate }
+
+  if game.word_count() > max_effort / max(game.groups.size, 1) { fail :too_intricate }
+  tally_count = game.pools.size + 1
   squares = game.groups.map(group => group.squares.words(game))
 
   // With the smallest set first, one that lies inside the later ones needs only one step a word.
@@ -52,6 +62,7 @@ pub fn Plan.new(game: Description) -> Plan {
     var group_steps = steps_for(game, index, split_off(edit partition, squares[index]))
     add_quota(edit group_steps, 0, group.pieces, _ => true)
     steps.append(group_steps.reversed())
+    if steps.size > max_choices(max_effort, partition.size, tally_count) { fail :too_intricate }
   }
 
   steps.reverse()
@@ -61,7 +72,7 @@ pub fn Plan.new(game: Description) -> Plan {
   }
 
   start = State {
-    tallies: List<Size>.filled(game.pools.size + 1, 0),
+    tallies: List<Size>.filled(tally_count, 0),
     occupied: List.filled(partition.size, u8(0)),
   }
 
