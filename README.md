@@ -96,10 +96,11 @@ These are proved:
 - **The tables.** Every offset and weight in the main tables is the plan's exact count, except that a dead end has a weight of 1. Only dead ends are left out. Building the fast methods' tables from those is only tested.
 - **The general way to a number,** which games that aren't compact use. It refuses two pieces on one square and a count that a step doesn't allow, and any number that it gives is the one that the plan's formula defines. Its only other refusal is of a piece or a reserve where no step looks, and finding those is only tested.
 - **Positions of another shape.** A position with another board size or number of groups, or with a turn that no player has, gets no number. A position from another game of the same shape is judged by its pieces alone.
+- **Turns.** The players' shares of `per_turn` numbers add up to the total, and `position_at` returns none only for a number outside it.
 - **Swapping.** Two identical pieces give the same number whether they're placed in either order, trade squares by `move`, or are removed and put back the other way round. `place` and `remove` change no square but the one that they name.
 - **Dividing the work.** The ranges from `split` lie end to end, cover the whole range, and differ in size by at most one. `each` visits every number of its range once, in order, and `fill` works out every item from its own number. Those two are proved for callbacks that record the number. That the right position comes with it is only tested.
 
-This is checked on every call: `number_of` panics if it would return a number outside its turn's share of the total.
+This is checked on every call: `number_of` panics if it would return a number outside its turn's share of the total. It's proved that no number gets past that check.
 
 The rest is only tested, and that includes the round trip as a whole, the fast encoder's links, the three decoders, the byte tables for short subsets, and the step from one position to the next:
 - **That exactly the allowed positions are numbered, without gaps and both ways.** Generated small games are compared, on every arrangement, with a plain version of the rules. Eighteen games that reach each method's larger cases are tried on all of their 4 million positions, and on a changed copy of each. Larger games are sampled, up to a total of 2^63 - 1.

@@ -43,6 +43,9 @@ pub fn Numbering.new(game: Description, max_effort: Size = default_max_effort) -
     exact_total(Plan(game, max_effort), game.players) > Int.max_value()
   }
 
+  // The turns' shares leave no numbers over.
+  claim if succeeds { result.per_turn * game.players == result.total }
+
   // These are what `number_of` holds a position to.
   claim if succeeds {
     result.players == game.players and result.empty.board_size == game.board_size
@@ -94,7 +97,9 @@ pub inline fn Numbering.number_of(self, position: Position) -> Int? {
   claim if position.group_count != @empty.group_count { result is none }
   claim if position.turn >= @players { result is none }
 
+  // A position can't reach past the table, or into another turn's entries.
   claim if result is some(number) { 0 <= number < @total }
+  claim if result is some(number) { 0 <= number - position.turn * @per_turn < @per_turn }
 
   if not position.has_shape_of(@empty) or position.turn >= @players { return none }
 
@@ -113,7 +118,7 @@ pub inline fn Numbering.number_of(self, position: Position) -> Int? {
 inline fn Numbering.with_turn(self, turn: Size, within_turn: Int) -> Int {
   require turn < @players
 
-  claim 0 <= result < @total
+  claim 0 <= result < @total and 0 <= result - turn * @per_turn < @per_turn
 
   if not (0 <= within_turn < @per_turn) { panic("a converter's number is within its turn") }
   turn * @per_turn + within_turn
@@ -121,6 +126,8 @@ inline fn Numbering.with_turn(self, turn: Size, within_turn: Int) -> Int {
 
 // Returns the position that has this number, or none if it isn't from 0 to `total - 1`.
 pub fn Numbering.position_at(self, number: Int) -> Position? {
+  claim (result is not none) == (0 <= number < @total)
+
   if not (0 <= number < @total) { return none }
   var position = @empty_position()
   @load(number, edit position)
