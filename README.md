@@ -82,9 +82,9 @@ These are millions of calls a second, on one core of a busy 2 GHz Xeon, and all 
 | Dobutsu shogi | 3.1 × 10^9 | 21 | 17 | 58 |
 | Xiangqi, 8 pieces | 1.8 × 10^8 | 26 | 21 | 230 |
 
-Those speeds are for compact games: up to 16 groups on 64 squares or 8 groups on 128, with fewer than 16 pieces in any reserve, and sets that seldom cross. Their positions take 192 bytes, and making or copying one doesn't allocate. `load` is fastest with at most eight pieces on the board, or at most 32 squares.
+Those speeds are for compact games: up to 16 groups on 64 squares or 8 groups on 128, with fewer than 16 pieces in any reserve, and sets that seldom cross. Their positions take 192 bytes, and making or copying one doesn't allocate. `load` is fastest with at most eight pieces on the board, or at most 32 squares. `number_of` takes the general method, at about half the speed, if more than 12 groups may stand anywhere (6 on two words). It may also do so if the total is above 10^14, or the counts can vary in very many ways.
 
-Other games get the same numbers by a general method, at a few million a second or less. A conversion then takes longer for each group, each 64 squares, and each way that sets cross without one holding the other. Six or eight groups on squares chosen at random, or seven pieces on a Go board, convert at around a million a second or under.
+Other games get the same numbers by a general method, at a few million a second or less. A conversion then takes longer for each group, each 64 squares, and each way that sets cross without one holding the other. Six or eight groups on squares chosen at random, or seven pieces on a Go board, convert at around a million a second or under. Nine such groups, or three different pieces on 4,096 squares, manage only 100,000 to 250,000.
 
 ## What's proved, and what's tested
 A description is first turned into a *plan*: a list of steps, each of which puts some of a group's pieces in one region or in reserve. The proofs start from the plan. **That its steps allow exactly the description's positions, and know how much room each region has left, is only tested.** Each proof is about calls that return, so it doesn't rule out a panic.
