@@ -243,6 +243,7 @@ fn pascals_triangle() -> Binomials {
   var rows = [[0; 65]; 65]
   rows[0] = [1; 65]
   for k in 1..65 {
+    // The rows so far are exact, and Pascal's rule makes the next from the last.
     invariant every j in 0..k {
       every n in 0..65 { rows[j][n] == choose(n, j) }
     }

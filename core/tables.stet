@@ -83,6 +83,7 @@ pub fn Tables.new(plan: Plan) -> Tables {
     spec history = history + [states]
   }
 
+  // After the last step, every state has just one ending.
   var edges = List<Edge>(), futures = states.map(_ => Future { node: end, endings: 1 })
   proof last_futures(edges, futures, plan.steps[layers.size..], states)
   for at, forks in reverse layers {
@@ -116,11 +117,7 @@ fn take_step(step: Step, edit states: List<State>) -> List<Fork> {
   claim is_layer(step, old states, result, states)
 
   var indexes = Map<State, Size>(), forks = List<Fork>()
-  for at, state in states {
-    invariant are_indexes(indexes) and forks.size == at
-
-    forks.push(fork_from(step, state, edit indexes))
-  }
+  for state in states { forks.push(fork_from(step, state, edit indexes)) }
 
   states = indexes.keys()
   forks

@@ -63,7 +63,6 @@ proof fn dead_end_has_no_number(steps: [Step], at: Int, state: State, position: 
       and known_outcome(steps[at], state, count) is some((_, next)) {
     dead_end_has_no_number(steps, at + 1, next, position)
     every_choice_has_a_way(steps[at], state, count)
-    prove endings_placing(steps[at..], state, least, count + 1) > 0
     more_counts_add_endings(steps[at..], state, least, count + 1, most + 1)
   }
 }
