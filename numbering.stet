@@ -9,12 +9,14 @@ import ./core/description
 import ./core/plan { Plan }
 import ./core/position as positions
 import ./core/ranges
+import ./core/symmetry
 
 pub type Description = description.Description
 pub type Group = description.Group
 pub type Pool = description.Pool
 pub type Count = description.Count
 pub type Squares = description.Squares
+pub type Symmetry = symmetry.Symmetry
 pub type Refusal = description.Refusal
 pub type Position = positions.Position
 pub type Numbering = converting.Numbering

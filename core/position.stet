@@ -3,6 +3,7 @@
 part proofs/position
 
 import ./description { Description }
+import ./subsets { each_bit }
 
 // A position holds this many words of squares, and this many reserves, without allocating.
 internal const inline_slots = 16
@@ -65,15 +66,12 @@ pub inline fn Position.has(self, group: Int, square: Int) -> Bool {
 // Returns a group's squares, lowest first. This allocates, so a hot loop should call `bits`.
 pub fn Position.squares(self, group: Int) -> List<Int> {
   var squares = List<Int>()
-  for word in 0..@word_count {
-    var left = @bits(group, word)
-    while left != 0 {
-      squares.push(word * 64 + left.trailing_zeros())
-      left &= left - 1
-    }
-  }
-
+  @each_square(group, square => squares.push(square))
   squares
+}
+
+internal inline fn Position.each_square(self, group: Int, visit: fn(Int)) {
+  for word in 0..@word_count { each_bit(@bits(group, word), bit => visit(word * 64 + bit)) }
 }
 
 // Adds a piece to the board. The square can't have one of the same group, which would be lost.

@@ -181,6 +181,15 @@ pub inline fn next_subset(pieces: u64, free: u64) -> u64? {
   next
 }
 
+// Visits the places of a mask's set bits, lowest first.
+pub inline fn each_bit(mask: u64, visit: fn(Int)) {
+  var left = mask
+  while left != 0 {
+    visit(left.trailing_zeros())
+    left &= left - 1
+  }
+}
+
 // Whether a set's squares lie side by side.
 pub fn is_unbroken(squares: u64) -> Bool { ((squares +% lowest_bit(squares)) & squares) == 0 }
 
