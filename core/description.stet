@@ -1,5 +1,8 @@
 // What a caller says about a game, and the reasons for refusing it.
 
+import ./subsets { each_bit }
+import ./symmetry { Symmetry }
+
 // A position is allowed if it keeps the rules of every group and pool, no square has two pieces,
 // and it's one of the players' turn. Squares, groups and players are all counted from 0.
 pub data Description {
@@ -7,6 +10,9 @@ pub data Description {
   groups: List<Group>,
   pools: List<Pool> = [],
   players: Size = 2,  // Use 1 if the turn doesn't matter.
+
+  // Positions that these take to each other, in any combination, share a number.
+  symmetries: List<Symmetry> = [],
 }
 
 // Identical pieces, such as White's pawns.
@@ -26,7 +32,7 @@ pub type Count = exactly(Size) | up_to(Size) | between(Size, Size)
 // `between` includes both ends. `bits` has square n as bit n, so it only reaches the first 64.
 pub type Squares = all | between(Size, Size) | only(List<Size>) | bits(u64)
 
-// A case that holds a number names the group or the pool that's at fault.
+// A case that holds a number names the group, the pool or the symmetry that's at fault.
 pub type Refusal =
   | no_players
   | bad_squares(Int)
@@ -34,6 +40,9 @@ pub type Refusal =
   | bad_pool(Int)
   | overflow
   | too_intricate
+  | bad_symmetry(Int)
+  | asymmetric_squares(Int, Int)  // The symmetry, and then the group.
+  | too_many_symmetries
 
 pub Refusal is Shown {
   fn text(self) -> Text {
@@ -44,6 +53,13 @@ pub Refusal is Shown {
       :bad_pool(pool) => "pool {pool} names an unknown group, or has a count that runs backward"
       :overflow => "there are more than 2^63 - 1 positions"
       :too_intricate => "counting the positions would take more than max_effort allows"
+      :bad_symmetry(symmetry) => {
+        "symmetry {symmetry} doesn't take the board's squares one to one onto themselves"
+      }
+      :asymmetric_squares(symmetry, group) => {
+        "symmetry {symmetry} takes one of group {group}'s squares outside its set"
+      }
+      :too_many_symmetries => "the symmetries combine into more than 16"
     }
   }
 }
@@ -68,6 +84,26 @@ fn Squares.fits(self, board_size: Size) -> Bool {
     :between(first, last) => first <= last < board_size
     :only(squares) => squares.all(square => square < board_size)
     :bits(bits) => bits.bit_width() <= board_size
+  }
+}
+
+// Whether a symmetry takes each of these squares to another of them. Both have to fit the board.
+fn Squares.is_kept_by(self, symmetry: Symmetry) -> Bool {
+  match self {
+    :all => true
+    :between(first, last) => symmetry.squares[first..last + 1].all(to => first <= to <= last)
+    :only(squares) => {
+      members = Set.of(squares)
+      squares.all(square => members.has(symmetry.squares[square]))
+    }
+    :bits(bits) => {
+      var moved: u64 = 0
+      each_bit(bits, square => {
+        if symmetry.squares[square] < 64 { moved |= u64(1) << symmetry.squares[square] }
+      })
+
+      moved == bits
+    }
   }
 }
 
@@ -111,6 +147,16 @@ pub fn Description.validate(self) fails Refusal {
   for index, pool in @pools {
     if pool.pieces.is_backward() or pool.groups.any(group => group >= @groups.size) {
       fail :bad_pool(index)
+    }
+  }
+
+  for index, symmetry in @symmetries {
+    if not symmetry.is_one_to_one(@board_size) { fail :bad_symmetry(index) }
+  }
+
+  for index, symmetry in @symmetries {
+    if @groups.find_where(group => not group.squares.is_kept_by(symmetry)) is some(group) {
+      fail :asymmetric_squares(index, group)
     }
   }
 }

@@ -45,3 +45,28 @@ test "every way to write a set gives the same words" {
 
 expect "{Refusal.bad_squares(2)}" == "group 2's squares are off the board, or run backward"
 expect "{Refusal.too_intricate}".contains("max_effort")
+
+test "a symmetry has to take the board one to one onto itself" {
+  squares: List<Size> = each([0, 0, 2, 3], [1, 0, 2], [1, 2, 3, 4], [0, 1, 2], [0, 1, 2, 3, 4], [])
+  symmetries: List<Symmetry> = [Symmetry.left_right(4, 1), Symmetry { squares }]
+  expect Description { board_size: 4, groups: [], symmetries }.validate() fails :bad_symmetry(1)
+}
+
+test "a symmetry has to keep each group on its squares" {
+  squares: Squares = each(:between(0, 8), :only([4, 8, 0, 8]), :bits(0x101))
+  game = Description {
+    board_size: 81,
+    groups: [
+      Group { pieces: :exactly(1) },
+      Group { pieces: each(:exactly(0), :up_to(1)), squares },
+    ],
+    symmetries: [Symmetry.left_right(9, 9)],
+  }
+
+  expect game.validate() succeeds
+  more = game.symmetries + [each(Symmetry.diagonal(9), Symmetry.top_bottom(9, 9))]
+  expect Description { ..game, symmetries: more }.validate() fails :asymmetric_squares(1, 1)
+}
+
+expect "{Refusal.asymmetric_squares(1, 2)}"
+  == "symmetry 1 takes one of group 2's squares outside its set"
