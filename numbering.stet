@@ -6,6 +6,7 @@ pub module
 import ./core/converting
 import ./core/counting { default_max_effort, exact_total, survey }
 import ./core/description
+import ./core/family_counting { survey_families }
 import ./core/plan { Plan }
 import ./core/position as positions
 import ./core/ranges
@@ -22,12 +23,16 @@ pub type Position = positions.Position
 pub type Numbering = converting.Numbering
 pub type Range = ranges.Range
 
-// Returns how many positions a description allows, without building its tables.
+// Returns how many positions a description allows, without building its tables. Positions that its
+// symmetries take to each other count as one.
 pub fn count(game: Description, max_effort: Size = default_max_effort) -> Int fails Refusal {
-  claim if succeeds { result == exact_total(Plan(game, max_effort), game.players) }
-  claim if fails :overflow {
+  claim if succeeds and not game.has_symmetry() {
+    result == exact_total(Plan(game, max_effort), game.players)
+  }
+
+  claim if not game.has_symmetry() and fails :overflow {
     exact_total(Plan(game, max_effort), game.players) > Int.max_value()
   }
 
-  survey(game, max_effort).1
+  if game.has_symmetry() { survey_families(game, max_effort).1 } else { survey(game, max_effort).1 }
 }

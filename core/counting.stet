@@ -12,10 +12,10 @@ pub const default_max_effort = 4_000_000
 
 // This stands for every count that an Int can't hold. Reaching it partway isn't yet an overflow,
 // since all of those beginnings may turn out to be dead ends.
-const too_many: i128 = 1 << 63
+pub const too_many: i128 = 1 << 63
 
 // How many states a step keeps during the quick search for an overflow.
-const sample_size = 64
+pub const sample_size = 64
 
 // A description's total by its plan, in numbers that can't overflow.
 pub spec fn exact_total(plan: Plan, players: Int) -> Int {

@@ -135,6 +135,11 @@ fn bits_below(end: Int, word: Int) -> u64 {
 // How many 64-bit words hold a set of squares. Even a game with no board has one.
 pub fn Description.word_count(self) -> Size { max(@board_size.ceil_div(64), 1) }
 
+// Whether any listed symmetry moves a square.
+pub fn Description.has_symmetry(self) -> Bool {
+  @symmetries.any(symmetry => symmetry != Symmetry.identity(symmetry.squares.size))
+}
+
 // Fails if the description has what can only be a slip. Taking a backward range as an empty one
 // would silently leave out the positions that the caller meant.
 pub fn Description.validate(self) fails Refusal {

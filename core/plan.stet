@@ -46,9 +46,21 @@ pub fn max_choices(max_effort: Size, regions: Size, tallies: Size) -> Int {
 pub fn Plan.new(game: Description, max_effort: Size) -> Plan fails Refusal {
   claim if fails { fails :too_intricate }
 
-  if game.word_count() > max_effort / max(game.groups.size, 1) { fail :too_intricate }
+  plan_for(game, game.word_count(), group => group.squares.words(game), max_effort)
+}
+
+// The same, for a board that's laid out in words in any way.
+pub fn plan_for(
+  game: Description,
+  word_count: Size,
+  words_of: pure fn(Group) -> List<u64>,
+  max_effort: Size,
+) -> Plan fails Refusal {
+  claim if fails { fails :too_intricate }
+
+  if word_count > max_effort / max(game.groups.size, 1) { fail :too_intricate }
   tally_count = game.pools.size + 1
-  squares = game.groups.map(group => group.squares.words(game))
+  squares = game.groups.map(group => words_of(group))
 
   // With the smallest set first, one that lies inside the later ones needs only one step a word.
   // Changing this order would change the numbers, and spoil the tables that users have saved.

@@ -1,5 +1,5 @@
 // Descriptions of real games, to copy from. The tests and the benchmark use them too.
-import numbering { Description, Group, Pool, Squares }
+import numbering { Description, Group, Pool, Squares, Symmetry }
 
 fn one_on(take squares: Squares) -> Group { Group { pieces: :exactly(1), squares } }
 
@@ -8,6 +8,22 @@ pub fn rook_ending() -> Description {
   pawn_squares = Squares.between(8, 55)
   pawns: List<Group> = [Group { pieces: :exactly(2), squares: pawn_squares }, one_on(pawn_squares)]
   Description { board_size: 64, groups: List.filled(4, one_on(:all)) + pawns }
+}
+
+// Chess with no pawns, which can be turned and mirrored in all eight ways.
+pub fn pawnless(take groups: List<Group>) -> Description {
+  symmetries: List<Symmetry> = [Symmetry.left_right(8, 8), Symmetry.diagonal(8)]
+  Description { board_size: 64, groups, symmetries }
+}
+
+// Seven pieces, of which two are identical rooks.
+pub fn two_rooks_ending() -> Description {
+  pawnless(List.filled(5, one_on(:all)) + [Group { pieces: :exactly(2) }])
+}
+
+// The same game, with one number for a position and its left-right mirror image.
+pub fn mirrored(game: Description, columns: Size) -> Description {
+  Description { ..game, symmetries: [Symmetry.left_right(columns, game.board_size / columns)] }
 }
 
 // Checkers, on its 32 dark squares. A man can't stand on the row where it would be crowned.
@@ -33,6 +49,18 @@ pub fn checkers(pieces: Size) -> Description {
 pub fn morris() -> Description {
   men = Group { pieces: :between(3, 9), reserve: :up_to(9) }
   Description { board_size: 24, groups: [men, men] }
+}
+
+// The same with its 16 symmetries. Square 8r + p is point p of ring r, clockwise from a corner.
+pub fn folded_morris() -> Description {
+  quarter_turn = on_rings((ring, point) => ring * 8 + (point + 2) % 8)
+  mirror = on_rings((ring, point) => ring * 8 + (8 - point) % 8)
+  inside_out = on_rings((ring, point) => (2 - ring) * 8 + point)
+  Description { ..morris(), symmetries: [quarter_turn, mirror, inside_out] }
+}
+
+fn on_rings(move: fn(Int, Int) -> Int) -> Symmetry {
+  Symmetry { squares: List<Size>.filled_by(24, square => move(square / 8, square % 8)) }
 }
 
 // Dobutsu shogi, where a captured piece joins its captor's reserve. So the two sides share two

@@ -1,0 +1,56 @@
+// Known totals of games with symmetries, and the reasons for refusing one.
+import numbering { Description, Group, Symmetry, count }
+import ../examples/games
+import ./folded_games { all_eight, ring_step, rook_mate, stones, two_pawns }
+
+test count {
+  rook_mate()                               => 62_664
+  two_pawns()                               => 4_266_096
+  games.mirrored(games.rook_ending(), 8)    => 649_872_293_760
+  games.two_rooks_ending()                  => 391_366_305_120
+  games.folded_morris()                     => 121_266_171_922
+  games.mirrored(games.dobutsu(), 3)        => 1_568_058_480
+  games.mirrored(games.xiangqi_ending(), 9) => 88_477_704
+  stones(2, [Symmetry.quarter_turn(3)])     => 4995
+  stones(2, all_eight(3))                   => 2862
+  stones(2, [Symmetry.identity(9)])         => 19_683
+  stones(1, [ring_step(16)])                => 4116
+}
+
+test "overflow is judged by the number of families" {
+  row = stones(1, [Symmetry.left_right(63, 1)])
+  expect count(row) == 4_611_686_020_574_871_552
+  expect count(Description { ..row, symmetries: [] }) fails :overflow
+  expect count(Description { ..row, players: 2 }) fails :overflow
+  expect count(stones(1, all_eight(8))) == 2_305_843_028_004_192_256
+  expect count(stones(1, [Symmetry.left_right(8, 8)])) fails :overflow
+}
+
+test "a huge number of dead ends isn't an overflow" {
+  crowd = List.filled(41, Group { pieces: :exactly(1) })
+  expect count(games.mirrored(Description { board_size: 40, groups: crowd }, 2)) == 0
+}
+
+test "Go overflows, though it has too many stages to count" {
+  set_time_limit(120s)
+  expect count(stones(2, all_eight(19))) fails :overflow
+}
+
+test "a description's symmetries are checked, also if they move nothing" {
+  symmetries = two_pawns().symmetries + [Symmetry.diagonal(8)]
+  expect count(Description { ..two_pawns(), symmetries }) fails :asymmetric_squares(1, 2)
+  expect count(stones(1, [ring_step(17)])) fails :too_many_symmetries
+
+  squares: List<Size> = each([0, 0, 2, 3], [1, 0, 2], [1, 2, 3, 4], [0, 1, 2])
+  expect count(Description {
+    ..stones(1, [Symmetry { squares }]),
+    board_size: 4,
+  }) fails :bad_symmetry(0)
+}
+
+test "a description that needs too much effort is refused" {
+  expect count(games.folded_morris(), max_effort: 1000) fails :too_intricate
+
+  hoard = Group { pieces: :up_to(1 << 56), reserve: :up_to(1 << 56) }
+  expect count(games.pawnless([hoard])) fails :too_intricate
+}
