@@ -1,7 +1,10 @@
-// Known totals of games with symmetries, and the reasons for refusing one.
+// The totals of games with symmetries, and the reasons for refusing one.
 import numbering { Description, Group, Symmetry, count }
+import random
 import ../examples/games
+import ./family_model { any_folded_game }
 import ./folded_games { all_eight, ring_step, rook_mate, stones, two_pawns }
+import ./plain_families { family_count }
 
 test count {
   rook_mate()                               => 62_664
@@ -15,6 +18,12 @@ test count {
   stones(2, all_eight(3))                   => 2862
   stones(2, [Symmetry.identity(9)])         => 19_683
   stones(1, [ring_step(16)])                => 4116
+}
+
+test "a generated game has as many families as Burnside's lemma says" (seed: u64) {
+  var rng = random.new(seed)
+  game = any_folded_game(edit rng)
+  expect count(game) == family_count(game)
 }
 
 test "overflow is judged by the number of families" {
