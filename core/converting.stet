@@ -1,10 +1,12 @@
 // Converts positions to numbers and back, each way by the fastest method that suits the game. They
-// all give the same numbers.
+// all give the same numbers. A game with symmetries has one method of its own.
 
 import ./counting { default_max_effort, exact_total, survey }
 import ./description { Description, Refusal }
 import ./divisor { Divisor }
 import ./encoder { Encoder, encoder_for }
+import ./families { FamilyConverter }
+import ./family_counting { survey_families }
 import ./general { GeneralConverter }
 import ./graph { Layer, layers_of }
 import ./layered { LayeredDecoder, layered_decoder_for }
@@ -25,21 +27,24 @@ pub type Numbering {
   players: Size,
   turn_weight: Divisor,
   empty: Position,
-  general: GeneralConverter,
+  general: General,
   encoder: Encoder?,
   decoder: Decoder,
 } where 0 <= per_turn <= total and players * per_turn <= total
+
+// The method that's used where there's no faster one.
+type General = positions(GeneralConverter) | families(FamilyConverter)
 
 type Decoder = sparse(SparseDecoder) | layered(LayeredDecoder) | general
 
 // Counts a description's positions, and builds the tables that convert them.
 pub fn Numbering.new(game: Description, max_effort: Size = default_max_effort) -> Numbering
     fails Refusal {
-  claim if succeeds {
+  claim if succeeds and not game.has_symmetry() {
     result.total == exact_total(Plan(game, max_effort), game.players)
   }
 
-  claim if fails :overflow {
+  claim if not game.has_symmetry() and fails :overflow {
     exact_total(Plan(game, max_effort), game.players) > Int.max_value()
   }
 
@@ -52,8 +57,9 @@ pub fn Numbering.new(game: Description, max_effort: Size = default_max_effort) -
   }
 
   claim if succeeds { result.empty.group_count == game.groups.size }
-  claim if succeeds {
-    result.general.is_for(Plan(game, max_effort), game.groups.size)
+  claim if succeeds and not game.has_symmetry() {
+    result.general is :positions(general)
+      and general.is_for(Plan(game, max_effort), game.groups.size)
   }
 
   // No table is built for a description that's refused.
@@ -64,20 +70,53 @@ pub fn Numbering.new(game: Description, max_effort: Size = default_max_effort) -
   claim before layers_of { survey returned _ }
   claim if fails { layers_of never called }
 
+  // Nor are those of a game with symmetries.
+  claim before FamilyConverter.new { survey_families returned _ }
+  claim if fails { FamilyConverter.new never called }
+
+  if game.has_symmetry() {
+    (plan, total) = survey_families(game, max_effort)
+    return without_fast_methods(game, total, :families(FamilyConverter(plan, game.groups.size)))
+  }
+
   (plan, total) = survey(game, max_effort)
-  per_turn = total / game.players
   empty = Position(game)
   tables = Tables(plan)
   layers = if total > 0 { layers_of(plan.steps, tables, empty) } else { none }
+  var numbers = without_fast_methods(game, total, :positions(GeneralConverter(plan, tables, empty)))
+  if layers is some(found) {
+    numbers.encoder = encoder_for(found, empty)
+    numbers.decoder = decoder_for(found, game.board_size)
+  }
+
+  numbers
+}
+
+fn without_fast_methods(game: Description, total: Int, take general: General) -> Numbering {
+  per_turn = total / game.players
   Numbering {
     total,
     per_turn,
     players: game.players,
     turn_weight: Divisor(max(per_turn, 1)),  // With no positions, nothing is ever divided.
-    encoder: if layers is some(found) { encoder_for(found, empty) } else { none },
-    decoder: if layers is some(found) { decoder_for(found, game.board_size) } else { :general },
-    general: GeneralConverter(plan, tables, empty),
-    empty,
+    empty: Position(game),
+    general,
+    encoder: none,
+    decoder: :general,
+  }
+}
+
+inline fn General.number_of(self, position: Position) -> Int? {
+  match self {
+    :positions(converter) => converter.number_of(position)
+    :families(converter) => converter.number_of(position)
+  }
+}
+
+inline fn General.load_run(self, number: Int, edit position: Position) -> Run {
+  match self {
+    :positions(converter) => converter.load_run(number, edit position)
+    :families(converter) => converter.load_run(number, edit position)
   }
 }
 
@@ -90,7 +129,8 @@ fn decoder_for(layers: [Layer], board_size: Size) -> Decoder {
 // Returns a position of this game with no pieces, in which it's player 0's turn.
 pub fn Numbering.empty_position(self) -> Position { @empty }
 
-// Returns a position's number, or none if the description doesn't allow it.
+// Returns a position's number, or none if the description doesn't allow it. All the members of a
+// family have the same one.
 pub inline fn Numbering.number_of(self, position: Position) -> Int? {
   // Another ending's position never gets a number, and nor does a turn that no player has.
   claim if position.board_size != @empty.board_size { result is none }
@@ -124,7 +164,8 @@ inline fn Numbering.with_turn(self, turn: Size, within_turn: Int) -> Int {
   turn * @per_turn + within_turn
 }
 
-// Returns the position that has this number, or none if it isn't from 0 to `total - 1`.
+// Returns the position that has this number, or none if it isn't from 0 to `total - 1`. Of a
+// family, it's always the same member, the stored one.
 pub fn Numbering.position_at(self, number: Int) -> Position? {
   claim (result is not none) == (0 <= number < @total)
 

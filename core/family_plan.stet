@@ -46,18 +46,18 @@ pub fn FamilyPlan.new(game: Description, max_effort: Size) -> FamilyPlan fails R
 
   symmetries = Symmetries(game)
   layout = Layout(symmetries, game.board_size)
-  var plan =
+  plan =
     plan_for(game, layout.words.size, group => layout.set_of(group.squares.words(game)), max_effort)
 
   var steps = List<FamilyStep>()
-  for edit step in plan.steps {
-    region = step.region.take()
+  for step in take plan.steps {
+    region = step.region
     var squares = Census {}
     if region is some(Region { word, id, squares: bits, .. }) {
       each_bit(bits, bit => squares.add(id, layout.words[word].stabilizer(bit), 1))
     }
 
-    steps.push(FamilyStep { rules: step, region, squares })
+    steps.push(FamilyStep { rules: Step { ..step, region: none }, region, squares })
   }
 
   var start: Stage? = none

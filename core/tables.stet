@@ -24,10 +24,10 @@ pub data Edge {
 }
 
 // This is where a path ends, either after the last step or because it can't be finished.
-const end = Node { first_edge: 0, edge_count: 0, least: 0 }
+pub const end = Node { first_edge: 0, edge_count: 0, least: 0 }
 
 // A node, and in how many ways a position can be finished from it.
-data Future { node: Node, endings: Int } where endings >= 0
+pub data Future { node: Node, endings: Int } where endings >= 0
 
 // Whether a node, and all that it leads to, has the right edges for taking these steps from a
 // state.
@@ -109,8 +109,8 @@ pub fn Tables.new(plan: Plan) -> Tables {
 }
 
 // The choices that a step has in one state. `next` is an index into the states after that step.
-type Fork = List<Choice>
-data Choice { pieces: Size, ways: Int, next: Size }
+pub type Fork = List<Choice>
+pub data Choice { pieces: Size, ways: Int, next: Size }
 
 // Returns each state's fork, and replaces the states with those that they lead to.
 fn take_step(step: Step, edit states: List<State>) -> List<Fork> {
@@ -162,7 +162,7 @@ fn add_nodes(edit edges: List<Edge>, forks: [Fork], later: [Future]) -> List<Fut
 
 // A node's first and last edges always lead somewhere. One between them may not, as when pools only
 // allow an even count. That one has the same offset as the edge after it, so no number selects it.
-fn add_node(edit edges: List<Edge>, fork: Fork, futures: [Future]) -> Future {
+pub fn add_node(edit edges: List<Edge>, fork: Fork, futures: [Future]) -> Future {
   claim extends(edges, old edges) and is_node_for(edges, result, fork, futures)
 
   first = fork.find_where(choice => futures[choice.next].endings > 0)

@@ -4,25 +4,9 @@
 // is compared with the plain version's in tests/large_games.tests, so none is left out.
 import numbering { Description, Numbering, Position }
 import random
+import ../tests/neighbors { neighbor }
 import ../tests/rules { is_allowed }
 import ../tests/samples { samples }
-
-// Adds, removes or moves a piece, or changes a reserve. The result often isn't allowed.
-fn neighbor(position: Position, edit rng: random.Rng) -> Position {
-  var changed = copy position
-  group = rng.below(position.group_count)
-  if rng.below(2) == 0 and rng.choice(position.squares(group)) is some(from) {
-    changed.remove(group, from)
-  }
-
-  to = rng.below(position.board_size)
-  if rng.below(2) == 0 and not changed.has(group, to) { changed.place(group, to) }
-  if rng.below(4) == 0 {
-    changed.set_reserve(group, rng.below(position.reserve(group) + 3))
-  }
-
-  changed
-}
 
 fn is_judged_rightly(game: Description, numbers: Numbering, position: Position) -> Bool {
   number = numbers.number_of(position) else return not is_allowed(game, position)

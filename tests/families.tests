@@ -1,0 +1,94 @@
+// Converts the positions of games with symmetries.
+import numbering { Description, Numbering, Range, Symmetry }
+import random
+import ../examples/games
+import ./family_checks { Judge }
+import ./family_model { any_folded_game, folded_game }
+import ./folded_games { all_eight, ring_step, rook_mate, stones, two_pawns }
+import ./neighbors { neighbor }
+import ./plain_families { family_count }
+
+fn expect_right(judge: Judge, range: Range, edit rng: random.Rng) {
+  judge.numbers.each(range, (number, walked) => {
+    expect judge.is_stored_at(number, walked)
+    expect judge.is_judged_rightly(neighbor(walked, edit rng))
+  })
+}
+
+// Tries short walks from each end of a turn's share, and from anywhere.
+fn expect_samples_right(game: Description, edit rng: random.Rng) {
+  judge = Judge(game)
+  total = judge.numbers.total
+  if total == 0 { return }
+
+  ends: List<Int> = [0, judge.numbers.per_turn - 1, total - 1]
+  for start in ends + List.filled_by(12, _ => rng.below(total)) {
+    expect_right(judge, Range { start, end: start + min(total - start, 4) }, edit rng)
+  }
+}
+
+test "small games number every family once" (seed: u64) {
+  var rng = random.new(seed), game = folded_game(edit rng, 1 + rng.below(8), 3, 3)
+  while family_count(game) > 300 { game = folded_game(edit rng, 1 + rng.below(8), 2, 2) }
+
+  judge = Judge(game)
+  expect judge.numbers.total == family_count(game)
+  expect judge.is_judged_rightly(judge.numbers.empty_position())
+  expect_right(judge, judge.numbers.all(), edit rng)
+}
+
+test "generated games round-trip" (seed: u64) {
+  var rng = random.new(seed)
+  expect_samples_right(any_folded_game(edit rng), edit rng)
+}
+
+test "real games, and totals at the edge of overflow, round-trip" {
+  var rng = random.new(1)
+  game = each(
+    rook_mate(),
+    two_pawns(),
+    games.mirrored(games.rook_ending(), 8),
+    games.two_rooks_ending(),
+    games.folded_morris(),
+    games.mirrored(games.dobutsu(), 3),
+    games.mirrored(games.xiangqi_ending(), 9),
+    stones(1, [ring_step(16)]),
+    stones(1, [Symmetry.left_right(63, 1)]),
+    stones(1, all_eight(8)),
+  )
+
+  expect_samples_right(game, edit rng)
+}
+
+test "a game with no groups has one family for each turn" {
+  judge = Judge(games.pawnless([]))
+  expect judge.numbers.total == 2
+  expect judge.is_stored_at(0, judge.numbers.empty_position())
+}
+
+test "the numbers don't depend on how the symmetries are listed" (seed: u64) {
+  var rng = random.new(seed)
+  game = any_folded_game(edit rng)
+
+  var symmetries = game.symmetries + [Symmetry.identity(game.board_size)]
+  symmetries[0] = symmetries[0].inverse()
+  symmetries.push(Symmetry { squares: symmetries[0].squares.map(to => symmetries[1].squares[to]) })
+  rng.shuffle(edit symmetries)
+
+  (numbers, relisted) = (Numbering(game), Numbering(Description { ..game, symmetries }))
+  expect relisted.total == numbers.total
+  for part in numbers.all().split(20) {
+    expect relisted.position_at(part.start) == numbers.position_at(part.start)
+  }
+}
+
+test "symmetries that move nothing leave the numbers as they are with none" {
+  game = each(stones(2, [Symmetry.identity(9)]), games.xiangqi_ending())
+  symmetries = List.filled(2, Symmetry.identity(game.board_size))
+  numbers = Numbering(Description { ..game, symmetries })
+  plain = Numbering(Description { ..game, symmetries: [] })
+  expect numbers.total == plain.total
+  for part in numbers.all().split(19_683) {
+    expect numbers.position_at(part.start) == plain.position_at(part.start)
+  }
+}
