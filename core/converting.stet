@@ -5,7 +5,7 @@ import ./counting { default_max_effort, exact_total, survey }
 import ./description { Description, Refusal }
 import ./divisor { Divisor }
 import ./encoder { Encoder, encoder_for }
-import ./families { FamilyConverter }
+import ./families { FamilyConverter, Found }
 import ./family_counting { survey_families }
 import ./general { GeneralConverter }
 import ./graph { Layer, layers_of }
@@ -15,6 +15,7 @@ import ./position { Position }
 import ./ranges { Range }
 import ./sparse { SparseDecoder, sparse_decoder_for }
 import ./subsets { Run, next_subset }
+import ./symmetry { Symmetry }
 import ./tables { Tables }
 
 // This is enough work to hide the cost of handing it to a thread.
@@ -31,6 +32,7 @@ pub type Numbering {
   encoder: Encoder?,
   decoder: Decoder,
 } where 0 <= per_turn <= total and players * per_turn <= total
+  claim @general is :positions(_) or @encoder is none
 
 // The method that's used where there's no faster one.
 type General = positions(GeneralConverter) | families(FamilyConverter)
@@ -109,7 +111,7 @@ fn without_fast_methods(game: Description, total: Int, take general: General) ->
 inline fn General.number_of(self, position: Position) -> Int? {
   match self {
     :positions(converter) => converter.number_of(position)
-    :families(converter) => converter.number_of(position)
+    :families(converter) => converter.find(position)?.number
   }
 }
 
@@ -141,7 +143,7 @@ pub inline fn Numbering.number_of(self, position: Position) -> Int? {
   claim if result is some(number) { 0 <= number < @total }
   claim if result is some(number) { 0 <= number - position.turn * @per_turn < @per_turn }
 
-  if not position.has_shape_of(@empty) or position.turn >= @players { return none }
+  if not @has_shape_and_turn(position) { return none }
 
   within_turn = try if @encoder is some(encoder) {
     encoder.number_of(position)
@@ -152,6 +154,33 @@ pub inline fn Numbering.number_of(self, position: Position) -> Int? {
   }
 
   @with_turn(position.turn, within_turn)
+}
+
+inline fn Numbering.has_shape_and_turn(self, position: Position) -> Bool {
+  position.has_shape_of(@empty) and position.turn < @players
+}
+
+// Returns how many positions share this one's number, or none if it isn't allowed.
+pub fn Numbering.family_size(self, position: Position) -> Int? {
+  claim (result is none) == (@number_of(position) is none)
+
+  :families(converter) = @general else return @number_of(position).map(_ => 1)
+  converter.family_size(try @find(converter, position))
+}
+
+// Returns a symmetry that takes a position to the stored member of its family, or none if it isn't
+// allowed. Its inverse takes a stored move to one on the position's own board.
+pub fn Numbering.symmetry_to_stored(self, position: Position) -> Symmetry? {
+  claim (result is none) == (@number_of(position) is none)
+
+  :families(converter) =
+    @general else return @number_of(position).map(_ => Symmetry.identity(position.board_size))
+
+  converter.symmetry_to_stored(try @find(converter, position))
+}
+
+inline fn Numbering.find(self, converter: FamilyConverter, position: Position) -> Found? {
+  if @has_shape_and_turn(position) and @total > 0 { converter.find(position) } else { none }
 }
 
 // Puts a number among those of its turn. One that's too large would reach another turn's entries.

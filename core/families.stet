@@ -10,6 +10,7 @@ import ./orbits { Pattern, Reading, Shape }
 import ./position { Position, board_slot }
 import ./subsets { Run, each_bit, rank_of, with_rank }
 import ./symmetries { Stabilizer, Symmetries, SymmetryId, identity }
+import ./symmetry { Symmetry }
 import ./tables { Choice, Edge, Fork, Future, Node, Tables, add_node, end }
 
 pub type FamilyConverter {
@@ -96,9 +97,20 @@ fn tables_for(plan: FamilyPlan) -> (Tables, List<u16?>) {
   (Tables { root: futures[0].node, edges }, orbit_at)
 }
 
-// Returns a position's number among those of its turn. It has to have the game's shape, and the
-// game has to have a position.
-pub simd fn FamilyConverter.number_of(self, position: Position) -> Int? {
+// A position's number among those of its turn, a symmetry that takes it to the stored member, and
+// the symmetries that leave that member as it is.
+pub data Found { number: Int, to_stored: SymmetryId, stabilizer: Stabilizer }
+
+pub fn FamilyConverter.family_size(self, found: Found) -> Int {
+  @symmetries.all.size / found.stabilizer.count_ones()
+}
+
+pub fn FamilyConverter.symmetry_to_stored(self, found: Found) -> Symmetry {
+  @symmetries.all[found.to_stored]
+}
+
+// The position has to have the game's shape, and the game has to have a position.
+pub simd fn FamilyConverter.find(self, position: Position) -> Found? {
   if position.has_any_reserve() and @reserveless.any(group => position.reserve(group) != 0) {
     return none
   }
@@ -116,8 +128,8 @@ inline fn FamilyConverter.add_steps(
   position: Position,
   edit unread: [u64],
   edit occupied: [u64],
-) -> Int? {
-  var number = 0, node = @tables.root, to_stored = identity
+) -> Found? {
+  var number = 0, node = @tables.root, to_stored = identity, stabilizer = @symmetries.whole()
   for at, spot in @spots {
     var count = 0, rank = 0
     if spot.squares == 0 {
@@ -135,6 +147,7 @@ inline fn FamilyConverter.add_steps(
         edge = try @edge_for(node, reading.class, is_last: false)
         number += edge.offset + Int(reading.rank) * edge.weight.value
         node = edge.next
+        stabilizer = reading.stabilizer
         if reading.to_lowest != identity {
           pieces = word.moved(reading.to_lowest, pieces)
           to_stored = @symmetries.product(to_stored, reading.to_lowest)
@@ -152,7 +165,7 @@ inline fn FamilyConverter.add_steps(
   }
 
   if unread.any(stray => stray != 0) { return none }
-  number
+  Found { number, to_stored, stabilizer }
 }
 
 // A dead end has no numbers of its own, so it's refused before a rank there can overflow.

@@ -63,7 +63,7 @@ pub fn FamilyPlan.new(game: Description, max_effort: Size) -> FamilyPlan fails R
   var start: Stage? = none
   if plan.start is some(State { tallies, .. }) {
     state = State { tallies, occupied: [] }
-    var stage = Stage { at: 0, state, stabilizer: symmetries.those(_ => true) }
+    var stage = Stage { at: 0, state, stabilizer: symmetries.whole() }
     stage.begin(steps)
     start = stage
   }
@@ -76,7 +76,7 @@ fn shapes_on(board_size: Size, symmetries: Symmetries) -> Map<(Stabilizer, Stabi
   for square in 0..board_size { of_squares.add(symmetries.fixing(square)) }
 
   var shapes = Map<(Stabilizer, Stabilizer), Shape>()
-  var reached: List<Stabilizer> = [symmetries.those(_ => true)], done = 0
+  var reached: List<Stabilizer> = [symmetries.whole()], done = 0
   while done < reached.size {
     acting = reached[done]
     for of_square in of_squares {

@@ -88,8 +88,14 @@ fn Action.moved(self, pattern: Pattern) -> Pattern {
   moved
 }
 
-// Where a pattern's family is among the classes, and a symmetry that takes it to the lowest member.
-pub data Reading { class: u16 = 0, rank: u16 = 0, to_lowest: SymmetryId = identity }
+// Where a pattern's family is among the classes, a symmetry that takes it to the lowest member, and
+// those that leave that member as it is.
+pub data Reading {
+  class: u16 = 0,
+  rank: u16 = 0,
+  to_lowest: SymmetryId = identity,
+  stabilizer: Stabilizer = 0,
+}
 
 // Returns each pattern's reading. One that's already the lowest gets the identity.
 pub fn Shape.readings(self, symmetries: Symmetries) -> List<Reading> {
@@ -101,6 +107,7 @@ pub fn Shape.readings(self, symmetries: Symmetries) -> List<Reading> {
           class: u16(index),
           rank: u16(rank),
           to_lowest: symmetries.inverse(action.id),
+          stabilizer: class.outcome.stabilizer,
         }
       }
     }

@@ -5,7 +5,7 @@ import ./symmetry { Symmetry }
 fn shape_of(start: Size, take listed: List<Symmetry>) -> (Shape, Symmetries) {
   game = Description { board_size: listed[0].squares.size, groups: [], symmetries: listed }
   symmetries = Symmetries(game)
-  (Shape(symmetries, symmetries.those(_ => true), symmetries.fixing(start)), symmetries)
+  (Shape(symmetries, symmetries.whole(), symmetries.fixing(start)), symmetries)
 }
 
 test "a square's corners have six families" {

@@ -58,8 +58,10 @@ pub fn Symmetries.inverse(self, id: SymmetryId) -> SymmetryId {
   u8(@products[id].find(identity) else panic("every symmetry can be undone"))
 }
 
+pub inline fn Symmetries.whole(self) -> Stabilizer { u16((1 << @all.size) - 1) }
+
 // The symmetries that pass a test.
-pub fn Symmetries.those(self, test: fn(SymmetryId) -> Bool) -> Stabilizer {
+fn Symmetries.those(self, test: fn(SymmetryId) -> Bool) -> Stabilizer {
   var passed: Stabilizer = 0
   for id in 0..@all.size { passed |= u16(test(u8(id))) << id }
   passed

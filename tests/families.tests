@@ -1,5 +1,5 @@
 // Converts the positions of games with symmetries.
-import numbering { Description, Numbering, Range, Symmetry }
+import numbering { Description, Numbering, Position, Range, Symmetry }
 import random
 import ../examples/games
 import ./family_checks { Judge }
@@ -53,6 +53,7 @@ test "real games, and totals at the edge of overflow, round-trip" {
     games.mirrored(games.dobutsu(), 3),
     games.mirrored(games.xiangqi_ending(), 9),
     stones(1, [ring_step(16)]),
+    games.xiangqi_ending(),
     stones(1, [Symmetry.left_right(63, 1)]),
     stones(1, all_eight(8)),
   )
@@ -91,4 +92,67 @@ test "symmetries that move nothing leave the numbers as they are with none" {
   for part in numbers.all().split(19_683) {
     expect numbers.position_at(part.start) == plain.position_at(part.start)
   }
+}
+
+// How many families there are of each size.
+fn families_by_size(game: Description) -> List<(Int, Int)> {
+  numbers = Numbering(game)
+  var families = Map<Int, Int>()
+  numbers.each(numbers.all(), (_, stored) => families.increment(numbers.family_size(stored) else 0))
+  families.map((size, count) => (size, count)).sorted()
+}
+
+test families_by_size {
+  rook_mate()                       => [(4, 336), (8, 62_328)]
+  stones(2, all_eight(3))           => [(1, 27), (2, 54), (4, 675), (8, 2106)]
+  stones(2, [Symmetry.identity(9)]) => [(1, 19_683)]
+}
+
+fn singles_on(numbers: Numbering, squares: [Int]) -> Position {
+  var position = numbers.empty_position()
+  for group, square in squares { position.place(group, square) }
+  position
+}
+
+test "a stored rook's square can be taken back to the real board" {
+  numbers = Numbering(rook_mate())
+  expect numbers.per_turn == 31_332
+  expect numbers.family_size(singles_on(numbers, [0, 18, 63])) == 4
+
+  number = numbers.number_of(singles_on(numbers, [1, 10, 59])) else panic("it's allowed")
+  stored = numbers.position_at(number) else panic("it's in range")
+  squares = each([1, 10, 59], [6, 13, 60], [8, 17, 31])
+  position = singles_on(numbers, squares)
+  symmetry = numbers.symmetry_to_stored(position) else panic("it's allowed")
+  expect numbers.number_of(position) == number
+  expect symmetry.inverse().apply_to_square(stored.squares(1)[0]) == squares[1]
+}
+
+test "a turn and another mirror store the same positions as two mirrors" {
+  turn = Symmetry.quarter_turn(8)
+  numbers = Numbering(rook_mate())
+  relisted =
+    Numbering(Description { ..rook_mate(), symmetries: [turn, Symmetry.top_bottom(8, 8), turn] })
+
+  expect relisted.total == numbers.total
+  numbers.each(numbers.all(), (number, stored) => { expect relisted.position_at(number) == stored })
+}
+
+test "a position that isn't allowed has no number, size or symmetry" {
+  numbers = Numbering(two_pawns())
+  var position = singles_on(numbers, [4, 60, 12])
+  position.place(2, 13)
+  expect numbers.family_size(position) == 2
+
+  match each(0..6) {
+    0 => position.move(2, 13, 0)
+    1 => position.move(0, 4, 13)
+    2 => position.remove(2, 13)
+    3 => position.set_reserve(2, 1 << 56)
+    4 => position.turn = 2
+    else => position = singles_on(Numbering(games.rook_ending()), [4, 60, 12])
+  }
+
+  expect numbers.number_of(position) is none
+  expect numbers.family_size(position) is none and numbers.symmetry_to_stored(position) is none
 }

@@ -2,7 +2,7 @@
 //
 // If it holds of every number, they all stand for different families. If the total is right too,
 // no family is left out.
-import numbering { Description, Numbering, Position }
+import numbering { Description, Numbering, Position, Symmetry }
 import ./plain_families { all_symmetries, family_of }
 import ./rules { is_allowed }
 
@@ -14,15 +14,34 @@ pub fn Judge.new(game: Description) -> Judge {
 
 // Whether this is the number's stored position, and its whole family has that number.
 pub fn Judge.is_stored_at(self, number: Int, stored: Position) -> Bool {
+  family = family_of(stored, @symmetries)
   is_allowed(@game, stored)
     and @numbers.position_at(number) == stored
     and stored.turn == number / @numbers.per_turn
-    and family_of(stored, @symmetries).all(member => @numbers.number_of(member) == number)
+    and @numbers.symmetry_to_stored(stored) == Symmetry.identity(@game.board_size)
+    and family.all(
+      member => @numbers.number_of(member) == number
+        and @numbers.family_size(member) == family.size
+        and @leads_back(member, stored)
+    )
+}
+
+fn Judge.leads_back(self, member: Position, stored: Position) -> Bool {
+  symmetry = @numbers.symmetry_to_stored(member) else return false
+  @symmetries.has(symmetry.squares.map(square => Int(square)))
+    and symmetry.apply_to_position(member) == stored
+    and symmetry.inverse().apply_to_position(stored) == member
 }
 
 // Whether any position gets its own family's number, or none if it isn't allowed.
 pub fn Judge.is_judged_rightly(self, position: Position) -> Bool {
-  number = @numbers.number_of(position) else return not is_allowed(@game, position)
+  if not is_allowed(@game, position) {
+    return @numbers.number_of(position) is none
+      and @numbers.family_size(position) is none
+      and @numbers.symmetry_to_stored(position) is none
+  }
+
+  number = @numbers.number_of(position) else return false
   stored = @numbers.position_at(number) else return false
-  is_allowed(@game, position) and family_of(stored, @symmetries).has(position)
+  family_of(stored, @symmetries).has(position)
 }
