@@ -1,8 +1,9 @@
 // Times the conversions on real games, and checks their answers as it goes.
-import numbering { Description, Numbering, Range }
+import numbering { Description, Numbering, Position, Range }
 import random
 import unicode
 import ../examples/games
+import ../tests/folded_games
 
 // This is too many for the processor to learn which way each branch goes.
 const sample_size = 20_000
@@ -16,6 +17,18 @@ fn rate(work: fn()) -> Text {
   (F64(calls) / (Clock.monotonic() - start).float_seconds() / 1e6).to_fixed(1)
 }
 
+// Returns a random member of a position's family.
+fn any_member(game: Description, position: Position, edit rng: random.Rng) -> Position {
+  var member = copy position
+  for _ in 0..8 {
+    for symmetry in game.symmetries {
+      if rng.below(2) == 0 { member = symmetry.apply_to_position(member) }
+    }
+  }
+
+  member
+}
+
 fn measure(name: Str, game: Description) -> List<Text> {
   start = Clock.monotonic()
   numbers = Numbering(game)
@@ -23,8 +36,12 @@ fn measure(name: Str, game: Description) -> List<Text> {
 
   var rng = random.new(1)
   sample = List.filled_by(sample_size, _ => rng.below(numbers.total))
-  positions = sample.filter_map(number => numbers.position_at(number))
-  middle = Range { start: numbers.total / 3, end: numbers.total / 3 + calls }
+  stored = sample.filter_map(number => numbers.position_at(number))
+  positions = stored.map(position => any_member(game, position, edit rng))
+
+  // A small game is walked many times.
+  walks = if numbers.total > 2 * calls { 1 } else { rounds }
+  middle = Range { start: numbers.total / 3, end: numbers.total / 3 + calls / walks }
 
   number_rate = rate(() => {
     for _ in 0..rounds {
@@ -35,7 +52,7 @@ fn measure(name: Str, game: Description) -> List<Text> {
   })
 
   last_group = game.groups.size - 1
-  expected = positions.map(position => position.bits(last_group))
+  expected = stored.map(position => position.bits(last_group))
   load_rate = rate(() => {
     var position = numbers.empty_position()
     for _ in 0..rounds {
@@ -48,17 +65,24 @@ fn measure(name: Str, game: Description) -> List<Text> {
 
   each_rate = rate(() => {
     var seen: u64 = 0
-    numbers.each(middle, (_, position) => { seen |= position.bits(0) | position.bits(last_group) })
+    for _ in 0..walks {
+      numbers.each(middle, (_, position) => {
+        seen |= position.bits(0) | position.bits(last_group)
+      })
+    }
+
     if seen == 0 { panic("a walk saw no pieces") }
   })
 
-  var came_back = List.filled(calls, false)
+  var came_back = List.filled(middle.size(), false)
   fill_rate = rate(() => {
-    numbers.fill(
-      edit came_back,
-      (number, position) => numbers.number_of(position) == number,
-      middle.start,
-    )
+    for _ in 0..walks {
+      numbers.fill(
+        edit came_back,
+        (number, position) => numbers.number_of(position) == number,
+        middle.start,
+      )
+    }
   })
 
   if came_back.has(false) { panic("a thread got a wrong number") }
@@ -67,14 +91,22 @@ fn measure(name: Str, game: Description) -> List<Text> {
 
 fn main() {
   rows: List<List<Text>> = [
-    ["game", "positions", "setup", "number_of", "load", "each", "fill + number_of"],
+    ["game", "total", "setup", "number_of", "load", "each", "fill + number_of"],
     measure("chess", games.rook_ending()),
     measure("checkers", games.checkers(8)),
     measure("morris", games.morris()),
     measure("dobutsu", games.dobutsu()),
     measure("xiangqi", games.xiangqi_ending()),
+    measure("rook mate / 8", folded_games.rook_mate()),
+    measure("two pawns / 2", folded_games.two_pawns()),
+    measure("chess / 2", games.mirrored(games.rook_ending(), 8)),
+    measure("pawnless / 8", games.two_rooks_ending()),
+    measure("morris / 16", games.folded_morris()),
+    measure("dobutsu / 2", games.mirrored(games.dobutsu(), 3)),
+    measure("xiangqi / 2", games.mirrored(games.xiangqi_ending(), 9)),
   ]
 
   Console.print("Rates are in millions a second. Only fill uses more than one core.")
+  Console.print("A number after a game's name is how many symmetries it has.")
   Console.print(unicode.format_table(rows, [:left, :right, :right, :right, :right, :right, :right]))
 }
