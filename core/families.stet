@@ -19,15 +19,40 @@ pub type FamilyConverter {
   spots: List<Spot>,
   reserveless: List<Size>,  // The groups that have no step for their reserve.
   tables: Tables,
-  orbits: List<Orbit>,
-  orbit_at: List<u16?>,  // By a node's first edge, the orbit that it decides on, if any.
+  shapes: List<Shape>,
+  readings: List<List<Reading>>,  // For each shape and pattern.
+  orbits: List<Orbits>,
+  orbits_at: List<u32?>,  // By a node's first edge, the orbits that it takes the next of, if any.
 }
 
 // Where a step's pieces are, in the layout's words. A step for the reserve has no squares.
 type Spot { group: Size, slot: Size, word: Size, squares: u64 }
 
-// The orbits of one shape. For each word, `starts` has the squares that one can start at.
-type Orbit { shape: Shape, readings: List<Reading>, starts: List<u64> }
+// One word's orbits of one shape.
+type Orbits {
+  shape: Size,
+  starts: u64 = 0,
+  squares: [u64; 64] = [0; 64],       // For each start, its orbit's squares.
+  patterns: [Pattern; 64] = [0; 64],  // For each of those squares, the pattern that has just it.
+}
+
+// Of an orbit's squares that have the shape's stabilizer, the lowest is its start.
+fn Orbits.new(plan: FamilyPlan, word: Word, shape: Size) -> Orbits {
+  (acting, fixing) = plan.shapes.key_at(shape)
+  var orbits = Orbits { shape }, left = word.bits_where(all => (all & acting) == fixing)
+  while left != 0 {
+    start = left.trailing_zeros()
+    for at, mover in plan.shapes.value_at(shape).movers {
+      orbits.squares[start] |= u64(1) << word.image(mover, start)
+      orbits.patterns[word.image(mover, start)] = u16(1) << at
+    }
+
+    orbits.starts |= u64(1) << start
+    left &= ~orbits.squares[start]
+  }
+
+  orbits
+}
 
 // The plan's total has to fit in an Int.
 pub fn FamilyConverter.new(plan: FamilyPlan, group_count: Size) -> FamilyConverter {
@@ -43,13 +68,8 @@ pub fn FamilyConverter.new(plan: FamilyPlan, group_count: Size) -> FamilyConvert
     }
   }
 
-  orbits = plan.shapes.map(((acting, fixing), shape) => Orbit {
-    shape,
-    readings: shape.readings(plan.symmetries),
-    starts: plan.layout.words.map(word => word.bits_where(all => (all & acting) == fixing)),
-  })
-
-  (tables, orbit_at) = tables_for(plan)
+  var used = Map<(Size, Size), Size>()
+  (tables, orbits_at) = tables_for(plan, edit used)
   groups = List<Size>.filled_by(group_count, group => group)
   FamilyConverter {
     symmetries: plan.symmetries,
@@ -57,15 +77,18 @@ pub fn FamilyConverter.new(plan: FamilyPlan, group_count: Size) -> FamilyConvert
     spots,
     reserveless: groups.filter(group => not has_reserve[group]),
     tables,
-    orbits,
-    orbit_at,
+    shapes: plan.shapes.values(),
+    readings: plan.shapes.map((_, shape) => shape.readings(plan.symmetries)),
+    orbits: used.keys().map(((word, shape)) => Orbits(plan, plan.layout.words[word], shape)),
+    orbits_at,
   }
 }
 
 // A stage, by its id, and the choices there.
-type Visit { id: Size, orbit: u16?, fork: Fork }
+type Visit { id: Size, orbits: u32?, fork: Fork }
 
-fn tables_for(plan: FamilyPlan) -> (Tables, List<u16?>) {
+// Also returns `orbits_at`, whose indexes are into the words and shapes that it adds to `used`.
+fn tables_for(plan: FamilyPlan, edit used: Map<(Size, Size), Size>) -> (Tables, List<u32?>) {
   var ids = Frontier<Size>.new(), id_count: Size = 1, visits = List<Visit>()
   _ = ids.get_or_insert(plan.start else return (Tables { root: end, edges: [] }, []), 0)
   while ids.pop() is some(layer) {
@@ -81,20 +104,26 @@ fn tables_for(plan: FamilyPlan) -> (Tables, List<u16?>) {
         fork.push(Choice { pieces: choice, ways, next })
       }
 
-      visits.push(Visit { id, orbit: choices.shape.map(shape => u16(shape)), fork })
+      var orbits: u32? = none
+      if choices.shape is some(shape) and plan.steps[stage.at].region is some(region) {
+        unused_index = used.size
+        orbits = u32(used.get_or_insert((region.word, shape), unused_index))
+      }
+
+      visits.push(Visit { id, orbits, fork })
     }
   }
 
   // A stage that wasn't visited is after the last step, and has just one ending.
   var futures = List.filled(id_count, Future { node: end, endings: 1 })
-  var edges = List<Edge>(), orbit_at = List<u16?>()
+  var edges = List<Edge>(), orbits_at = List<u32?>()
   for visit in reverse visits {
     future = add_node(edit edges, visit.fork, futures)
     futures[visit.id] = future
-    orbit_at.grow_to(edges.size, visit.orbit)
+    orbits_at.grow_to(edges.size, visit.orbits)
   }
 
-  (Tables { root: futures[0].node, edges }, orbit_at)
+  (Tables { root: futures[0].node, edges }, orbits_at)
 }
 
 // A position's number among those of its turn, a symmetry that takes it to the stored member, and
@@ -141,9 +170,17 @@ inline fn FamilyConverter.add_steps(
       unread[spot.slot] &= ~spot.squares
       if (pieces & ~ahead) != 0 { return none }
 
-      while @orbit_at[node.first_edge] is some(id) {
-        orbit = @orbits[id]
-        reading = orbit.read(word, pieces, orbit.start(spot.word, ahead), edit ahead)
+      while @orbits_at[node.first_edge] is some(id) {
+        orbits = @orbits[id]
+        here = pieces & orbits.squares[orbits.take_next(edit ahead)]
+
+        // Most orbits are empty. That's the first class, and adds nothing to the number.
+        if here == 0 {
+          node = (try @edge_for(node, 0, is_last: false)).next
+          continue
+        }
+
+        reading = @readings[orbits.shape][orbits.pattern_of(here)]
         edge = try @edge_for(node, reading.class, is_last: false)
         number += edge.offset + Int(reading.rank) * edge.weight.value
         node = edge.next
@@ -176,33 +213,18 @@ inline fn FamilyConverter.edge_for(self, node: Node, choice: Int, is_last: Bool)
   edge
 }
 
-// Where the next of these orbits starts.
-inline fn Orbit.start(self, word: Size, ahead: u64) -> Int {
-  (ahead & @starts[word]).trailing_zeros()
+// Returns where the next of these orbits starts, and takes its squares out of `ahead`.
+inline fn Orbits.take_next(self, edit ahead: u64) -> Int {
+  start = (ahead & @starts).trailing_zeros()
+  ahead &= ~@squares[start]
+  start
 }
 
-// Reads one orbit's pieces, and takes its squares out of `ahead`.
-inline fn Orbit.read(self, word: Word, pieces: u64, start: Int, edit ahead: u64) -> Reading {
-  var pattern = 0
-  for at, mover in @shape.movers {
-    bit = word.image(mover, start)
-    pattern |= Int((pieces >> bit) & 1) << at
-    ahead &= ~(u64(1) << bit)
-  }
-
-  @readings[pattern]
-}
-
-// Returns a pattern's pieces on one orbit, and takes the orbit's squares out of `ahead`.
-inline fn Orbit.write(self, word: Word, pattern: Pattern, start: Int, edit ahead: u64) -> u64 {
-  var pieces: u64 = 0
-  for at, mover in @shape.movers {
-    bit = word.image(mover, start)
-    pieces |= u64((pattern >> at) & 1) << bit
-    ahead &= ~(u64(1) << bit)
-  }
-
-  pieces
+// The pieces have to be on one orbit.
+inline fn Orbits.pattern_of(self, pieces: u64) -> Pattern {
+  var pattern: Pattern = 0
+  each_bit(pieces, bit => { pattern |= @patterns[bit] })
+  pattern
 }
 
 // Overwrites the pieces of a position that has the game's shape with the stored member's, and
@@ -213,12 +235,18 @@ pub simd fn FamilyConverter.load_run(self, number: Int, edit position: Position)
     var left = number, node = @tables.root, run = Run {}
     for spot in @spots {
       var ahead = spot.squares & ~occupied[spot.word], pieces: u64 = 0
-      while @orbit_at[node.first_edge] is some(id) {
-        orbit = @orbits[id]
+      while @orbits_at[node.first_edge] is some(id) {
+        start = @orbits[id].take_next(edit ahead)
+        if @leaves_orbit_empty(node, left) {
+          node = @tables.edges[node.first_edge].next
+          continue
+        }
+
+        shape = @shapes[@orbits[id].shape]
         (class, rank, _) = @follow(edit node, edit left)
-        pattern = orbit.shape.classes[class].patterns[rank]
-        start = orbit.start(spot.word, ahead)
-        pieces |= orbit.write(@layout.words[spot.word], pattern, start, edit ahead)
+        each_bit(shape.classes[class].patterns[rank], at => {
+          pieces |= u64(1) << @layout.words[spot.word].image(shape.movers[at], start)
+        })
       }
 
       (count, rank, is_fastest) = @follow(edit node, edit left)
@@ -237,6 +265,11 @@ pub simd fn FamilyConverter.load_run(self, number: Int, edit position: Position)
 
     run
   })
+}
+
+// There's one way to leave an orbit empty, so its weight is how many numbers do.
+inline fn FamilyConverter.leaves_orbit_empty(self, node: Node, left: Int) -> Bool {
+  node.least == 0 and left < @tables.edges[node.first_edge].weight.value
 }
 
 // Takes the edge that holds what's left of a number. Returns its choice, the rank within that, and
