@@ -1,5 +1,5 @@
 // Solves the chess ending of king and rook against king, in a table that's a plain list.
-import numbering { Description, Group, Numbering, Position }
+import numbering { Description, Group, Numbering, Position, Range, Symmetry }
 
 // These are the groups, and then the players.
 const white_king = 0
@@ -9,23 +9,38 @@ const black_king = 2
 const white = 0
 const black = 1
 
-// For each position, how many moves by either side it is from mate, if White is known to win.
+// For each family, how many moves by either side it is from mate, if White is known to win.
 type Distances = List<u8?>
 
 fn main() { Console.print(report()) }
 
 pub fn report() -> Text {
-  one_piece = Group { pieces: :exactly(1) }
-  numbers = Numbering(Description { board_size: 64, groups: List.filled(3, one_piece) })
-  wins = solve(numbers)[..numbers.per_turn].filter_map(distance => distance)
-  longest = wins.max() else panic("a rook can mate")
-  hardest = wins.count(distance => distance == longest)
+  numbers = Numbering(Description {
+    board_size: 64,
+    groups: List.filled(3, Group { pieces: :exactly(1) }),
+    symmetries: [Symmetry.left_right(8, 8), Symmetry.diagonal(8)],  // These combine into all eight.
+  })
+
+  wins = wins_by_distance(numbers, solve(numbers))
+  longest = wins.keys().max() else panic("a rook can mate")
 
   """
-    The table has {numbers.total.with_commas()} positions.
-    White, to move, wins {wins.size.with_commas()} of them.
-    The hardest {hardest} take {(longest + 1) / 2} moves.
+    The table has {numbers.total.with_commas()} entries.
+    White, to move, wins {wins.values().sum().with_commas()} positions.
+    The hardest {wins[longest]} take {(longest + 1) / 2} moves.
     """
+}
+
+// Counts every position that White wins with the move, and not just the stored ones.
+fn wins_by_distance(numbers: Numbering, known: Distances) -> Map<u8, Int> {
+  var wins = Map<u8, Int>()
+  numbers.each(Range { start: 0, end: numbers.per_turn }, (number, position) => {
+    distance = known[number] else return
+    size = numbers.family_size(position) else panic("a stored position is allowed")
+    wins.get_or_insert(distance, 0) += size
+  })
+
+  wins
 }
 
 // Each pass finds the positions that are one move further from mate.

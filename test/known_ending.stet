@@ -2,8 +2,8 @@
 import ../examples/rook_mate
 
 const expected = """
-  The table has 499,968 positions.
-  White, to move, wins 175,168 of them.
+  The table has 62,664 entries.
+  White, to move, wins 175,168 positions.
   The hardest 916 take 16 moves.
   """
 
