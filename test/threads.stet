@@ -25,6 +25,11 @@ fn main() {
   sample(games.morris())
   sample(games.dobutsu())
   sample(games.xiangqi_ending())
+  sample(games.mirrored(games.rook_ending(), 8))
+  sample(games.two_rooks_ending())
+  sample(games.folded_morris())
+  sample(games.mirrored(games.dobutsu(), 3))
+  sample(games.mirrored(games.xiangqi_ending(), 9))
 
   numbers = Numbering(games.checkers(4))
 

@@ -1,8 +1,20 @@
 // Pools can rule out a count between two that they allow. A position with that count passes its own
 // step, and is only found out by a later one.
-import numbering { Description, Group, Numbering, Pool, Squares, count }
+import numbering { Description, Group, Numbering, Pool, Squares, Symmetry, count }
 import random
+import ./plain_families { all_symmetries, family_of }
 import ./rules { is_allowed }
+
+// Mirrors the squares from `first` up to `end`, and leaves the others of the board alone.
+fn mirror_of(first: Size, end: Size, board_size: Size) -> Symmetry {
+  Symmetry {
+    squares: List<Size>.filled_by(board_size, square => if first <= square < end {
+      first + end - 1 - square
+    } else {
+      square
+    }),
+  }
+}
 
 test "a count that pools rule out has no number, even at the largest total" {
   // Group 1 fills the second word, so the last three groups are all in reserve. Groups 2 and 3 have
@@ -23,6 +35,9 @@ test "a count that pools rule out has no number, even at the largest total" {
       Pool { groups: [3, 4], pieces: :exactly(32) },
     ],
     players: 1,
+
+    // The second word is always full, so mirroring it changes the method and not the total.
+    symmetries: each([], [mirror_of(64, 128, 128)]),
   }
 
   numbers = Numbering(game)
@@ -69,8 +84,21 @@ test "only the counts that pools allow have numbers, at small totals and the lar
   stride = 2 + rng.below(3)
   var game = with_gaps(size, stride, size - rng.below(2))
   if rng.below(2) == 0 { raise_total(edit game) }
+  expect_only_allowed_counts(game, size, edit rng)
+}
 
+test "the same holds with a mirror" (seed: u64) {
+  var rng = random.new(seed)
+  size: Size = [3, 4, 8, 12, 16, 32][rng.below(6)]
+  var game = with_gaps(size, 2 + rng.below(2), size - rng.below(2))
+  game.symmetries.push(mirror_of(0, size, 2 * size))
+  if rng.below(2) == 0 { raise_total(edit game) }
+  expect_only_allowed_counts(game, size, edit rng)
+}
+
+fn expect_only_allowed_counts(game: Description, size: Size, edit rng: random.Rng) {
   numbers = Numbering(game)
+  symmetries = all_symmetries(game)
   for number in [0, rng.below(numbers.total), numbers.total - 1] {
     var position = numbers.position_at(number) else panic("the number is in range")
     expect is_allowed(game, position) and numbers.number_of(position) == number
@@ -81,7 +109,10 @@ test "only the counts that pools allow have numbers, at small totals and the lar
       position.place(0, square)
       found = numbers.number_of(position)
       expect (found is not none) == is_allowed(game, position)
-      if found is some(other) { expect numbers.position_at(other) == position }
+      if found is some(other) {
+        stored = numbers.position_at(other) else panic("the number is in range")
+        expect family_of(stored, symmetries).has(position)
+      }
     }
   }
 }

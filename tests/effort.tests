@@ -1,5 +1,5 @@
 // `max_effort` has to limit what any description can cost.
-import numbering { Description, Group, Numbering, Pool, count }
+import numbering { Description, Group, Numbering, Pool, Symmetry, count }
 import random
 import tasks
 
@@ -44,7 +44,33 @@ fn sprawling_game(edit rng: random.Rng) -> Description {
 
 test "any game is numbered or refused within the memory that its effort allows" (seed: u64) {
   var rng = random.new(seed)
-  game = sprawling_game(edit rng)
+  expect_within_memory(sprawling_game(edit rng), edit rng)
+}
+
+test "so is a game with symmetries" (seed: u64) {
+  var rng = random.new(seed), game = sprawling_game(edit rng)
+
+  // Each flips one of a square's low bits, so the sets are made to depend on the others.
+  bits = 1 + rng.below(4)
+  board = List<Size>.filled_by(game.board_size, square => square)
+  for bit in 0..bits {
+    game.symmetries.push(Symmetry { squares: board.map(square => square ^ (1 << bit)) })
+  }
+
+  for edit group in game.groups {
+    group.squares = match group.squares {
+      :only(squares) => {
+        members = Set.of(squares)
+        :only(board.filter(square => members.has(square >> bits)))
+      }
+      else => :between(0, game.board_size / 2 - 1)
+    }
+  }
+
+  expect_within_memory(game, edit rng)
+}
+
+fn expect_within_memory(game: Description, edit rng: random.Rng) {
   max_effort: Size = [100, 1000, 10_000][rng.below(3)]
   is_answered = tasks.isolated(limits_for(max_effort), () => {
     numbers = Numbering(game, max_effort) catch e { return e is :too_intricate | :overflow }
