@@ -1,7 +1,8 @@
 // Users save tables that are indexed by these numbers, so a change that fails here is a bug. Never
 // update an expected value. They also catch an edit that's made to the plain version too.
-import numbering { Description, Group, Numbering, Pool, Squares }
+import numbering { Description, Group, Numbering, Pool, Range, Squares, Symmetry }
 import ../examples/games
+import ./folded_games { all_eight, ring_step, rook_mate, stones, two_pawns }
 
 test "the numbers are the same in every version" {
   expect sample_text(games.rook_ending(), 1_000_000_000_000)
@@ -89,4 +90,56 @@ test fingerprint {
   many_groups()          => 0xcf4c_36a9_b2d3_d1d9
   large_reserves()       => 0x1b17_ed09_4f5a_091c
   largest_total()        => 0xb3c6_cb70_99b6_8145
+}
+
+// The middle rows, the middle columns and the two diagonals all cross, on several words.
+fn crossing_bands(side: Size) -> Description {
+  board = List<Size>.filled_by(side * side, square => square)
+  diagonals = board.filter(at => at / side == at % side or at / side + at % side == side - 1)
+  columns = board.filter(at => 2 <= at % side < side - 2)
+  Description {
+    board_size: side * side,
+    groups: [
+      Group { pieces: :up_to(2), squares: :between(2 * side, (side - 2) * side - 1) },
+      one_on(:only(columns)),
+      Group { pieces: :between(1, 3), squares: :only(diagonals), reserve: :up_to(1) },
+    ],
+    pools: [Pool { groups: [0, 2], pieces: :between(2, 4) }],
+    players: 3,
+    symmetries: [Symmetry.left_right(side, side), Symmetry.top_bottom(side, side)],
+  }
+}
+
+// Random numbers nearly always give a family of the full size, so this adds the first and the last
+// thousand, where pieces crowd together and many are their own images.
+fn family_fingerprint(game: Description) -> u64 {
+  numbers = Numbering(game)
+  var hash = fingerprint(game)
+  for start in [0, numbers.total - 1000] {
+    numbers.each(Range { start, end: start + 1000 }, (_, stored) => {
+      for group in 0..stored.group_count {
+        for word in 0..stored.word_count {
+          hash = (hash.rotate_left(29) ^ stored.bits(group, word)) *% 0x100_0000_01b3
+        }
+      }
+    })
+  }
+
+  hash
+}
+
+test family_fingerprint {
+  rook_mate()                               => 0xe7a4_4a44_8275_e559
+  two_pawns()                               => 0x5f98_c1c2_6830_7e55
+  games.mirrored(games.rook_ending(), 8)    => 0x55dd_3edf_d512_0b85
+  games.two_rooks_ending()                  => 0xea9a_8157_faa1_900e
+  games.folded_morris()                     => 0xcdfa_3994_880d_4723
+  games.mirrored(games.dobutsu(), 3)        => 0x93a6_2b34_bdf0_d135
+  games.mirrored(games.xiangqi_ending(), 9) => 0x8e2f_d4e6_ddac_4b9c
+  stones(2, all_eight(3))                   => 0x9ec1_9af6_5b03_24cc
+  stones(1, all_eight(8))                   => 0xf3e9_695b_40db_4649
+  stones(3, [ring_step(15)])                => 0xa32a_7751_b54e_4638
+  stones(2, [ring_step(16)])                => 0x455b_aa0f_45f3_48ce
+  crossing_bands(7)                         => 0x75d1_92f3_c73d_2e6b
+  crossing_bands(19)                        => 0xa459_8760_6b1f_c5ca
 }
