@@ -143,6 +143,10 @@ pub inline fn Numbering.number_of(self, position: Position) -> Int? {
   claim if result is some(number) { 0 <= number < @total }
   claim if result is some(number) { 0 <= number - position.turn * @per_turn < @per_turn }
 
+  claim if @general is :families(converter) {
+    (result is none) == (@find(converter, position) is none)
+  }
+
   if not @has_shape_and_turn(position) { return none }
 
   within_turn = try if @encoder is some(encoder) {
@@ -160,9 +164,18 @@ inline fn Numbering.has_shape_and_turn(self, position: Position) -> Bool {
   position.has_shape_of(@empty) and position.turn < @players
 }
 
+// Whether a position gets a number. With symmetries, `number_of` claims to go by `find`.
+spec fn Numbering.accepts(self, position: Position) -> Bool {
+  if @general is :families(converter) {
+    @find(converter, position) is not none
+  } else {
+    @number_of(position) is not none
+  }
+}
+
 // Returns how many positions share this one's number, or none if it isn't allowed.
 pub fn Numbering.family_size(self, position: Position) -> Int? {
-  claim (result is none) == (@number_of(position) is none)
+  claim (result is not none) == @accepts(position)
 
   :families(converter) = @general else return @number_of(position).map(_ => 1)
   converter.family_size(try @find(converter, position))
@@ -171,7 +184,7 @@ pub fn Numbering.family_size(self, position: Position) -> Int? {
 // Returns a symmetry that takes a position to the stored member of its family, or none if it isn't
 // allowed. Its inverse takes a stored move to one on the position's own board.
 pub fn Numbering.symmetry_to_stored(self, position: Position) -> Symmetry? {
-  claim (result is none) == (@number_of(position) is none)
+  claim (result is not none) == @accepts(position)
 
   :families(converter) =
     @general else return @number_of(position).map(_ => Symmetry.identity(position.board_size))

@@ -137,12 +137,21 @@ pub fn Description.word_count(self) -> Size { max(@board_size.ceil_div(64), 1) }
 
 // Whether any listed symmetry moves a square.
 pub fn Description.has_symmetry(self) -> Bool {
+  claim result != every symmetry in @symmetries {
+    every from, to in symmetry.squares { to == from }
+  }
+
   @symmetries.any(symmetry => symmetry != Symmetry.identity(symmetry.squares.size))
 }
 
 // Fails if the description has what can only be a slip. Taking a backward range as an empty one
 // would silently leave out the positions that the caller meant.
 pub fn Description.validate(self) fails Refusal {
+  claim if succeeds { @players > 0 }
+  claim if succeeds {
+    every symmetry in @symmetries { symmetry.permutes(@board_size) }
+  }
+
   if @players == 0 { fail :no_players }
   for index, group in @groups {
     if not group.squares.fits(@board_size) { fail :bad_squares(index) }

@@ -27,6 +27,8 @@ fn count_per_turn(
   max_effort: Size,
   max_stages: Size? = none,
 ) -> Int fails Refusal {
+  claim if succeeds { result >= 0 }
+
   var ways_to = Frontier<i128>.new(), effort_left: i128 = max_effort, finished: i128 = 0
   ways_to.get_or_insert(plan.start else return 0, 0) = 1
   while ways_to.pop() is some(layer) {
@@ -49,7 +51,7 @@ fn count_per_turn(
   }
 
   if finished * i128(players) >= too_many { fail :overflow }
-  Int(finished)
+  Int(u64(finished))
 }
 
 // Each choice copies a stage, so one with dozens of pools or occupied regions costs more.

@@ -98,6 +98,16 @@ fn have_one_number(numbers: Numbering, a: Position, b: Position) -> Bool {
   numbers.number_of(a) == numbers.number_of(b)
 }
 
+// A position gets a number, a family size and a symmetry, or none of the three.
+pub fn answers_come_together(numbers: Numbering, position: Position) -> Bool {
+  claim result
+
+  has_number = numbers.number_of(position) is not none
+  has_size = numbers.family_size(position) is not none
+  has_symmetry = numbers.symmetry_to_stored(position) is not none
+  has_size == has_number and has_symmetry == has_number
+}
+
 // `each` visits every number of its range once, in order.
 pub fn numbers_visited(numbers: Numbering, range: Range) -> List<Int> {
   claim result == range_list(range.start, range.end)

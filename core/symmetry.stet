@@ -70,17 +70,29 @@ pub fn Symmetry.apply_to_position(self, position: Position) -> Position {
 pub fn Symmetry.inverse(self) -> Symmetry {
   require @is_one_to_one(@squares.size)
 
+  claim result.squares.size == @squares.size
+  claim every from, to in @squares { result.squares[to] == from }
+
   var squares = List<Size>.filled(@squares.size, 0)
   for from, to in @squares { squares[to] = from }
   Symmetry { squares }
 }
 
 // Whether it takes a board's squares one to one onto themselves.
+internal spec fn Symmetry.permutes(self, board_size: Size) -> Bool {
+  @squares.size == board_size
+    and every from, to in @squares { to < board_size and not @squares[..from].has(to) }
+}
+
 internal fn Symmetry.is_one_to_one(self, board_size: Size) -> Bool {
+  claim result == @permutes(board_size)
+
   if @squares.size != board_size { return false }
 
   var is_reached = List.filled(board_size, false)
-  for to in @squares {
+  for from, to in @squares {
+    invariant every square, is_hit in is_reached { is_hit == @squares[..from].has(square) }
+
     if to >= board_size or is_reached[to] { return false }
     is_reached[to] = true
   }
