@@ -34,7 +34,7 @@ fn main() {
 }
 ```
 
-examples/rook_mate.stet is a whole solver for king and rook against king: `stet build examples/rook_mate.stet -o tmp/rook_mate && tmp/rook_mate`.
+examples/rook_mate.stet is a whole solver for king and rook against king, with all eight symmetries: `stet build examples/rook_mate.stet -o tmp/rook_mate && tmp/rook_mate`.
 
 ## Describing a game
 Squares, groups and players are counted from 0. examples/games.stet describes chess, checkers, nine men's morris, dobutsu shogi and xiangqi.
@@ -45,6 +45,7 @@ Squares, groups and players are counted from 0. examples/games.stet describes ch
 | `Description.groups` | The groups of identical pieces. | |
 | `Description.pools` | Limits on several groups together, for pieces that promote or change sides, as in `Pool { groups: [0, 1], pieces: :up_to(12) }`. | `[]` |
 | `Description.players` | How many turns there are. Use 1 if the turn doesn't matter. | 2 |
+| `Description.symmetries` | Mirrors and turns of the board, whose images share a number. See Symmetries, below. | `[]` |
 | `Group.pieces` | Its pieces, on the board and in reserve together: `:exactly(n)`, `:up_to(n)` or `:between(least, most)`. | |
 | `Group.squares` | Where they may stand: `:all`, `:between(first, last)`, `:only([…])` or `:bits(bitboard)`. Sets may overlap in any way. | `:all` |
 | `Group.reserve` | How many of those pieces are in reserve. | `:exactly(0)` |
@@ -54,8 +55,10 @@ Squares, groups and players are counted from 0. examples/games.stet describes ch
 |-|-|
 | `count(game)` | Returns the total without building tables. It's 0 if no position fits. |
 | `Numbering(game)` | Builds the tables. The result never changes, so threads can share it. |
-| `numbers.total`, `numbers.per_turn` | How many positions there are. Player n's start at `n * per_turn`. |
+| `numbers.total`, `numbers.per_turn` | How many positions there are, or with symmetries how many families. Player n's start at `n * per_turn`. |
 | `numbers.number_of(position)` | Returns the number, or none if the position isn't allowed. |
+| `numbers.family_size(position)` | Returns how many positions share its number, or none if it isn't allowed. |
+| `numbers.symmetry_to_stored(position)` | Returns a Symmetry that takes it to the position that its number gives back, or none if it isn't allowed. |
 | `numbers.position_at(number)` | Returns the position, or none if the number is out of range. |
 | `numbers.load(number, edit position)` | The same, into a position that you reuse. The number has to be in range. |
 | `numbers.all().split(parts)` | Divides the numbers into even ranges, for threads or machines. Any `Range { start, end }` can be split. |
@@ -65,11 +68,53 @@ Squares, groups and players are counted from 0. examples/games.stet describes ch
 A Position has a `turn`, and these methods, which each take a group first: `place`, `remove`, `move`, `has`, `squares`, `bits`, `set_bits`, `reserve` and `set_reserve`. They panic at a group or a square that doesn't exist, at removing a piece that isn't there, and at placing one on another of its own group.
 
 `count` and `Numbering` fail with a `Refusal`:
-- `:overflow` means that there are more than 2^63 - 1 positions.
+- `:overflow` means that there are more than 2^63 - 1 positions. With symmetries, only the families have to fit.
 - `:too_intricate` means that counting them would pass the optional argument `max_effort`, so the total is unknown. Its default of 4 million allows a few seconds and about a gigabyte, or 4 GB for half a million groups in thirty pools. It takes something like ten groups that each have their own scattered half of a chessboard, or four pieces on 4,096 squares.
+- `:bad_symmetry(symmetry)` means that a listed symmetry doesn't take the board's squares one to one onto themselves.
+- `:asymmetric_squares(symmetry, group)` means that it takes one of a group's squares outside that group's set.
+- `:too_many_symmetries` means that the listed ones combine into more than 16.
 - The other cases are slips in the description, such as a square that's off the board.
 
-A description's numbers never change, so you can save a table. Reordering its groups may give other numbers.
+A description's numbers never change, so you can save a table. Reordering its groups may give other numbers, and so does giving it more or fewer symmetries.
+
+## Symmetries
+A symmetry moves all the pieces on the board, and leaves their groups, the reserves and the turn alone. A game has all that its listed ones combine into, and the positions that those take to each other are a *family*. Each family has one number, which any member converts to. `position_at`, `load`, `each` and `fill` always give the same member, the *stored* one. How the symmetries are listed makes no difference.
+
+```stet
+import games/numbering { Description, Group, Numbering, Symmetry }
+
+const rook = 1
+
+fn main() {
+  numbers = Numbering(Description {
+    board_size: 64,
+    groups: List.filled(3, Group { pieces: :exactly(1) }),
+    symmetries: [Symmetry.left_right(8, 8), Symmetry.diagonal(8)],
+  })
+
+  Console.print("{numbers.total}")  // 62664
+
+  var position = numbers.empty_position()
+  for group, square in [6, 13, 60] { position.place(group, square) }
+  number = numbers.number_of(position) else return
+  stored = numbers.position_at(number) else return
+  size = numbers.family_size(position) else return
+  Console.print("{size}")  // 8
+
+  // A table's moves are on the stored board, so take their squares back to the real one.
+  to_stored = numbers.symmetry_to_stored(position) else return
+  Console.print("{to_stored.inverse().apply_to_square(stored.squares(rook)[0])}")  // 13
+}
+```
+
+| Symmetry | What it is |
+|-|-|
+| `Symmetry { squares }` | Takes square n to `squares[n]`. examples/games.stet has those of nine men's morris. |
+| `Symmetry.left_right(columns, rows)`, `top_bottom`, `half_turn` | For a board that's numbered row by row. They take a1 to h1, a8 and h8. |
+| `Symmetry.diagonal(side)`, `quarter_turn(side)` | For a square board. The first takes b1 to a2, and the second takes a1 to a8. |
+| `Symmetry.identity(board_size)` | Moves nothing. A game that lists only this has the numbers and the speed of one that lists none. |
+
+A Symmetry has `apply_to_square`, `apply_to_position` and `inverse`. The package doesn't know a game's moves, so list only symmetries that keep them. A mirror that would turn pawns around isn't refused if it keeps them on their squares.
 
 ## Speed
 These are millions of calls a second, on one core of a busy 2 GHz Xeon, and all but `each` are for random positions. Each game's tables take about a millisecond to build. To time your machine, run `stet build bench/main.stet -o tmp/bench && tmp/bench`. bench/solver.stet times a whole job: 10 million round trips and a solver's pass over 10 million positions, for each game.
@@ -86,12 +131,29 @@ Those speeds are for compact games: up to 16 groups on 64 squares or 8 groups on
 
 Other games get the same numbers by a general method, at a few million a second or less. A conversion then takes longer for each group, each 64 squares, and each way that sets cross without one holding the other. Six or eight groups on squares chosen at random, or seven pieces on a Go board, convert at around a million a second or under. Nine such groups, or three different pieces on 4,096 squares, manage only 100,000 to 250,000.
 
+A game with symmetries has a method of its own, which stores no list of positions. These are the medians of five runs, with `number_of` given any member of a family. `family_size` does the same work as `number_of`, and `symmetry_to_stored` also copies the symmetry.
+
+| Game | Symmetries | Families | Building | `number_of` | `load` | `each` |
+|-|-:|-:|-:|-:|-:|-:|
+| King and rook against king | 8 | 62,664 | 0.3 ms | 8.1 | 8.1 | 61 |
+| Two kings and two pawns | 2 | 4.3 × 10^6 | 0.3 ms | 9.2 | 8.9 | 220 |
+| Chess, 7 pieces | 2 | 6.5 × 10^11 | 0.2 ms | 5.9 | 5.3 | 150 |
+| Chess, 7 pieces and no pawns | 8 | 3.9 × 10^11 | 0.5 ms | 6.8 | 5.6 | 280 |
+| Nine men's morris | 16 | 1.2 × 10^11 | 41 ms | 4.5 | 3.1 | 180 |
+| Dobutsu shogi | 2 | 1.6 × 10^9 | 2 ms | 3.8 | 2.8 | 17 |
+| Xiangqi, 8 pieces | 2 | 8.8 × 10^7 | 0.8 ms | 4.5 | 3.7 | 3.9 |
+
+With symmetries on more than 64 squares, `each` and `fill` load every position afresh. Large boards are slower still: a round trip takes 2 µs for seven pieces on a Go board, and 23 µs for three on 4,096 squares.
+
 ## What's proved, and what's tested
 A description is first turned into a *plan*: a list of steps, each of which puts some of a group's pieces in one region or in reserve. The proofs start from the plan. **That its steps allow exactly the description's positions, and know how much room each region has left, is only tested.** Each proof is about calls that return, so it doesn't rule out a panic.
 
+**For a game with symmetries, the total, the numbers, the stored members, the families' sizes and the reported symmetries are only tested.** What's said below of totals, the tables and the general way to a number is for games whose symmetries move nothing.
+
 These are proved:
 - **Totals.** A total is exactly the number of ways to take the plan's steps, for all players. `:overflow` is only given if that's above 2^63 - 1. When a description is refused for another reason is only tested.
-- **Refusals.** `Numbering` builds tables only after the count has succeeded, and none for a description that it refuses.
+- **Refusals.** `Numbering` builds tables only after the count has succeeded, and none for a description that it refuses. Counting families does first sort the patterns on each kind of orbit, which is at most 16 squares that the symmetries take to each other.
+- **Symmetries.** A description passes its check only if each listed symmetry is one to one on the board, and `inverse` takes every square back. A position gets a number, a family size and a symmetry, or none of the three.
 - **The arithmetic under the conversions.** The table of binomials and the division by a reciprocal are exact. `rank_of` numbers the ways to put identical pieces on a word's free squares without gaps, by a fixed formula, and `with_rank` is its inverse. The fast encoder's sum for up to four pieces is that rank plus a known surplus. Given offsets that rise, the general decoder's search finds the right edge.
 - **The tables.** Every offset and weight in the main tables is the plan's exact count, except that a dead end has a weight of 1. Only dead ends are left out. Building the fast methods' tables from those is only tested.
 - **The general way to a number,** which games that aren't compact use. It refuses two pieces on one square and a count that a step doesn't allow, and any number that it gives is the one that the plan's formula defines. Its only other refusal is of a piece or a reserve where no step looks, and finding those is only tested.
@@ -105,8 +167,9 @@ This is checked on every call: `number_of` panics if it would return a number ou
 The rest is only tested, and that includes the round trip as a whole, the fast encoder's links, the three decoders, the byte tables for short subsets, and the step from one position to the next:
 - **That exactly the allowed positions are numbered, without gaps and both ways.** Generated small games are compared, on every arrangement, with a plain version of the rules. Eighteen games that reach each method's larger cases are tried on all of their 4 million positions, and on a changed copy of each. Larger games are sampled, up to a total of 2^63 - 1.
 - **That every method gives the same numbers and totals.** They're compared, on real and generated games, with a plain version that has its own plan and its own arithmetic.
-- **That the numbers never change.** Twelve games have their totals and 101 numbers each pinned, on boards of up to 1,100 squares.
-- Generated games with many groups, pools and crossing sets are numbered or refused within 2 MB, plus 2 KB for each unit of `max_effort`.
+- **That each family has one number, with no gaps.** Generated games with many kinds of symmetry have their totals compared with a plain count by Burnside's lemma. For each number that's tried, a plain version lists the family, and every member has to get that number, the family's size and a symmetry that leads to the stored one. Small generated games and nine larger ones are tried on every number, and the rest are sampled. Listing the symmetries another way has to give the same stored members.
+- **That the numbers never change.** Twelve games have their totals and 101 numbers each pinned, on boards of up to 1,100 squares. Thirteen with symmetries have 2,000 more each.
+- Generated games with many groups, pools and crossing sets, with symmetries or without, are numbered or refused within 2 MB, plus 2 KB for each unit of `max_effort`.
 - The totals for checkers and dobutsu shogi, and the demo's solution, match the known ones.
 - `each` and `fill` give each number its own position, also on real threads.
-- The example above runs in a new project, whose check warns of nothing inside the package. The package still has guards on its tables' indexes and sums, which `stet add` counts.
+- The examples above run in a new project, whose check warns of nothing inside the package. The package still has guards on its tables' indexes and sums, which `stet add` counts.

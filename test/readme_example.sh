@@ -1,5 +1,5 @@
 #!/bin/sh
-# Follows the README as a caller would. The example has to print what it says, and checking it must
+# Follows the README as a caller would. Each example has to print what it says, and checking it must
 # warn of nothing inside the package.
 set -eu
 
@@ -10,10 +10,19 @@ cd "$caller"
 
 stet new . tool empty >/dev/null
 stet add "$package" games/numbering
-awk '/^```/ { inside = ($0 == "```stet"); next } inside' "$package/README.md" >src/main.stet
 
-stet check -v >report 2>&1 || { cat report; exit 1; }
-if grep '^deps/.*warning' report; then exit 1; fi
+# Takes which example it is, and then the lines that it has to print.
+try_example() {
+  awk -v wanted="$1" '/^```/ { inside = ($0 == "```stet" && ++seen == wanted); next } inside' \
+    "$package/README.md" >src/main.stet
+  shift
 
-stet run >printed
-printf '8532192\ntrue\ntrue\n' | diff - printed
+  stet check -v >report 2>&1 || { cat report; exit 1; }
+  if grep '^deps/.*warning' report; then exit 1; fi
+
+  stet run >printed
+  printf '%s\n' "$@" | diff - printed
+}
+
+try_example 1 8532192 true true
+try_example 2 62664 8 13
