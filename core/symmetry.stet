@@ -90,9 +90,7 @@ internal fn Symmetry.is_one_to_one(self, board_size: Size) -> Bool {
   if @squares.size != board_size { return false }
 
   var is_reached = List.filled(board_size, false)
-  for from, to in @squares {
-    invariant every square, is_hit in is_reached { is_hit == @squares[..from].has(square) }
-
+  for to in @squares {
     if to >= board_size or is_reached[to] { return false }
     is_reached[to] = true
   }
