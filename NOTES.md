@@ -1,7 +1,7 @@
 # Notes
 
 ## Open questions about the spec
-- **May `Refusal` gain cases, when existing callers are to need no edit?** It's taken that it may, since each refusal of a symmetry needs its own reason. A caller that matches on every case, with no `else`, has to add three arms. The alternative is a second `count` and `Numbering` for games with symmetries, with a failure type of their own.
+- **What if a symmetry takes a square that a group may use to a blocked one?** The ticket on blocked squares doesn't mention symmetries. It's taken that the description is refused as `:asymmetric_squares`, as it is when those squares are left out by hand. So a pawn slice can list the left-right mirror only if the mirror keeps its pawns' squares. The alternative is to drop such a symmetry silently, which would change what the table's numbers mean.
 
 ## Rules that must always hold
 A *family* is the positions that a game's symmetries take to each other. With no symmetries, each position is a family by itself.
@@ -13,16 +13,20 @@ A *family* is the positions that a game's symmetries take to each other. With no
 5. A description whose total would overflow is refused before any table is built, and one whose total fits is never said to overflow. The total counts families, however many positions they hold.
 6. Dividing the numbers among threads visits each of them exactly once.
 7. A description always gives the same numbers and stored members, on any machine and in any later version, so a saved table stays good. They don't depend on how its symmetries were listed, and symmetries that move nothing leave them as they are with none.
+8. No position with a piece on a blocked square gets a number, and no number gives one back.
+9. Blocking squares gives the same numbers, stored members and speed as leaving them out of every group's set by hand. So blocking none, or only squares that are in no group's set, changes nothing.
 
 ## Other rules
-- A position is allowed if it fits the description, with at most one piece on a square. The package knows no game's moves, so it numbers positions that play can't reach, such as touching kings. Mirror images share a number only if the description lists the mirror.
+- A position is allowed if it fits the description, with at most one piece on a square and none on a blocked one. The package knows no game's moves, so it numbers positions that play can't reach, such as touching kings. Mirror images share a number only if the description lists the mirror.
 - A reserve is a count, for each group, of pieces that are off the board but still in the game. The count is part of the position, and several groups can share one supply.
 - A total overflows above 2^63 - 1, the largest Int, since an Int is what indexes an array.
 - Real games' endings convert millions of times a second. Unusual descriptions, with many crossing sets or thousands of squares, may convert slowly.
 - A description whose total fits may be refused as `:too_intricate`, and the caller can then raise `max_effort`.
-- A square that's listed twice in a set, or a group that's listed twice in a pool, counts once.
+- A square that's listed twice in a set or blocked twice, or a group that's listed twice in a pool, counts once.
 - A count or a span of squares that runs backward is refused, and so is a game with no players.
-- Of several faults, a slip in the players, groups or pools is reported first. Then comes the first listed symmetry that isn't one to one, then the first that leaves a group's set, with the first such group, and then having more than 16 symmetries.
-- A symmetry has to keep to a group's set even if the group has no pieces. Two symmetries are different if they differ on any square, even one that no piece may use.
+- A blocked square that's off the board, or a blocked span that runs backward, has a refusal of its own. If blocking leaves the pieces no room, the total is 0, which isn't a refusal.
+- A later version may add reasons for a refusal, though a caller that matches on every reason then needs an edit.
+- Of several faults, a slip in the players, groups or pools is reported first, and then one in the blocked squares. Then comes the first listed symmetry that isn't one to one, then the first that leaves a group's set, with the first such group, and then having more than 16 symmetries.
+- A symmetry has to keep to what's left of a group's set without the blocked squares, even if the group has no pieces. It needn't keep to the set as it's written, or to the blocked squares. Two symmetries are different if they differ on any square, even one that no piece may use.
 - A description that's both too large and too intricate may be refused for either reason. One that has no positions may be too intricate too.
 - A position with another board size or number of groups has no number. `load` replaces it with one of the right shape.
