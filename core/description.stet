@@ -4,7 +4,8 @@ import ./subsets { each_bit }
 import ./symmetry { Symmetry }
 
 // A position is allowed if it keeps the rules of every group and pool, no square has two pieces,
-// and it's one of the players' turn. Squares, groups and players are all counted from 0.
+// no blocked square has any, and it's one of the players' turn. Squares, groups and players are all
+// counted from 0.
 pub data Description {
   board_size: Size,
   groups: List<Group>,
@@ -13,6 +14,9 @@ pub data Description {
 
   // Positions that these take to each other, in any combination, share a number.
   symmetries: List<Symmetry> = [],
+
+  // No piece may stand on these. It's the same as leaving them out of every group's set.
+  blocked: Squares = :only([]),
 }
 
 // Identical pieces, such as White's pawns.
@@ -43,6 +47,7 @@ pub type Refusal =
   | bad_symmetry(Int)
   | asymmetric_squares(Int, Int)  // The symmetry, and then the group.
   | too_many_symmetries
+  | bad_blocked_squares
 
 pub Refusal is Shown {
   fn text(self) -> Text {
@@ -60,6 +65,7 @@ pub Refusal is Shown {
         "symmetry {symmetry} takes one of group {group}'s squares outside its set"
       }
       :too_many_symmetries => "the symmetries combine into more than 16"
+      :bad_blocked_squares => "the blocked squares are off the board, or run backward"
     }
   }
 }
@@ -163,6 +169,8 @@ pub fn Description.validate(self) fails Refusal {
       fail :bad_pool(index)
     }
   }
+
+  if not @blocked.fits(@board_size) { fail :bad_blocked_squares }
 
   for index, symmetry in @symmetries {
     if not symmetry.is_one_to_one(@board_size) { fail :bad_symmetry(index) }

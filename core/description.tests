@@ -12,6 +12,15 @@ test "squares that are off the board or backward are refused" {
   expect with_second_group(Group { pieces: :exactly(1), squares }).validate() fails :bad_squares(1)
 }
 
+test "blocked squares have to fit the board as a group's do" {
+  game = Description { board_size: 9, groups: [] }
+  fitting: Squares = each(:all, :between(8, 8), :only([8, 0, 8]), :bits(0x1ff))
+  expect Description { ..game, blocked: fitting }.validate() succeeds
+
+  blocked: Squares = each(:between(0, 9), :between(3, 2), :only([0, 9]), :bits(0x200))
+  expect Description { ..game, blocked }.validate() fails :bad_blocked_squares
+}
+
 test "a backward count is refused" {
   group =
     each(Group { pieces: :between(2, 1) }, Group { pieces: :exactly(2), reserve: :between(2, 1) })
@@ -44,6 +53,7 @@ test "every way to write a set gives the same words" {
 }
 
 expect "{Refusal.bad_squares(2)}" == "group 2's squares are off the board, or run backward"
+expect "{Refusal.bad_blocked_squares}" == "the blocked squares are off the board, or run backward"
 expect "{Refusal.too_intricate}".contains("max_effort")
 
 test "a symmetry has to take the board one to one onto itself" {

@@ -46,8 +46,7 @@ pub fn FamilyPlan.new(game: Description, max_effort: Size) -> FamilyPlan fails R
 
   symmetries = Symmetries(game)
   layout = Layout(symmetries, game.board_size)
-  plan =
-    plan_for(game, layout.words.size, group => layout.set_of(group.squares.words(game)), max_effort)
+  plan = plan_for(game, layout.words.size, set => layout.set_of(set.words(game)), max_effort)
 
   var steps = List<FamilyStep>()
   for step in take plan.steps {

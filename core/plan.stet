@@ -6,7 +6,7 @@
 // each may use all of it or none of it. So all that matters to them is how many pieces it has.
 // Regions merge as groups are finished, which keeps the number of states small.
 
-import ./description { Count, Description, Group, Refusal }
+import ./description { Count, Description, Group, Refusal, Squares }
 import ./subsets { binomial, choose }
 
 // `start` is none if the description rules out every position before any step is taken.
@@ -46,21 +46,25 @@ pub fn max_choices(max_effort: Size, regions: Size, tallies: Size) -> Int {
 pub fn Plan.new(game: Description, max_effort: Size) -> Plan fails Refusal {
   claim if fails { fails :too_intricate }
 
-  plan_for(game, game.word_count(), group => group.squares.words(game), max_effort)
+  plan_for(game, game.word_count(), set => set.words(game), max_effort)
 }
 
 // The same, for a board that's laid out in words in any way.
 pub fn plan_for(
   game: Description,
   word_count: Size,
-  words_of: pure fn(Group) -> List<u64>,
+  words_of: pure fn(Squares) -> List<u64>,
   max_effort: Size,
 ) -> Plan fails Refusal {
   claim if fails { fails :too_intricate }
 
   if word_count > max_effort / max(game.groups.size, 1) { fail :too_intricate }
   tally_count = game.pools.size + 1
-  squares = game.groups.map(group => words_of(group))
+
+  // Blocked squares go before the sets are sorted or cut up, so the plan is the very one that
+  // leaving them out by hand gives.
+  blocked = words_of(game.blocked)
+  squares = game.groups.map(group => without(words_of(group.squares), blocked))
 
   // With the smallest set first, one that lies inside the later ones needs only one step a word.
   // Changing this order would change the numbers, and spoil the tables that users have saved.
@@ -91,6 +95,10 @@ pub fn plan_for(
   // A pool with no groups has no step to enforce it.
   is_hopeless = game.pools.any(pool => pool.groups.is_empty() and pool.pieces.least() > 0)
   Plan { start: if is_hopeless { none } else { start }, steps }
+}
+
+fn without(squares: [u64], blocked: [u64]) -> List<u64> {
+  List.filled_by(squares.size, word => squares[word] & ~blocked[word])
 }
 
 // The squares of a region, whose id is its index in the partition.

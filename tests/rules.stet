@@ -1,6 +1,6 @@
 // A plain version of which positions a description allows, for the tests and the scripts. It uses
 // the package's types and none of its logic.
-import numbering { Count, Description, Position, Squares }
+import numbering { Count, Description, Group, Position, Squares }
 
 pub fn admits(count: Count, n: Int) -> Bool {
   match count {
@@ -18,7 +18,11 @@ pub table bounds_of(count: Count) -> (Int, Int) {
 
 pub fn squares_of(game: Description, group: Size) -> List<Int> {
   board = List.filled_by(game.board_size, square => square)
-  board.filter(square => includes(game.groups[group].squares, square))
+  board.filter(square => may_stand(game, game.groups[group], square))
+}
+
+fn may_stand(game: Description, group: Group, square: Int) -> Bool {
+  includes(group.squares, square) and not includes(game.blocked, square)
 }
 
 fn includes(squares: Squares, square: Int) -> Bool {
@@ -34,7 +38,7 @@ pub fn is_allowed(game: Description, position: Position) -> Bool {
   var occupied = List<Int>(), totals = List<Int>()
   for index, group in game.groups {
     squares = position.squares(index)
-    if squares.any(square => occupied.has(square) or not includes(group.squares, square)) {
+    if squares.any(square => occupied.has(square) or not may_stand(game, group, square)) {
       return false
     }
 

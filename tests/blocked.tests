@@ -1,0 +1,117 @@
+// Descriptions that block some squares.
+import numbering { Description, Group, Numbering, Pool, Position, Squares, count }
+import ./by_hand { by_hand }
+
+fn singles(pieces: Size) -> List<Group> { List.filled(pieces, Group { pieces: :exactly(1) }) }
+
+fn two_pawns() -> Group { Group { pieces: :exactly(2), squares: :between(8, 55) } }
+
+fn chess(take groups: List<Group>, take blocked: Squares) -> Description {
+  Description { board_size: 64, groups, blocked }
+}
+
+// Each group gets one of the squares, and the last gets all that are left.
+fn placed(numbers: Numbering, squares: [Int]) -> Position {
+  var position = numbers.empty_position()
+  for at, square in squares { position.place(min(at, position.group_count - 1), square) }
+  position
+}
+
+fn comes_back(numbers: Numbering, position: Position) -> Bool {
+  numbers.number_of(position) is some(number) and numbers.position_at(number) == position
+}
+
+// Compares the totals, and up to 2,256 numbers from the whole range.
+fn expect_same_numbers(game: Description, other: Description) {
+  (numbers, others) = (Numbering(game), Numbering(other))
+  expect numbers.total == others.total
+  for part in numbers.all().split(2256) {
+    expect numbers.position_at(part.start) == others.position_at(part.start)
+  }
+}
+
+test "a slice with pawns on e4 and e5 numbers the other pieces" {
+  game = chess(singles(4), each(:only([28, 36]), :bits((1 << 28) | (1 << 36))))
+  numbers = Numbering(game)
+  expect numbers.total == 26_776_560 and numbers.per_turn == 13_388_280
+  expect comes_back(numbers, placed(numbers, [4, 60, 0, 63]))
+  expect_same_numbers(game, by_hand(game))
+
+  on_a_pawn = placed(numbers, [4, 60, 28, 63])
+  expect numbers.number_of(on_a_pawn) is none
+  expect numbers.family_size(on_a_pawn) is none and numbers.symmetry_to_stored(on_a_pawn) is none
+}
+
+test "a square that's blocked twice counts once, and is blocked for every group" {
+  numbers = Numbering(chess(singles(2) + [two_pawns()], :only([0, 28, 36, 28])))
+  expect numbers.total == 7_083_540
+  expect comes_back(numbers, placed(numbers, [4, 60, 12, 35]))
+  expect numbers.number_of(placed(numbers, [0, 60, 12, 35])) is none
+  expect numbers.number_of(placed(numbers, [4, 60, 12, 36])) is none
+}
+
+test "squares can be blocked on both sides of a word's edge" {
+  game = Description { board_size: 100, groups: singles(2) + [Group { pieces: :exactly(2) }] }
+  lakes = Squares.only([42, 43, 46, 47, 52, 53, 56, 57])
+  expect count(Description { ..game, blocked: lakes }) == 67_059_720
+
+  numbers = Numbering(Description { ..game, blocked: :between(60, 69) })
+  expect numbers.total == 61_324_560
+
+  var squares: List<Int> = [59, 70, 0, 99]
+  expect comes_back(numbers, placed(numbers, squares))
+  squares[each(0..4)] = each(63, 64)
+  expect numbers.number_of(placed(numbers, squares)) is none
+}
+
+test "overflow is judged by the squares that are left" {
+  game = Description { board_size: 49, groups: List.filled(2, Group { pieces: :up_to(49) }) }
+  expect Numbering(Description { ..game, blocked: :between(0, 8) }) fails :overflow
+
+  numbers = Numbering(Description { ..game, blocked: :between(0, 9) })
+  expect numbers.total == 8_105_110_306_037_952_534
+  for number in [0, numbers.total - 1] {
+    position = numbers.position_at(number) else panic("it's in range")
+    expect numbers.number_of(position) == number
+  }
+}
+
+fn three_on_three(take blocked: Squares, most_held: Size) -> Int {
+  group = Group { pieces: :exactly(3), reserve: :up_to(most_held) }
+  Numbering(Description { board_size: 3, groups: [group], players: 1, blocked }).total
+}
+
+test three_on_three {
+  :only([]), 3  => 8
+  :only([1]), 3 => 4
+  :all, 3       => 1
+  :only([1]), 0 => 0
+}
+
+test "blocking squares that no group could use changes nothing" {
+  game = chess([two_pawns()], :only([0, 63]))
+  expect count(game) == 2256
+  expect_same_numbers(game, Description { board_size: 64, groups: [two_pawns()] })
+}
+
+test "blocked squares that are off the board or backward are refused, after other slips" {
+  game = chess(singles(1), each(:only([64]), :between(9, 8), :between(60, 64)))
+  expect count(game) fails :bad_blocked_squares
+  expect Numbering(game) fails :bad_blocked_squares
+
+  stray = Group { pieces: :exactly(1), squares: :only([64]) }
+  expect count(Description { ..game, groups: [stray] }) fails :bad_squares(0)
+  expect count(Description { ..game, groups: [Group { pieces: :between(2, 1) }] }) fails :bad_count(
+    0
+  )
+  expect count(Description { ..game, players: 0 }) fails :no_players
+
+  pool = Pool { groups: [1], pieces: :up_to(1) }
+  expect count(Description { ..game, pools: [pool] }) fails :bad_pool(0)
+}
+
+test "a board that's too large is refused before its blocked squares fill the memory" {
+  blocked: Squares = each(:all, :between(1, 1 << 55), :only([1 << 55]))
+  game = Description { board_size: 1 << 56, groups: singles(each(0, 1)), blocked }
+  expect count(game) fails :too_intricate
+}
