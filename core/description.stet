@@ -93,24 +93,52 @@ fn Squares.fits(self, board_size: Size) -> Bool {
   }
 }
 
-// Whether a symmetry takes each of these squares to another of them. Both have to fit the board.
-fn Squares.is_kept_by(self, symmetry: Symmetry) -> Bool {
+// Returns the first group that a symmetry would take off its squares or onto a blocked one. The
+// symmetry and all the sets have to fit the board.
+fn Description.find_asymmetric_group(self, symmetry: Symmetry) -> Int? {
+  blocked = @blocked.words(self)
+
+  // However many groups may stand anywhere, the whole board is tried only once.
+  keeps_board = Squares.all.is_kept_by(symmetry, blocked)
+  @groups.find_where(group => match group.squares {
+    :all => not keeps_board
+    else => not group.squares.is_kept_by(symmetry, blocked)
+  })
+}
+
+// Whether a symmetry takes each of these squares to another of them, leaving out the blocked ones.
+fn Squares.is_kept_by(self, symmetry: Symmetry, blocked: [u64]) -> Bool {
   match self {
-    :all => true
-    :between(first, last) => symmetry.squares[first..last + 1].all(to => first <= to <= last)
+    :all => every from in 0..symmetry.squares.size { stays(from, symmetry, blocked, _ => true) }
+    :between(first, last) => {
+      every from in first..last + 1 { stays(from, symmetry, blocked, to => first <= to <= last) }
+    }
     :only(squares) => {
       members = Set.of(squares)
-      squares.all(square => members.has(symmetry.squares[square]))
+      squares.all(from => stays(from, symmetry, blocked, to => members.has(to)))
     }
     :bits(bits) => {
-      var moved: u64 = 0
-      each_bit(bits, square => {
-        if symmetry.squares[square] < 64 { moved |= u64(1) << symmetry.squares[square] }
+      var is_kept = true
+      each_bit(bits, from => {
+        if not stays(from, symmetry, blocked, to => to < 64 and has_square([bits], to)) {
+          is_kept = false
+        }
       })
 
-      moved == bits
+      is_kept
     }
   }
+}
+
+// Whether a piece on this square would stay on its set, and off the blocked squares. No piece is on
+// a blocked one, so those may go anywhere.
+fn stays(from: Size, symmetry: Symmetry, blocked: [u64], is_in_set: fn(Size) -> Bool) -> Bool {
+  to = symmetry.squares[from]
+  has_square(blocked, from) or (is_in_set(to) and not has_square(blocked, to))
+}
+
+fn has_square(words: [u64], square: Size) -> Bool {
+  ((words[square / 64] >> (square % 64)) & 1) != 0
 }
 
 // Returns the set as bits, in words of 64 squares. It has to fit the board.
@@ -177,8 +205,6 @@ pub fn Description.validate(self) fails Refusal {
   }
 
   for index, symmetry in @symmetries {
-    if @groups.find_where(group => not group.squares.is_kept_by(symmetry)) is some(group) {
-      fail :asymmetric_squares(index, group)
-    }
+    if @find_asymmetric_group(symmetry) is some(group) { fail :asymmetric_squares(index, group) }
   }
 }

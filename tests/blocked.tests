@@ -1,6 +1,8 @@
 // Descriptions that block some squares.
-import numbering { Description, Group, Numbering, Pool, Position, Squares, count }
+import numbering { Description, Group, Numbering, Pool, Position, Squares, Symmetry, count }
+import ../examples/games
 import ./by_hand { by_hand }
+import ./plain_families { family_count }
 
 fn singles(pieces: Size) -> List<Group> { List.filled(pieces, Group { pieces: :exactly(1) }) }
 
@@ -114,4 +116,44 @@ test "a board that's too large is refused before its blocked squares fill the me
   blocked: Squares = each(:all, :between(1, 1 << 55), :only([1 << 55]))
   game = Description { board_size: 1 << 56, groups: singles(each(0, 1)), blocked }
   expect count(game) fails :too_intricate
+}
+
+test "a slice keeps the mirror if its pawns are each other's images" {
+  game = games.mirrored(chess(singles(3), :only([27, 28])), 8)
+  expect count(game) == 62 * 61 * 60 and count(game) == family_count(game)
+  expect_same_numbers(game, by_hand(game))
+
+  numbers = Numbering(game)
+  expect numbers.family_size(placed(numbers, [4, 60, 0])) == 2
+
+  on_a_pawn = placed(numbers, [4, 60, each(27, 28)])
+  expect numbers.number_of(on_a_pawn) is none
+  expect numbers.family_size(on_a_pawn) is none and numbers.symmetry_to_stored(on_a_pawn) is none
+}
+
+test "a symmetry that would take a piece onto a blocked square is refused" {
+  squares: Squares = each(:all, :between(8, 55), :only([27, 28]), :bits(0xff << 24))
+  first_rank = Group { pieces: :exactly(1), squares: :between(0, 7) }
+  game =
+    chess([first_rank, Group { pieces: each(:exactly(0), :exactly(1)), squares }], :only([28, 36]))
+  expect count(games.mirrored(game, 8)) fails :asymmetric_squares(0, 1)
+}
+
+test "a symmetry needn't keep blocked squares that no group could use" {
+  game = games.mirrored(chess([two_pawns()], :only([0, 63])), 8)
+  expect_same_numbers(game, Description { ..game, blocked: :only([]) })
+}
+
+test "a symmetry needn't keep the part of a set that's blocked" {
+  squares: Squares = each(:between(0, 8), :only([0, 1, 6, 7, 8]), :bits(0x1ff))
+  game = games.mirrored(chess([Group { pieces: :exactly(2), squares }], :only([8])), 8)
+  expect count(Description { ..game, blocked: :only([]) }) fails :asymmetric_squares(0, 0)
+  expect count(game) == family_count(game)
+  expect_same_numbers(game, by_hand(game))
+}
+
+test "a slip in the blocked squares is reported before one in the symmetries" {
+  symmetry = each(Symmetry { squares: [0, 0] }, Symmetry.diagonal(8))
+  game = Description { ..chess([two_pawns()], :only([64])), symmetries: [symmetry] }
+  expect count(game) fails :bad_blocked_squares
 }
