@@ -1,4 +1,7 @@
+import random
 import ../examples/games
+import ../tests/by_hand { by_hand }
+import ../tests/model { some_blocked }
 import ../tests/samples { Method, samples }
 
 // A slip in choosing a method gives the right answers slowly, which no other test would notice.
@@ -14,6 +17,22 @@ test "real games get the fast methods" {
   numbers = Numbering(game)
   expect numbers.encoder is not none
   expect if is_sparse { numbers.decoder is :sparse(_) } else { numbers.decoder is :layered(_) }
+}
+
+// The methods and their tables are chosen by the plan, so the same plan means the same speed.
+test "blocking squares gives the plan that leaving them out by hand does" (seed: u64) {
+  var rng = random.new(seed)
+  for sample in samples() {
+    game = Description { ..sample.game, blocked: some_blocked(edit rng, sample.game.board_size) }
+    expect Plan(game, default_max_effort) == Plan(by_hand(game), default_max_effort)
+  }
+}
+
+// The sparse decoder is no use to so many pieces whose sets have gaps.
+test "a pawn slice gets the fast methods" {
+  groups = games.rook_ending().groups[..4].list()
+  numbers = Numbering(Description { board_size: 64, groups, blocked: :only([28, 36]) })
+  expect numbers.encoder is not none and numbers.decoder is :layered(_)
 }
 
 test "loading clears a reserve that was too large to be inline" {

@@ -1,8 +1,12 @@
 // Descriptions that block some squares.
 import numbering { Description, Group, Numbering, Pool, Position, Squares, Symmetry, count }
+import random
 import ../examples/games
 import ./by_hand { by_hand }
+import ./family_model { any_folded_game, with_blocked_orbits }
+import ./model { some_blocked }
 import ./plain_families { family_count }
+import ./rules { squares_of }
 
 fn singles(pieces: Size) -> List<Group> { List.filled(pieces, Group { pieces: :exactly(1) }) }
 
@@ -23,11 +27,11 @@ fn comes_back(numbers: Numbering, position: Position) -> Bool {
   numbers.number_of(position) is some(number) and numbers.position_at(number) == position
 }
 
-// Compares the totals, and up to 2,256 numbers from the whole range.
-fn expect_same_numbers(game: Description, other: Description) {
+// Compares the totals, and up to that many numbers from the whole range.
+fn expect_same_numbers(game: Description, other: Description, samples: Size = 2256) {
   (numbers, others) = (Numbering(game), Numbering(other))
   expect numbers.total == others.total
-  for part in numbers.all().split(2256) {
+  for part in numbers.all().split(samples) {
     expect numbers.position_at(part.start) == others.position_at(part.start)
   }
 }
@@ -156,4 +160,37 @@ test "a slip in the blocked squares is reported before one in the symmetries" {
   symmetry = each(Symmetry { squares: [0, 0] }, Symmetry.diagonal(8))
   game = Description { ..chess([two_pawns()], :only([64])), symmetries: [symmetry] }
   expect count(game) fails :bad_blocked_squares
+}
+
+// The first symmetry and group for which a square that it may use goes to one that it may not.
+fn first_asymmetry(game: Description) -> (Int, Int)? {
+  for index, symmetry in game.symmetries {
+    for group in 0..game.groups.size {
+      squares = squares_of(game, group)
+      if squares.any(square => not squares.has(symmetry.squares[square])) { return (index, group) }
+    }
+  }
+
+  none
+}
+
+test "a generated game with symmetries is numbered or refused as it is by hand" (seed: u64) {
+  var rng = random.new(seed), game = any_folded_game(edit rng)
+  if rng.below(2) == 0 {
+    game = with_blocked_orbits(game, edit rng)
+  } else {
+    game.blocked = some_blocked(edit rng, game.board_size)
+  }
+
+  if rng.below(2) == 0 {
+    game.groups[0].squares = some_blocked(edit rng, game.board_size)
+  }
+
+  if first_asymmetry(game) is some((symmetry, group)) {
+    for form in [game, by_hand(game)] {
+      expect count(form) fails :asymmetric_squares(at, which) and (at, which) == (symmetry, group)
+    }
+  } else {
+    expect_same_numbers(game, by_hand(game), samples: 20)
+  }
 }

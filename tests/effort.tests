@@ -2,6 +2,7 @@
 import numbering { Description, Group, Numbering, Pool, Symmetry, count }
 import random
 import tasks
+import ./model { some_blocked }
 
 fn pool_of_all(groups: Size) -> Pool {
   Pool { groups: List<Size>.filled_by(groups, group => group), pieces: :up_to(groups) }
@@ -45,6 +46,12 @@ fn sprawling_game(edit rng: random.Rng) -> Description {
 test "any game is numbered or refused within the memory that its effort allows" (seed: u64) {
   var rng = random.new(seed)
   expect_within_memory(sprawling_game(edit rng), edit rng)
+}
+
+test "so is a game that blocks squares" (seed: u64) {
+  var rng = random.new(seed), game = sprawling_game(edit rng)
+  game.blocked = some_blocked(edit rng, game.board_size)
+  expect_within_memory(game, edit rng)
 }
 
 test "so is a game with symmetries" (seed: u64) {

@@ -3,7 +3,7 @@ import numbering { Description, Numbering, Position, Range, Symmetry }
 import random
 import ../examples/games
 import ./family_checks { Judge }
-import ./family_model { any_folded_game, folded_game }
+import ./family_model { any_folded_game, folded_game, with_blocked_orbits }
 import ./folded_games { all_eight, ring_step, rook_mate, stones, two_pawns }
 import ./neighbors { neighbor }
 import ./plain_families { family_count }
@@ -40,6 +40,14 @@ test "small games number every family once" (seed: u64) {
 test "generated games round-trip" (seed: u64) {
   var rng = random.new(seed)
   expect_samples_right(any_folded_game(edit rng), edit rng)
+}
+
+test "generated games with blocked squares have the right total, and round-trip" (seed: u64) {
+  var rng = random.new(seed)
+  whole = any_folded_game(edit rng)
+  game = with_blocked_orbits(whole, edit rng)
+  expect Numbering(game).total == family_count(game)
+  expect_samples_right(game, edit rng)
 }
 
 test "real games, and totals at the edge of overflow, round-trip" {

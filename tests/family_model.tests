@@ -3,6 +3,7 @@ import numbering { Count, Description, Group, Pool, Squares, Symmetry }
 import random
 import ./folded_games { ring_step }
 import ./model { some_count }
+import ./plain_families { all_symmetries }
 
 // Returns some ways to move a few points, which combine into at most 16.
 fn some_moves(edit rng: random.Rng) -> List<List<Size>> {
@@ -91,4 +92,15 @@ pub fn any_folded_game(edit rng: random.Rng) -> Description {
   (min_squares, groups, max_pieces) =
     [(4, 3, 4), (10, 2, 12), (24, 1, 40), (20, 4, 2), (60, 2, 3), (130, 2, 2)][rng.below(6)]
   folded_game(edit rng, min_squares, groups, max_pieces)
+}
+
+// The same game with a few squares blocked, together with all their images.
+pub fn with_blocked_orbits(game: Description, edit rng: random.Rng) -> Description {
+  var blocked = List<Size>()
+  for _ in 0..1 + rng.below(3) {
+    square = rng.below(game.board_size)
+    for symmetry in all_symmetries(game) { blocked.push(symmetry[square]) }
+  }
+
+  Description { ..game, blocked: :only(blocked) }
 }

@@ -2,7 +2,7 @@
 import numbering { Count, Description, Group, Numbering, Pool, Position, Range, Squares, count }
 import random
 import ../examples/games
-import ./model { some_count }
+import ./model { some_blocked, some_count }
 import ./plain { PlainNumbering }
 import ./rules { is_allowed }
 import ./samples { samples }
@@ -179,10 +179,20 @@ fn some_group(edit rng: random.Rng, board_size: Size, limit: Size, is_fixed: Boo
 // sets.
 test "generated games of every build round-trip" (seed: u64) {
   var rng = random.new(seed)
+  expect_any_build_round_trips(edit rng, blocks_squares: false)
+}
+
+test "so do those that block squares" (seed: u64) {
+  var rng = random.new(seed)
+  expect_any_build_round_trips(edit rng, blocks_squares: true)
+}
+
+fn expect_any_build_round_trips(edit rng: random.Rng, blocks_squares: Bool) {
   board_size: Size = [9, 12, 24, 32, 33, 64, 65, 90, 120, 128, 200][rng.below(11)]
   (groups, limit) = [(8, 1), (4, 2), (2, 4), (3, 6), (2, 18), (18, 1)][rng.below(6)]
   is_fixed = rng.below(3) == 0
   var game = Description { board_size, groups: [], players: 1 + rng.below(3) }
+  if blocks_squares { game.blocked = some_blocked(edit rng, board_size) }
   for _ in 0..1 + rng.below(groups) {
     game.groups.push(some_group(edit rng, board_size, limit, is_fixed))
 

@@ -1,5 +1,5 @@
 // Makes small games, and lists all of their arrangements.
-import numbering { Count, Description, Group, Pool, Position }
+import numbering { Count, Description, Group, Pool, Position, Squares }
 import random
 
 // A game whose pieces only use a few squares, and never have more than `max_reserve` in reserve.
@@ -39,6 +39,19 @@ pub fn some_count(edit rng: random.Rng, limit: Size) -> Count {
     0 => :exactly(most)
     1 => :between(rng.below(most + 1), most)
     else => :up_to(most)
+  }
+}
+
+// Some squares to block, in any form. A list may repeat a square, or be empty.
+pub fn some_blocked(edit rng: random.Rng, board_size: Size) -> Squares {
+  first = rng.below(board_size)
+  var bits: u64 = 0
+  for square in 0..min(board_size, 64) { bits |= u64(rng.below(4) == 0) << square }
+  match rng.below(10) {
+    0 => :all
+    1..=3 => :between(first, first + rng.below(board_size - first))
+    4..=6 => :only(List<Size>.filled_by(rng.below(board_size / 2 + 2), _ => rng.below(board_size)))
+    else => :bits(bits)
   }
 }
 

@@ -1,6 +1,7 @@
 // Compares the package with the plain version, on every arrangement of generated games.
 import numbering { Description, Group, Numbering, Pool, count }
-import ./model { SmallGame, small_game }
+import random
+import ./model { SmallGame, small_game, some_blocked }
 import ./plain { PlainNumbering }
 import ./rules { is_allowed }
 
@@ -29,6 +30,12 @@ fn expect_perfect(small: SmallGame) {
 
 test "exactly the allowed arrangements are numbered, with no gaps" (seed: u64) {
   expect_perfect(small_game(seed))
+}
+
+test "no arrangement with a piece on a blocked square is numbered, and the rest are" (seed: u64) {
+  var small = small_game(seed), rng = random.new(~seed)
+  small.game.blocked = some_blocked(edit rng, small.game.board_size)
+  expect_perfect(small)
 }
 
 test "pools may rule out a count between two that they allow" {
