@@ -84,6 +84,21 @@ pub table Count.most(self) -> Size {
 
 fn Count.is_backward(self) -> Bool { @least() > @most() }
 
+// Whether a square of the board is in the set.
+internal spec fn Squares.includes(self, square: Int) -> Bool {
+  match self {
+    :all => true
+    :between(first, last) => first <= square <= last
+    :only(squares) => any listed in squares { listed == square }
+    :bits(bits) => 0 <= square < 64 and ((bits >> square) & 1) != 0
+  }
+}
+
+// Whether a set that's held in words of 64 squares has this one.
+internal spec fn is_in(words: [u64], square: Int) -> Bool {
+  0 <= square < words.size * 64 and ((words[square / 64] >> (square % 64)) & 1) != 0
+}
+
 fn Squares.fits(self, board_size: Size) -> Bool {
   match self {
     :all => true
@@ -143,6 +158,9 @@ fn has_square(words: [u64], square: Size) -> Bool {
 
 // Returns the set as bits, in words of 64 squares. It has to fit the board.
 pub fn Squares.words(self, game: Description) -> List<u64> {
+  claim result.size == game.word_count()
+  claim every square in 0..game.board_size { is_in(result, square) == @includes(square) }
+
   match self {
     :all => List.filled_by(game.word_count(), word => bits_below(game.board_size, word))
     :between(first, last) => {

@@ -46,6 +46,15 @@ pub fn max_choices(max_effort: Size, regions: Size, tallies: Size) -> Int {
 pub fn Plan.new(game: Description, max_effort: Size) -> Plan fails Refusal {
   claim if fails { fails :too_intricate }
 
+  // No step can put a piece on a blocked square.
+  claim if succeeds {
+    every step in result.steps {
+      every square in 0..game.board_size {
+        not (game.blocked.includes(square) and step.may_use(square))
+      }
+    }
+  }
+
   plan_for(game, game.word_count(), set => set.words(game), max_effort)
 }
 
@@ -57,6 +66,9 @@ pub fn plan_for(
   max_effort: Size,
 ) -> Plan fails Refusal {
   claim if fails { fails :too_intricate }
+  claim if succeeds {
+    every step in result.steps { avoids(step.region, words_of(game.blocked)) }
+  }
 
   if word_count > max_effort / max(game.groups.size, 1) { fail :too_intricate }
   tally_count = game.pools.size + 1
@@ -74,6 +86,8 @@ pub fn plan_for(
   // A group's regions depend on the groups after it, so the steps are found from last to first.
   var steps = List<Step>(), partition = List<Part>()
   for index in reverse order {
+    invariant every step in steps { avoids(step.region, blocked) }
+
     group = game.groups[index]
     var group_steps = steps_for(game, index, split_off(edit partition, squares[index]))
     add_quota(edit group_steps, 0, group.pieces, _ => true)
@@ -83,6 +97,8 @@ pub fn plan_for(
 
   steps.reverse()
   for index, pool in game.pools {
+    invariant every step in steps { avoids(step.region, blocked) }
+
     members = Set.of(pool.groups)
     add_quota(edit steps, index + 1, pool.pieces, step => members.has(step.group))
   }
@@ -97,7 +113,26 @@ pub fn plan_for(
   Plan { start: if is_hopeless { none } else { start }, steps }
 }
 
+spec fn Step.may_use(self, square: Int) -> Bool {
+  @region is some(region)
+    and region.word == square / 64
+    and ((region.squares >> (square % 64)) & 1) != 0
+}
+
+spec fn avoids(region: Region?, blocked: [u64]) -> Bool {
+  if region is some(Region { word, squares, .. }) {
+    word < blocked.size and (squares & blocked[word]) == 0
+  } else {
+    true
+  }
+}
+
 fn without(squares: [u64], blocked: [u64]) -> List<u64> {
+  claim result.size == squares.size
+  claim every word, bits in result {
+    word < blocked.size and bits == (squares[word] & ~blocked[word])
+  }
+
   List.filled_by(squares.size, word => squares[word] & ~blocked[word])
 }
 
@@ -106,6 +141,10 @@ type Part { word: Size, squares: u64 }
 
 // Refines the later groups' partition until `squares` is made of whole regions, and returns those.
 fn split_off(edit partition: List<Part>, squares: [u64]) -> List<Region> {
+  claim every region in result {
+    region.word < squares.size and (region.squares & ~squares[region.word]) == 0
+  }
+
   var regions = List<Region>(), unshared = copy squares
   for next_id in 0..partition.size {
     word = partition[next_id].word
@@ -133,6 +172,10 @@ fn split_off(edit partition: List<Part>, squares: [u64]) -> List<Region> {
 }
 
 fn steps_for(game: Description, group: Size, regions: [Region]) -> List<Step> {
+  claim every step in result {
+    if step.region is some(region) { regions.has(region) }
+  }
+
   Group { pieces, reserve, .. } = game.groups[group]
   var steps = List<Step>()
 
@@ -152,6 +195,8 @@ fn steps_for(game: Description, group: Size, regions: [Region]) -> List<Step> {
 // Holds the pieces of the steps that pass a test to a count. Each of those steps has to leave no
 // more to be placed than the later ones have room for.
 fn add_quota(edit steps: [Step], tally: Size, count: Count, is_counted: fn(Step) -> Bool) {
+  claim every at, step in steps { step.region == (old steps)[at].region }
+
   var least = count.least(), is_last = true
   for at in reverse 0..steps.size {
     if not is_counted(steps[at]) { continue }
