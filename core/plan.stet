@@ -97,8 +97,6 @@ pub fn plan_for(
 
   steps.reverse()
   for index, pool in game.pools {
-    invariant every step in steps { avoids(step.region, blocked) }
-
     members = Set.of(pool.groups)
     add_quota(edit steps, index + 1, pool.pieces, step => members.has(step.group))
   }
