@@ -46,6 +46,7 @@ Squares, groups and players are counted from 0. examples/games.stet describes ch
 | `Description.pools` | Limits on several groups together, for pieces that promote or change sides, as in `Pool { groups: [0, 1], pieces: :up_to(12) }`. | `[]` |
 | `Description.players` | How many turns there are. Use 1 if the turn doesn't matter. | 2 |
 | `Description.symmetries` | Mirrors and turns of the board, whose images share a number. See Symmetries, below. | `[]` |
+| `Description.blocked` | Squares where no piece may stand, in any form that `Group.squares` takes. See Blocked squares, below. | `:only([])` |
 | `Group.pieces` | Its pieces, on the board and in reserve together: `:exactly(n)`, `:up_to(n)` or `:between(least, most)`. | |
 | `Group.squares` | Where they may stand: `:all`, `:between(first, last)`, `:only([…])` or `:bits(bitboard)`. Sets may overlap in any way. | `:all` |
 | `Group.reserve` | How many of those pieces are in reserve. | `:exactly(0)` |
@@ -71,9 +72,12 @@ A Position has a `turn`, and these methods, which each take a group first: `plac
 - `:overflow` means that there are more than 2^63 - 1 positions. With symmetries, only the families have to fit.
 - `:too_intricate` means that counting them would pass the optional argument `max_effort`, so the total is unknown. Its default of 4 million allows a few seconds and about a gigabyte, or 4 GB for half a million groups in thirty pools. It takes something like ten groups that each have their own scattered half of a chessboard, or four pieces on 4,096 squares.
 - `:bad_symmetry(symmetry)` means that a listed symmetry doesn't take the board's squares one to one onto themselves.
-- `:asymmetric_squares(symmetry, group)` means that it takes one of a group's squares outside that group's set.
+- `:asymmetric_squares(symmetry, group)` means that it takes one of a group's squares outside that group's set, or to a blocked square.
 - `:too_many_symmetries` means that the listed ones combine into more than 16.
-- The other cases are slips in the description, such as a square that's off the board.
+- `:bad_blocked_squares` means that a blocked square is off the board, or that their span runs backward.
+- The other cases are slips in the players, groups or pools, such as a group's square that's off the board.
+
+A later version may add cases, so give a `match` on them an `else`.
 
 A description's numbers never change, so you can save a table. Reordering its groups may give other numbers, and so does giving it more or fewer symmetries.
 
@@ -116,6 +120,40 @@ fn main() {
 
 A Symmetry has `apply_to_square`, `apply_to_position` and `inverse`. The package doesn't know a game's moves, so list only symmetries that keep them. A mirror that would turn pawns around isn't refused if it keeps them on their squares.
 
+## Blocked squares
+No piece of any group may stand on a blocked square. That suits Stratego's lakes, or a slice of a pawn ending, in which the pawns are fixed and only the other pieces are numbered.
+
+```stet
+import games/numbering { Description, Group, Numbering }
+
+const white_rook = 2
+const e4 = 28
+const e5 = 36
+
+fn main() {
+  // Two kings and two rooks, around pawns on e4 and e5.
+  numbers = Numbering(Description {
+    board_size: 64,
+    groups: List.filled(4, Group { pieces: :exactly(1) }),
+    blocked: :only([e4, e5]),
+  })
+
+  Console.print("{numbers.total}")  // 26776560
+
+  var position = numbers.empty_position()
+  for group, square in [4, 60, 0, 63] { position.place(group, square) }
+  Console.print("{numbers.number_of(position) is none}")  // false
+
+  // A piece can be put on a blocked square, but the position then has no number.
+  position.move(white_rook, 0, e4)
+  Console.print("{numbers.number_of(position) is none}")  // true
+}
+```
+
+The other squares keep their own numbers, and reserves aren't affected. If the pieces no longer fit, the total is 0. Blocking squares gives the same numbers and speed as leaving them out of every group's set, so a table that was saved that way stays good.
+
+A symmetry has to keep to what's left of each group's set. So the slice above can't list the left-right mirror, which would take a piece on d4 to e4, but one with pawns on d4 and e4 can.
+
 ## Speed
 These are millions of calls a second, on one core of a busy 2 GHz Xeon, and all but `each` are for random positions. Each game's tables take about a millisecond to build. To time your machine, run `stet build bench/main.stet -o tmp/bench && tmp/bench`. bench/solver.stet times a whole job: 10 million round trips and a solver's pass over 10 million positions, for each game.
 
@@ -128,6 +166,8 @@ These are millions of calls a second, on one core of a busy 2 GHz Xeon, and all 
 | Xiangqi, 8 pieces | 1.8 × 10^8 | 26 | 21 | 230 |
 
 Those speeds are for compact games: up to 16 groups on 64 squares or 8 groups on 128, with fewer than 16 pieces in any reserve, and sets that seldom cross. Their positions take 192 bytes, and making or copying one doesn't allocate. `load` is fastest with at most eight pieces on the board, or at most 32 squares. `number_of` takes the general method, at about half the speed, if more than 12 groups may stand anywhere (6 on two words). It may also do so if the total is above 10^14, or the counts can vary in very many ways.
+
+A set with gaps is slower to load, whether they're blocked or left out by hand. The pawn slice above does 47 million `number_of` and 12 million `load` a second, where the same pieces with nothing blocked do 46 and 20. A group that loses a square to blocking no longer counts as one that may stand anywhere, and more than 8 such groups (4 on two words) take the general `number_of`.
 
 Other games get the same numbers by a general method, at a few million a second or less. A conversion then takes longer for each group, each 64 squares, and each way that sets cross without one holding the other. Six or eight groups on squares chosen at random, or seven pieces on a Go board, convert at around a million a second or under. Nine such groups, or three different pieces on 4,096 squares, manage only 100,000 to 250,000.
 
@@ -154,6 +194,7 @@ These are proved:
 - **Totals.** A total is exactly the number of ways to take the plan's steps, for all players. `:overflow` is only given if that's above 2^63 - 1. When a description is refused for another reason is only tested.
 - **Refusals.** `Numbering` builds tables only after the count has succeeded, and none for a description that it refuses. Counting families does first sort the patterns on each kind of orbit, which is at most 16 squares that the symmetries take to each other.
 - **Symmetries.** A description passes its check only if each listed symmetry is one to one on the board, and `inverse` takes every square back. A position gets a number, a family size and a symmetry, or none of the three.
+- **Blocked squares.** In a game without symmetries, no step of the plan uses a blocked square, however they're written. That the conversions keep to the steps' squares is only tested.
 - **The arithmetic under the conversions.** The table of binomials and the division by a reciprocal are exact. `rank_of` numbers the ways to put identical pieces on a word's free squares without gaps, by a fixed formula, and `with_rank` is its inverse. The fast encoder's sum for up to four pieces is that rank plus a known surplus. Given offsets that rise, the general decoder's search finds the right edge.
 - **The tables.** Every offset and weight in the main tables is the plan's exact count, except that a dead end has a weight of 1. Only dead ends are left out. Building the fast methods' tables from those is only tested.
 - **The general way to a number,** which games that aren't compact use. It refuses two pieces on one square and a count that a step doesn't allow, and any number that it gives is the one that the plan's formula defines. Its only other refusal is of a piece or a reserve where no step looks, and finding those is only tested.
@@ -168,6 +209,7 @@ The rest is only tested, and that includes the round trip as a whole, the fast e
 - **That exactly the allowed positions are numbered, without gaps and both ways.** Generated small games are compared, on every arrangement, with a plain version of the rules. Eighteen games that reach each method's larger cases are tried on all of their 4 million positions, and on a changed copy of each. Larger games are sampled, up to a total of 2^63 - 1.
 - **That every method gives the same numbers and totals.** They're compared, on real and generated games, with a plain version that has its own plan and its own arithmetic.
 - **That each family has one number, with no gaps.** Generated games with many kinds of symmetry have their totals compared with a plain count by Burnside's lemma. For each number that's tried, a plain version lists the family, and every member has to get that number, the family's size and a symmetry that leads to the stored one. Small generated games and nine larger ones are tried on every number, and the rest are sampled. Listing the symmetries another way has to give the same stored members.
+- **That a piece on a blocked square never gets a number, and never comes from one.** Generated games that block squares, with symmetries or without, are compared with the plain versions in the same ways. They also have to match the same game with those squares left out by hand: in the plan, or with symmetries in the refusal or the sampled numbers. The pawn slice above is compared on all of its 27 million numbers.
 - **That the numbers never change.** Twelve games have their totals and 101 numbers each pinned, on boards of up to 1,100 squares. Thirteen with symmetries have 2,000 more each.
 - Generated games with many groups, pools and crossing sets, with symmetries or without, are numbered or refused within 2 MB, plus 2 KB for each unit of `max_effort`.
 - The totals for checkers and dobutsu shogi, and the demo's solution, match the known ones.

@@ -26,3 +26,4 @@ try_example() {
 
 try_example 1 8532192 true true
 try_example 2 62664 8 13
+try_example 3 26776560 false true
