@@ -145,7 +145,8 @@ fn main() {
   Console.print("{numbers.number_of(position) is none}")  // false
 
   // A piece can be put on a blocked square, but the position then has no number.
-  position.move(white_rook, 0, e4)
+  position.remove(white_rook, 0)
+  position.place(white_rook, e4)
   Console.print("{numbers.number_of(position) is none}")  // true
 }
 ```
