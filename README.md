@@ -187,26 +187,27 @@ A game with symmetries has a method of its own, which stores no list of position
 With symmetries on more than 64 squares, `each` and `fill` load every position afresh. Large boards are slower still: a round trip takes 2 µs for seven pieces on a Go board, and 23 µs for three on 4,096 squares.
 
 ## What's proved, and what's tested
-A description is first turned into a *plan*: a list of steps, each of which puts some of a group's pieces in one region or in reserve. The proofs start from the plan. **That its steps allow exactly the description's positions, and know how much room each region has left, is only tested.** Each proof is about calls that return, so it doesn't rule out a panic.
-
-**For a game with symmetries, the total, the numbers, the stored members, the families' sizes and the reported symmetries are only tested.** What's said below of totals, the tables and the general way to a number is for games whose symmetries move nothing.
+**The main promise, that every allowed position has one number and that the number gives it back, is only tested.** The proofs cover parts of it, and have three limits:
+- They start from a *plan*, which a description is first turned into. That's a list of steps, each of which puts some of a group's pieces in one region or in reserve. That the steps allow exactly the description's positions, and know how much room each region has left, is only tested.
+- With symmetries that move a square, the total, the numbers, the stored members, the families' sizes and the reported symmetries are only tested. What's said below of totals, blocked squares, the tables and the general method is for games without them.
+- Each proof is about calls that return, so it doesn't rule out a panic.
 
 These are proved:
 - **Totals.** A total is exactly the number of ways to take the plan's steps, for all players. `:overflow` is only given if that's above 2^63 - 1. When a description is refused for another reason is only tested.
-- **Refusals.** `Numbering` builds tables only after the count has succeeded, and none for a description that it refuses. Counting families does first sort the patterns on each kind of orbit, which is at most 16 squares that the symmetries take to each other.
-- **Symmetries.** A description passes its check only if each listed symmetry is one to one on the board, and `inverse` takes every square back. A position gets a number, a family size and a symmetry, or none of the three.
-- **Blocked squares.** In a game without symmetries, no step of the plan uses a blocked square, however they're written. That the conversions keep to the steps' squares is only tested.
-- **The arithmetic under the conversions.** The table of binomials and the division by a reciprocal are exact. `rank_of` numbers the ways to put identical pieces on a word's free squares without gaps, by a fixed formula, and `with_rank` is its inverse. The fast encoder's sum for up to four pieces is that rank plus a known surplus. Given offsets that rise, the general decoder's search finds the right edge.
-- **The tables.** Every offset and weight in the main tables is the plan's exact count, except that a dead end has a weight of 1. Only dead ends are left out. Building the fast methods' tables from those is only tested.
-- **The general way to a number,** which games that aren't compact use. It refuses two pieces on one square and a count that a step doesn't allow, and any number that it gives is the one that the plan's formula defines. Its only other refusal is of a piece or a reserve where no step looks, and finding those is only tested.
-- **Positions of another shape.** A position with another board size or number of groups, or with a turn that no player has, gets no number. A position from another game of the same shape is judged by its pieces alone.
+- **Refusals.** `Numbering` builds tables only after the count has succeeded, and none for a description that it refuses. With symmetries, the count itself does make small lists, of the ways to fill up to 16 squares.
+- **Symmetries.** The check of a description passes only symmetries that are one to one on the board. That `count` and `Numbering` run that check is only tested. `inverse` takes every square back. A position gets a number, a family size and a symmetry, or none of the three.
+- **Blocked squares.** No step of the plan uses a blocked square, however they're written. That a piece on one gets no number, and that no number puts one there, is only tested.
+- **The arithmetic under the conversions.** Binomials and divisions are exact. The ways to put identical pieces on up to 64 free squares are numbered without gaps, and each number gives its way back. That covers the basic formula, and the fast `number_of`'s shortcut for up to four pieces. The other shortcuts are only tested.
+- **The tables.** The main tables hold the plan's exact counts, and leave out only choices that lead to no position. Building the fast methods' tables from them is only tested.
+- **The general method of finding a number,** which compact games don't usually take (see Speed). It follows the plan's formula, and refuses two pieces on one square or a count that a step doesn't allow. Its only other refusal is of a piece or a reserve that no step covers. Finding those is only tested, and so is that `number_of` passes on this method's answer.
+- **Positions of another shape.** A position with another board size or number of groups, or with a turn that no player has, gets no number. One from another game of the same shape isn't noticed, so it gets a number if this game allows it.
 - **Turns.** The players' shares of `per_turn` numbers add up to the total, and `position_at` returns none only for a number outside it.
 - **Swapping.** Two identical pieces give the same number whether they're placed in either order, trade squares by `move`, or are removed and put back the other way round. `place` and `remove` change no square but the one that they name.
 - **Dividing the work.** The ranges from `split` lie end to end, cover the whole range, and differ in size by at most one. `each` visits every number of its range once, in order, and `fill` works out every item from its own number. Those two are proved for callbacks that record the number. That the right position comes with it is only tested.
 
 This is checked on every call: `number_of` panics if it would return a number outside its turn's share of the total. It's proved that no number gets past that check.
 
-The rest is only tested, and that includes the round trip as a whole, the fast encoder's links, the three decoders, the byte tables for short subsets, and the step from one position to the next:
+The rest is only tested, including `number_of` for compact games, and which position `position_at`, `load`, `each` and `fill` give in any game:
 - **That exactly the allowed positions are numbered, without gaps and both ways.** Generated small games are compared, on every arrangement, with a plain version of the rules. Eighteen games that reach each method's larger cases are tried on all of their 4 million positions, and on a changed copy of each. Larger games are sampled, up to a total of 2^63 - 1.
 - **That every method gives the same numbers and totals.** They're compared, on real and generated games, with a plain version that has its own plan and its own arithmetic.
 - **That each family has one number, with no gaps.** Generated games with many kinds of symmetry have their totals compared with a plain count by Burnside's lemma. For each number that's tried, a plain version lists the family, and every member has to get that number, the family's size and a symmetry that leads to the stored one. Small generated games and nine larger ones are tried on every number, and the rest are sampled. Listing the symmetries another way has to give the same stored members.
@@ -215,4 +216,4 @@ The rest is only tested, and that includes the round trip as a whole, the fast e
 - Generated games with many groups, pools and crossing sets, with symmetries or without, are numbered or refused within 2 MB, plus 2 KB for each unit of `max_effort`.
 - The totals for checkers and dobutsu shogi, and the demo's solution, match the known ones.
 - `each` and `fill` give each number its own position, also on real threads.
-- The examples above run in a new project, whose check warns of nothing inside the package. The package still has guards on its tables' indexes and sums, which `stet add` counts.
+- The examples above run in a new project, whose check warns of nothing inside the package. Other programs may get such warnings, as when they call `move`, `reserve` or `load`. Those are about tests that the package still makes at run time, which `stet add` counts as guards.
