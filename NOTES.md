@@ -15,6 +15,7 @@ A *family* is the positions that a game's symmetries take to each other. With no
 7. A description always gives the same numbers and stored members, on any machine and in any later version, so a saved table stays good. They don't depend on how its symmetries were listed, and symmetries that move nothing leave them as they are with none.
 8. No position with a piece on a blocked square gets a number, and no number gives one back.
 9. Blocking squares gives the same numbers, stored members and speed as leaving them out of every group's set by hand. So blocking none, or only squares that are in no group's set, changes nothing.
+10. Pieces that outnumber their squares give a total of 0 and no refusal, by README.md's rule and within its limit on the board. A description that allows a position never has a total of 0.
 
 ## Other rules
 - A position is allowed if it fits the description, with at most one piece on a square and none on a blocked one. The package knows no game's moves, so it numbers positions that play can't reach, such as touching kings. Mirror images share a number only if the description lists the mirror.
@@ -24,9 +25,9 @@ A *family* is the positions that a game's symmetries take to each other. With no
 - A description whose total fits may be refused as `:too_intricate`, and the caller can then raise `max_effort`.
 - A square that's listed twice in a set or blocked twice, or a group that's listed twice in a pool, counts once.
 - A count or a span of squares that runs backward is refused, and so is a game with no players.
-- A blocked square that's off the board, or a blocked span that runs backward, has a refusal of its own. If blocking leaves the pieces no room, the total is 0, which isn't a refusal.
+- A blocked square that's off the board, or a blocked span that runs backward, has a refusal of its own.
 - A later version may add reasons for a refusal, though a caller that matches on every reason then needs an edit.
-- Of several faults, a slip in the players, groups or pools is reported first, and then one in the blocked squares. Then comes the first listed symmetry that isn't one to one, then the first that leaves a group's set, with the first such group, and then having more than 16 symmetries.
+- Of several faults, a slip in the players, groups or pools is reported first, and then one in the blocked squares. Then comes the first listed symmetry that isn't one to one, then the first that leaves a group's set, with the first such group, and then having more than 16 symmetries. All of those come before a total of 0.
 - A symmetry has to keep to what's left of a group's set without the blocked squares, even if the group has no pieces. It needn't keep to the set as it's written, or to the blocked squares. Two symmetries are different if they differ on any square, even one that no piece may use.
-- A description that's both too large and too intricate may be refused for either reason. One that has no positions may be too intricate too.
+- A description that's both too large and too intricate may be refused for either reason. One that has no positions may be too intricate too, unless rule 10 covers it.
 - A position with another board size or number of groups has no number. `load` replaces it with one of the right shape.

@@ -54,7 +54,7 @@ Squares, groups and players are counted from 0. examples/games.stet describes ch
 ## Calls
 | Call | What it does |
 |-|-|
-| `count(game)` | Returns the total without building tables. It's 0 if no position fits. |
+| `count(game)` | Returns the total without building tables. It may be 0: see Pieces that don't fit, below. |
 | `Numbering(game)` | Builds the tables. The result never changes, so threads can share it. |
 | `numbers.total`, `numbers.per_turn` | How many positions there are, or with symmetries how many families. Player n's start at `n * per_turn`. |
 | `numbers.number_of(position)` | Returns the number, or none if the position isn't allowed. |
@@ -151,9 +151,18 @@ fn main() {
 }
 ```
 
-The other squares keep their own numbers, and reserves aren't affected. If the pieces no longer fit, the total is 0. Blocking squares gives the same numbers and speed as leaving them out of every group's set, so a table that was saved that way stays good.
+The other squares keep their own numbers, and reserves aren't affected. If the pieces now outnumber their squares, the total is 0, as the next section says. Blocking squares gives the same numbers and speed as leaving them out of every group's set, so a table that was saved that way stays good.
 
 A symmetry has to keep to what's left of each group's set. So the slice above can't list the left-right mirror, which would take a piece on d4 to e4, but one with pawns on d4 and e4 can.
+
+## Pieces that don't fit
+The total is 0, with no refusal, in either of these cases:
+- A group *needs* its least count of pieces, less its largest reserve, on the board. Together, the groups that need any need more than the unblocked squares that they may use between them.
+- A pool's least count, less its groups' largest reserves, is more than the unblocked squares that its groups may use between them.
+
+That goes for `count` and `Numbering`, with symmetries or without, and whether squares are blocked or left out by hand. Slips in the description or its symmetries are still reported first. Any other description with no positions has a total of 0 if it can be counted, but may be `:too_intricate`.
+
+The one limit is a board that's too large to go through. Divide `board_size` by 64, round up, and multiply by the number of groups, taking each as at least 1. If that's more than `max_effort`, the description is `:too_intricate` whether its pieces fit or not. The default allows two groups 128 million squares.
 
 ## Speed
 These are millions of calls a second, on one core of a busy 2 GHz Xeon, and all but `each` are for random positions. Each game's tables take about a millisecond to build. To time your machine, run `stet build bench/main.stet -o tmp/bench && tmp/bench`. bench/solver.stet times a whole job: 10 million round trips and a solver's pass over 10 million positions, for each game.
@@ -188,7 +197,7 @@ With symmetries on more than 64 squares, `each` and `fill` load every position a
 
 ## What's proved, and what's tested
 **The main promise, that every allowed position has one number and that the number gives it back, is only tested.** The proofs cover parts of it, and have three limits:
-- They start from a *plan*, which a description is first turned into. That's a list of steps, each of which puts some of a group's pieces in one region or in reserve. That the steps allow exactly the description's positions, and know how much room each region has left, is only tested.
+- They start from a *plan*, which a description is first turned into. That's a list of steps, each of which puts some of a group's pieces in one region or in reserve. If the pieces outnumber their squares, the plan allows nothing. That a plan allows exactly the description's positions, and that its steps know how much room each region has left, is only tested.
 - With symmetries that move a square, the total, the numbers, the stored members, the families' sizes and the reported symmetries are only tested. What's said below of totals, blocked squares, the tables and the general method is for games without them.
 - Each proof is about calls that return, so it doesn't rule out a panic.
 
@@ -212,6 +221,7 @@ The rest is only tested, including `number_of` for compact games, and which posi
 - **That every method gives the same numbers and totals.** They're compared, on real and generated games, with a plain version that has its own plan and its own arithmetic.
 - **That each family has one number, with no gaps.** Generated games with many kinds of symmetry have their totals compared with a plain count by Burnside's lemma. For each number that's tried, a plain version lists the family, and every member has to get that number, the family's size and a symmetry that leads to the stored one. Small generated games and nine larger ones are tried on every number, and the rest are sampled. Listing the symmetries another way has to give the same stored members.
 - **That a piece on a blocked square never gets a number, and never comes from one.** Generated games that block squares, with symmetries or without, are compared with the plain versions in the same ways. They also have to match the same game with those squares left out by hand: in the plan, or with symmetries in the refusal or the sampled numbers. The pawn slice above is compared on all of its 27 million numbers.
+- **That pieces which outnumber their squares give 0, and a game with a position never does.** Generated games on up to 640 squares are built around a known position, and then made to need one square too many.
 - **That the numbers never change.** Twelve games have their totals and 101 numbers each pinned, on boards of up to 1,100 squares. Thirteen with symmetries have 2,000 more each.
 - Generated games with many groups, pools and crossing sets, with symmetries or without, are numbered or refused within 2 MB, plus 2 KB for each unit of `max_effort`.
 - The totals for checkers and dobutsu shogi, and the demo's solution, match the known ones.

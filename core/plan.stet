@@ -7,6 +7,7 @@
 // Regions merge as groups are finished, which keeps the number of states small.
 
 import ./description { Count, Description, Group, Refusal, Squares }
+import ./room { lacks_room }
 import ./subsets { binomial, choose }
 
 // `start` is none if the description rules out every position before any step is taken.
@@ -70,7 +71,11 @@ pub fn plan_for(
     every step in result.steps { avoids(step.region, words_of(game.blocked)) }
   }
 
-  if word_count > max_effort / max(game.groups.size, 1) { fail :too_intricate }
+  // Looking for room goes by the board's own words, which may be fewer than a layout's.
+  max_words = max_effort / max(game.groups.size, 1)
+  if game.word_count() <= max_words and lacks_room(game) { return Plan { start: none, steps: [] } }
+  if word_count > max_words { fail :too_intricate }
+
   tally_count = game.pools.size + 1
 
   // Blocked squares go before the sets are sorted or cut up, so the plan is the very one that
@@ -95,6 +100,7 @@ pub fn plan_for(
     if steps.size > max_choices(max_effort, partition.size, tally_count) { fail :too_intricate }
   }
 
+  // A pool with no groups gets no quota. If it wanted any pieces, it would have lacked room.
   steps.reverse()
   for index, pool in game.pools {
     members = Set.of(pool.groups)
@@ -106,9 +112,7 @@ pub fn plan_for(
     occupied: List.filled(partition.size, u8(0)),
   }
 
-  // A pool with no groups has no step to enforce it.
-  is_hopeless = game.pools.any(pool => pool.groups.is_empty() and pool.pieces.least() > 0)
-  Plan { start: if is_hopeless { none } else { start }, steps }
+  Plan { start, steps }
 }
 
 spec fn Step.may_use(self, square: Int) -> Bool {
@@ -125,7 +129,7 @@ spec fn avoids(region: Region?, blocked: [u64]) -> Bool {
   }
 }
 
-fn without(squares: [u64], blocked: [u64]) -> List<u64> {
+pub fn without(squares: [u64], blocked: [u64]) -> List<u64> {
   claim result.size == squares.size
   claim every word, bits in result {
     word < blocked.size and bits == (squares[word] & ~blocked[word])

@@ -1,5 +1,5 @@
 // `max_effort` has to limit what any description can cost.
-import numbering { Description, Group, Numbering, Pool, Symmetry, count }
+import numbering { Description, Group, Numbering, Pool, Squares, Symmetry, count }
 import random
 import tasks
 import ./model { some_blocked }
@@ -100,4 +100,37 @@ test "a game with one choice at each step is counted with just that much effort"
   effort = 5 * words * effort_per_step
   expect count(game, effort) == 2
   expect count(game, effort - 1) fails :too_intricate
+}
+
+test "pieces that don't fit give 0 if the effort covers each group's words, and not with less" {
+  crowd = List.filled(3, Group { pieces: :exactly(1 << 56) })
+  (board_size, effort) = each((64, 3), (65, 6), (64_000, 3000))
+  game = Description { board_size, groups: crowd }
+  expect count(game, effort) == 0
+  expect count(game, effort - 1) fails :too_intricate
+}
+
+test "needs and reserves may add up to more than an Int" {
+  crowd = Description {
+    board_size: 64,
+    groups: List.filled(200, Group { pieces: :exactly(1 << 56) }),
+  }
+
+  expect count(crowd) == 0
+
+  hoard = Group { pieces: :exactly(0), reserve: :up_to(1 << 56) }
+  expect count(Description { ..crowd, groups: List.filled(200, hoard), pools: [pool_of_all(200)] })
+    == 2
+}
+
+test "many pools don't each go through a wide board" {
+  halves = [Squares.between(0, 3_199_999), Squares.between(3_200_000, 6_399_999)]
+  full = Pool { groups: [0, 1], pieces: :exactly(6_400_000) }
+  game = Description {
+    board_size: 6_400_000,
+    groups: halves.map(squares => Group { pieces: :up_to(6_400_000), squares }),
+    pools: List.filled(50_000, full) + [Pool { ..full, pieces: :exactly(6_400_001) }],
+  }
+
+  expect tasks.isolated(tasks.Limits { cpu: :total(5s) }, () => count(game)) == 0
 }

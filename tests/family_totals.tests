@@ -38,6 +38,10 @@ test "overflow is judged by the number of families" {
 test "a huge number of dead ends isn't an overflow" {
   crowd = List.filled(41, Group { pieces: :exactly(1) })
   expect count(games.mirrored(Description { board_size: 40, groups: crowd }, 2)) == 0
+
+  // With a roomier group beside them, only counting shows that they don't fit.
+  fenced = crowd.map(group => Group { ..group, squares: :between(0, 39) })
+  expect count(games.mirrored(Description { board_size: 42, groups: fenced + [crowd[0]] }, 2)) == 0
 }
 
 test "Go overflows, though it has too many stages to count" {

@@ -37,6 +37,10 @@ test "the largest Int is a total that fits" {
 
 test "a huge number of dead ends isn't an overflow" {
   expect count(Description { board_size: 64, groups: singles(65) }) == 0
+
+  // With a roomier group beside them, only counting shows that they don't fit.
+  crowd = List.filled(65, Group { pieces: :exactly(1), squares: :between(0, 63) })
+  expect count(Description { board_size: 66, groups: crowd + singles(1) }) == 0
 }
 
 test "Go overflows, though it has too many states to count" {
