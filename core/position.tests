@@ -34,6 +34,13 @@ test "bitboards and squares are two views of one position" {
   expect position.bits(1) == 1 and position.bits(1, word: 1) == 1
 }
 
+test "a piece that's moved to its own square stays there" {
+  var position = empty_position()
+  position.place(0, 70)
+  position.move(0, 70, 70)
+  expect position.squares(0) == [70]
+}
+
 test "each group has its own reserve" {
   var position = empty_position()
   position.set_reserve(1, 3)
