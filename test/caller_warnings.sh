@@ -101,33 +101,6 @@ pub fn ready_made(columns: Size, rows: Size) -> List<Symmetry> {
   ]
 }
 
-// A long function gets a briefer search, and each edit leaves the check knowing less.
-pub fn solve(n: Numbering, range: Range, edit table: [Int], g: Int, a: Int, b: Int) {
-  n.fill(edit table, (at, start) => {
-    var p = copy start, best = 0
-    for step in 0..a {
-      n.load(at / 2, edit p)
-      p.move(g, a, step)
-      if p.has(b, step) { p.remove(b, step) } else { p.place(b, a) }
-      p.set_reserve(b, p.reserve(g))
-      p.set_bits(g, p.bits(b, step), step)
-      p.move(b, step, g)
-      best = max(best, n.number_of(p) else p.reserve(b))
-    }
-
-    best
-  })
-
-  n.each(range, (_, start) => {
-    var p = copy start
-    p.move(0, 1, 2)
-    p.move(1, 70, 3)
-    p.set_reserve(17, p.reserve(1))
-    n.load(n.number_of(p) else 0, edit p)
-    Console.print("{p.reserve(17)}")
-  })
-}
-
 fn main() {}
 END
 
@@ -136,5 +109,26 @@ pattern='s/^pub (inline |simd )?fn (Numbering|Position|Range|Symmetry)(\.[a-z_]+
 for call in $(sed -En "$pattern" "$package"/core/*.stet); do
   grep -qF "$call" src/main.stet || { echo "no caller tries $call)"; status=1; }
 done
+
+# In a long function, the check gives up on guards that it would prove in a short one.
+check <<END
+import games/numbering { Numbering, Position }
+
+pub fn play(n: Numbering, edit p: Position, xs: [Int]) -> Int {
+  var t = 0
+$(for at in $(seq 0 39); do
+  echo "  n.load(t, edit p)"
+  echo "  p.move(xs[$at], t, xs[$at] * t)"
+  echo "  if p.has(t, xs[$at]) { p.remove(t, xs[$at]) } else { p.place(xs[$at], t) }"
+  echo "  p.set_bits(xs[$at], p.bits(t, xs[$at]), t)"
+  echo "  p.set_reserve(xs[$at], p.reserve(t))"
+  echo "  p.turn = xs[$at]"
+  echo "  t += n.number_of(p) else 0"
+done)
+  t
+}
+
+fn main() {}
+END
 
 exit $status
