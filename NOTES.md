@@ -16,6 +16,7 @@ A *family* is the positions that a game's symmetries take to each other. With no
 8. No position with a piece on a blocked square gets a number, and no number gives one back.
 9. Blocking squares gives the same numbers, stored members and speed as leaving them out of every group's set by hand. So blocking none, or only squares that are in no group's set, changes nothing.
 10. Pieces that outnumber their squares give a total of 0 and no refusal, by README.md's rule and within its limit on the board. A description that allows a position never has a total of 0.
+11. No call that README.md lists makes a caller's check warn inside the package. A condition that the caller has to meet may be reported at the caller's own line, and breaking it stops the program.
 
 ## Other rules
 - A position is allowed if it fits the description, with at most one piece on a square and none on a blocked one. The package knows no game's moves, so it numbers positions that play can't reach, such as touching kings. Mirror images share a number only if the description lists the mirror.

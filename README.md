@@ -226,4 +226,4 @@ The rest is only tested, including `number_of` for compact games, and which posi
 - Generated games with many groups, pools and crossing sets, with symmetries or without, are numbered or refused within 2 MB, plus 2 KB for each unit of `max_effort`.
 - The totals for checkers and dobutsu shogi, and the demo's solution, match the known ones.
 - `each` and `fill` give each number its own position, also on real threads.
-- The examples above run in a new project, whose check warns of nothing inside the package. Other programs may get such warnings, as when they call `move`, `reserve` or `load`. Those are about tests that the package still makes at run time, which `stet add` counts as guards.
+- The examples above run in a new project, whose check warns of nothing inside the package. Nor does that of a program that makes every call above. A condition that a caller has to meet, such as a number being in range, may be reported at the caller's own line. The package still makes tests of its own at run time, which `stet add` counts as guards.

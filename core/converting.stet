@@ -197,7 +197,8 @@ inline fn Numbering.find(self, converter: FamilyConverter, position: Position) -
 }
 
 // Puts a number among those of its turn. One that's too large would reach another turn's entries.
-inline fn Numbering.with_turn(self, turn: Size, within_turn: Int) -> Int {
+// It isn't marked inline, or the check of each caller of `number_of` would have to prove the sum.
+fn Numbering.with_turn(self, turn: Size, within_turn: Int) -> Int {
   require turn < @players
 
   claim 0 <= result < @total and 0 <= result - turn * @per_turn < @per_turn
@@ -219,7 +220,7 @@ pub fn Numbering.position_at(self, number: Int) -> Position? {
 
 // Overwrites a position with the one that has this number. Use it in place of `position_at` in a
 // hot loop, since it doesn't make a new Position.
-pub inline fn Numbering.load(self, number: Int, edit position: Position) {
+pub fn Numbering.load(self, number: Int, edit position: Position) {
   require 0 <= number < @total
 
   within_turn = @load_turn(number, edit position)

@@ -1,4 +1,7 @@
 // A position, which holds each group's squares as a set of bits.
+//
+// The public methods aren't marked inline, or each caller's check would have to prove their guards.
+// The compiler inlines them where that pays.
 
 part proofs/position
 
@@ -41,7 +44,7 @@ pub fn Position.new(game: Description) -> Position {
 }
 
 // Returns a group's squares as a bitboard. Square n is bit n % 64 of word n / 64.
-pub inline fn Position.bits(self, group: Int, word: Int = 0) -> u64 {
+pub fn Position.bits(self, group: Int, word: Int = 0) -> u64 {
   require 0 <= group < @group_count, 0 <= word < @word_count
 
   claim never panics
@@ -50,14 +53,14 @@ pub inline fn Position.bits(self, group: Int, word: Int = 0) -> u64 {
 }
 
 // Replaces the squares that a group has in one word.
-pub inline fn Position.set_bits(edit self, group: Int, bits: u64, word: Int = 0) {
+pub fn Position.set_bits(edit self, group: Int, bits: u64, word: Int = 0) {
   require 0 <= group < @group_count, 0 <= word < @word_count
   require word * 64 + bits.bit_width() <= @board_size
 
   @board(board_slot(group, word, @group_count)) = bits
 }
 
-pub inline fn Position.has(self, group: Int, square: Int) -> Bool {
+pub fn Position.has(self, group: Int, square: Int) -> Bool {
   require 0 <= group < @group_count, 0 <= square < @board_size
 
   (@board(board_slot(group, square / 64, @group_count)) & bit_for(square)) != 0
@@ -75,7 +78,7 @@ internal inline fn Position.each_square(self, group: Int, visit: fn(Int)) {
 }
 
 // Adds a piece to the board. The square can't have one of the same group, which would be lost.
-pub inline fn Position.place(edit self, group: Int, square: Int) {
+pub fn Position.place(edit self, group: Int, square: Int) {
   require 0 <= group < @group_count, 0 <= square < @board_size
   require not @has(group, square)
 
@@ -87,7 +90,7 @@ pub inline fn Position.place(edit self, group: Int, square: Int) {
   @board(board_slot(group, square / 64, @group_count)) |= bit_for(square)
 }
 
-pub inline fn Position.remove(edit self, group: Int, square: Int) {
+pub fn Position.remove(edit self, group: Int, square: Int) {
   require 0 <= group < @group_count, 0 <= square < @board_size
   require @has(group, square)
 
@@ -111,7 +114,7 @@ pub spec fn Position.differs_at_most_at(self, other: Position, group: Int, squar
 }
 
 // Moves one piece. It doesn't capture, so remove any other piece that's on `to`.
-pub inline fn Position.move(edit self, group: Int, from: Int, to: Int) {
+pub fn Position.move(edit self, group: Int, from: Int, to: Int) {
   claim @is_move_of(old self, @spot(group, from), @spot(group, to))
   claim @has(group, to) and (from == to or not @has(group, from))
 
@@ -120,14 +123,14 @@ pub inline fn Position.move(edit self, group: Int, from: Int, to: Int) {
 }
 
 // How many of a group's pieces are in reserve.
-pub inline fn Position.reserve(self, group: Int) -> Size {
+pub fn Position.reserve(self, group: Int) -> Size {
   require 0 <= group < @group_count
 
   if group < inline_slots and @spill.is_empty() { return @inline_reserve(group) }
   @inline_reserve(group) + Int(@spill.get(@spilled_reserve_at(group)) else 0)
 }
 
-pub inline fn Position.set_reserve(edit self, group: Int, count: Size) {
+pub fn Position.set_reserve(edit self, group: Int, count: Size) {
   require 0 <= group < @group_count
 
   var rest: Size = count
