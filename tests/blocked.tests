@@ -143,6 +143,16 @@ test "a symmetry that would take a piece onto a blocked square is refused" {
   expect count(games.mirrored(game, 8)) fails :asymmetric_squares(0, 1)
 }
 
+test "the refusal of a mirror names both of its causes" {
+  anywhere = chess(singles(1), :only([28, 36]))
+  fenced = chess([Group { pieces: :exactly(1), squares: :between(0, 3) }], :only([]))
+  expect count(games.mirrored(each(anywhere, fenced), 8)) fails refusal
+    and "{refusal}"
+      == "symmetry 0 takes one of group 0's squares outside its set, or to a blocked square"
+
+  expect count(games.mirrored(chess(singles(1), :only([27, 28])), 8)) == 62
+}
+
 test "a symmetry needn't keep blocked squares that no group could use" {
   game = games.mirrored(chess([two_pawns()], :only([0, 63])), 8)
   expect_same_numbers(game, Description { ..game, blocked: :only([]) })
