@@ -184,6 +184,17 @@ fn first_asymmetry(game: Description) -> (Int, Int)? {
   none
 }
 
+// Wherever a symmetry takes a square that the group may use, the refusal has to be true of it.
+fn expect_cause_named(game: Description, symmetry: Int, group: Int) {
+  usable = squares_of(game, group)
+  written = squares_of(Description { ..game, blocked: :only([]) }, group)
+  images = usable.map(square => game.symmetries[symmetry].squares[square])
+  for image in images.filter(image => not usable.has(image)) {
+    cause = if written.has(image) { "blocked square" } else { "outside its set" }
+    expect count(game) fails refusal and "{refusal}".contains(cause)
+  }
+}
+
 test "a generated game with symmetries is numbered or refused as it is by hand" (seed: u64) {
   var rng = random.new(seed), game = any_folded_game(edit rng)
   if rng.below(2) == 0 {
@@ -199,6 +210,7 @@ test "a generated game with symmetries is numbered or refused as it is by hand" 
   if first_asymmetry(game) is some((symmetry, group)) {
     for form in [game, by_hand(game)] {
       expect count(form) fails :asymmetric_squares(at, which) and (at, which) == (symmetry, group)
+      expect_cause_named(form, symmetry, group)
     }
   } else {
     expect_same_numbers(game, by_hand(game), samples: 20)
