@@ -1,7 +1,7 @@
 # Notes
 
 ## Open questions about the spec
-- **What if a symmetry takes a square that a group may use to a blocked one?** The ticket on blocked squares doesn't mention symmetries. It's taken that the description is refused as `:asymmetric_squares`, as it is when those squares are left out by hand. So a pawn slice can list the left-right mirror only if the mirror keeps its pawns' squares. The alternative is to drop such a symmetry silently, which would change what the table's numbers mean.
+None.
 
 ## Rules that must always hold
 A *family* is the positions that a game's symmetries take to each other. With no symmetries, each position is a family by itself.
@@ -29,6 +29,6 @@ A *family* is the positions that a game's symmetries take to each other. With no
 - A blocked square that's off the board, or a blocked span that runs backward, has a refusal of its own.
 - A later version may add reasons for a refusal, though a caller that matches on every reason then needs an edit.
 - Of several faults, a slip in the players, groups or pools is reported first, and then one in the blocked squares. Then comes the first listed symmetry that isn't one to one, then the first that leaves a group's set, with the first such group, and then having more than 16 symmetries. All of those come before a total of 0.
-- A symmetry has to keep to what's left of a group's set without the blocked squares, even if the group has no pieces. It needn't keep to the set as it's written, or to the blocked squares. Two symmetries are different if they differ on any square, even one that no piece may use.
+- A symmetry has to keep to what's left of a group's set without the blocked squares, even if the group has no pieces. One that takes such a square to a blocked one is refused as `:asymmetric_squares`, with the same text as one that leaves the set, and is never dropped silently. A symmetry needn't keep to the set as it's written, or to the blocked squares. Two symmetries are different if they differ on any square, even one that no piece may use.
 - A description that's both too large and too intricate may be refused for either reason. One that has no positions may be too intricate too, unless rule 10 covers it.
 - A position with another board size or number of groups has no number. `load` replaces it with one of the right shape.

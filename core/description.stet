@@ -62,7 +62,8 @@ pub Refusal is Shown {
         "symmetry {symmetry} doesn't take the board's squares one to one onto themselves"
       }
       :asymmetric_squares(symmetry, group) => {
-        "symmetry {symmetry} takes one of group {group}'s squares outside its set"
+        "symmetry {symmetry} takes one of group {group}'s squares outside its set, "
+          + "or to a blocked square"
       }
       :too_many_symmetries => "the symmetries combine into more than 16"
       :bad_blocked_squares => "the blocked squares are off the board, or run backward"

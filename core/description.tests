@@ -79,4 +79,4 @@ test "a symmetry has to keep each group on its squares" {
 }
 
 expect "{Refusal.asymmetric_squares(1, 2)}"
-  == "symmetry 1 takes one of group 2's squares outside its set"
+  == "symmetry 1 takes one of group 2's squares outside its set, or to a blocked square"
