@@ -70,7 +70,11 @@ A Position has a `turn`, and these methods, which each take a group first: `plac
 
 `count` and `Numbering` fail with a `Refusal`:
 - `:overflow` means that there are more than 2^63 - 1 positions. With symmetries, only the families have to fit.
-- `:too_intricate` means that counting them would pass the optional argument `max_effort`, so the total is unknown. Its default of 4 million allows a few seconds and about a gigabyte, or 4 GB for half a million groups in thirty pools. It takes something like ten groups that each have their own scattered half of a chessboard, or four pieces on 4,096 squares.
+- `:too_intricate` means that counting them would pass the optional argument `max_effort`, so the total is unknown. Its default of 4 million allows a few seconds and about a gigabyte, or 4 GB for half a million groups in thirty pools. Plain games can need more, as these two do. An effort of 20 million is enough for both, as in `Numbering(game, max_effort: 20_000_000)`, and takes them a few seconds and up to about a gigabyte.
+  - Up to eight stones of two colors on a Go board, with its eight symmetries.
+  - Up to 5,000 counters that are shared between two reserves.
+
+  The default is also too little for ten groups that each have their own scattered half of a chessboard, or four pieces on 4,096 squares.
 - `:bad_symmetry(symmetry)` means that a listed symmetry doesn't take the board's squares one to one onto themselves.
 - `:asymmetric_squares(symmetry, group)` means that it takes one of a group's squares outside that group's set, or to a blocked square.
 - `:too_many_symmetries` means that the listed ones combine into more than 16.
@@ -224,6 +228,7 @@ The rest is only tested, including `number_of` for compact games, and which posi
 - **That pieces which outnumber their squares give 0, and a game with a position never does.** Generated games on up to 640 squares are built around a known position, and then made to need one square too many.
 - **That the numbers never change.** Twelve games have their totals and 101 numbers each pinned, on boards of up to 1,100 squares. Thirteen with symmetries have 2,000 more each.
 - Generated games with many groups, pools and crossing sets, with symmetries or without, are numbered or refused within 2 MB, plus 2 KB for each unit of `max_effort`.
+- The eight stones and the 5,000 counters are refused by default, and get their known totals with an effort of 20 million.
 - The totals for checkers and dobutsu shogi, and the demo's solution, match the known ones.
 - `each` and `fill` give each number its own position, also on real threads.
 - The examples above run in a new project, whose check warns of nothing inside the package. Nor does that of a program that makes every call above. A condition that a caller has to meet, such as a number being in range, may be reported at the caller's own line. The package still makes tests of its own at run time, which `stet add` counts as guards.
