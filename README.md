@@ -118,11 +118,15 @@ fn main() {
 | Symmetry | What it is |
 |-|-|
 | `Symmetry { squares }` | Takes square n to `squares[n]`. examples/games.stet has those of nine men's morris. |
-| `Symmetry.left_right(columns, rows)`, `top_bottom`, `half_turn` | For a board that's numbered row by row. They take a1 to h1, a8 and h8. |
+| `Symmetry.left_right(columns, rows)`, `top_bottom`, `half_turn` | For a board that's numbered row by row. All three have the columns first, and they take a1 to h1, a8 and h8. |
 | `Symmetry.diagonal(side)`, `quarter_turn(side)` | For a square board. The first takes b1 to a2, and the second takes a1 to a8. |
 | `Symmetry.identity(board_size)` | Moves nothing. A game that lists only this has the numbers and the speed of one that lists none. |
 
-A Symmetry has `apply_to_square`, `apply_to_position` and `inverse`. The package doesn't know a game's moves, so list only symmetries that keep them. A mirror that would turn pawns around isn't refused if it keeps them on their squares.
+A Symmetry has `apply_to_square`, `apply_to_position` and `inverse`.
+
+**A wrong symmetry can spoil your table without warning.** The package doesn't know a game's moves, so a mirror that breaks them is accepted if it keeps the groups' sets. Unlike positions then share an entry, and one gets the other's value. List only symmetries that keep the moves, and beware of these two slips:
+- **A top-bottom mirror with pawns.** `Symmetry.top_bottom(8, 8)` keeps squares 8 to 55, so it's accepted. A pawn on a7, which is about to promote, then shares an entry with one on a2. With pawns, list only `left_right`.
+- **Columns and rows the wrong way round.** Columns come first, so for a board of 9 columns and 10 rows, write `Symmetry.left_right(9, 10)`. `left_right(10, 9)` has 90 squares too, so it's accepted if the pieces may stand anywhere. But it pairs square 0 with 9, which starts the second row, and not with its mirror image, 8.
 
 ## Blocked squares
 No piece of any group may stand on a blocked square. That suits Stratego's lakes, or a slice of a pawn ending, in which the pawns are fixed and only the other pieces are numbered.
