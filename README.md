@@ -39,6 +39,8 @@ examples/rook_mate.stet is a whole solver for king and rook against king, with a
 ## Describing a game
 Squares, groups and players are counted from 0. examples/games.stet describes chess, checkers, nine men's morris, dobutsu shogi and xiangqi.
 
+The package knows no game's moves, so it also numbers positions that play can't reach, such as touching kings. A *reserve* is a count of a group's pieces that are off the board but still in the game. That count is part of the position, and a pool lets several groups share one supply.
+
 | Field | Meaning | Default |
 |-|-|-|
 | `Description.board_size` | How many squares there are, which may be more than 64. Each holds at most one piece. | |
