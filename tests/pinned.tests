@@ -1,6 +1,6 @@
 // Users save tables that are indexed by these numbers, so a change that fails here is a bug. Never
 // update an expected value. They also catch an edit that's made to the plain version too.
-import numbering { Description, Group, Numbering, Pool, Range, Squares, Symmetry }
+import numbering { Description, Group, Numbering, Pool, Position, Range, Squares, Symmetry }
 import ../examples/games
 import ./folded_games { all_eight, ring_step, rook_mate, stones, two_pawns }
 
@@ -27,6 +27,74 @@ fn one_on(take squares: Squares) -> Group { Group { pieces: :exactly(1), squares
 test "the smaller set goes first, however large both are" {
   game = Description { board_size: 361, groups: [one_on(:all), one_on(:between(19, 341))] }
   expect sample_text(game, 1000) == "0: [112] [322]"
+}
+
+// Each group gets one of the squares.
+fn placed(numbers: Numbering, squares: [Int]) -> Position {
+  var position = numbers.empty_position()
+  for group, square in squares { position.place(group, square) }
+  position
+}
+
+test "a half turn keeps its numbers and its stored member" {
+  numbers = Numbering(Description {
+    board_size: 9,
+    groups: List.filled(2, one_on(:all)),
+    symmetries: [Symmetry.half_turn(3, 3)],
+  })
+
+  (stored, turned) = (placed(numbers, [0, 5]), placed(numbers, [8, 3]))
+  expect numbers.total == 72
+  expect numbers.number_of(stored) == 32 and numbers.number_of(turned) == 32
+  expect numbers.family_size(stored) == 2 and numbers.position_at(32) == stored
+  expect numbers.number_of(placed(numbers, [2, 3])) == 14
+}
+
+// Returns the total, and the numbers of a position and of its left-right mirror image.
+fn mirror_numbers(game: Description, position: Position, columns: Size) -> (Int, Int?, Int?) {
+  numbers = Numbering(game)
+  image = Symmetry.left_right(columns, game.board_size / columns).apply_to_position(position)
+  (numbers.total, numbers.number_of(position), numbers.number_of(image))
+}
+
+test "blocked squares, a pool and a reserve on two words keep their numbers" {
+  game = Description {
+    board_size: 100,
+    groups: [
+      one_on(:between(0, 39)),
+      Group { pieces: :up_to(2), reserve: :up_to(1) },
+      Group { pieces: :up_to(2) },
+    ],
+    pools: [Pool { groups: [1, 2], pieces: :between(2, 3) }],
+    blocked: :only([42, 43, 46, 47, 52, 53, 56, 57]),
+  }
+
+  mirrored = games.mirrored(game, 10)
+  var position = placed(Numbering(game), [3, 64, 99])
+  position.set_reserve(1, 1)
+  position.turn = 1
+  expect mirror_numbers(game, position, 10) == (60_620_560, 33_333_062, 35_606_415)
+  expect mirror_numbers(mirrored, position, 10) == (30_310_280, 28_028_945, 28_028_945)
+  expect Numbering(mirrored).position_at(28_028_945) == position
+
+  position.move(1, 64, 52)
+  expect Numbering(each(game, mirrored)).number_of(position) is none
+}
+
+test "seventeen groups and a large reserve keep their numbers" {
+  hoard = Group { pieces: :exactly(20), reserve: :between(19, 20) }
+  game = Description {
+    board_size: 20,
+    groups: List.filled(16, Group { pieces: :up_to(1) }) + [hoard],
+    pools: [Pool { groups: List<Size>.filled_by(16, group => group), pieces: :up_to(2) }],
+    players: 1,
+  }
+
+  var position = Position(game)
+  for (group, square) in [(0, 0), (15, 7), (16, 19)] { position.place(group, square) }
+  position.set_reserve(16, 19)
+  expect mirror_numbers(game, position, 5) == (872_821, 764_272, 786_008)
+  expect mirror_numbers(games.mirrored(game, 5), position, 5) == (438_701, 433_417, 433_417)
 }
 
 // Hashes the total, and the positions of 101 numbers from the first to the last.

@@ -1,5 +1,5 @@
 // Walking through ranges, and filling tables.
-import numbering { Numbering, Range }
+import numbering { Description, Group, Numbering, Range }
 import ../examples/games
 import ./model { small_game }
 
@@ -51,4 +51,19 @@ test "fill gives each item its own position's value" {
     first,
   )
   expect values == List.filled_by(values.size, at => (first + at, first + at))
+}
+
+test "a game with no positions has nothing to split, walk or fill" {
+  game = Description { board_size: 9, groups: [Group { pieces: :exactly(10) }] }
+  numbers = Numbering(each(game, games.mirrored(game, 3)))
+  expect numbers.total == 0
+
+  parts = numbers.all().split(4)
+  expect parts == List.filled(4, Range { start: 0, end: 0 })
+  for part in parts {
+    numbers.each(part, (_, _) => panic("there's nothing to visit"))
+  }
+
+  var values = List<Int>()
+  numbers.fill(edit values, (_, _) => panic("there's nothing to fill"))
 }
