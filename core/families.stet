@@ -7,26 +7,27 @@
 import ./family_plan { FamilyPlan, Frontier }
 import ./layout { Layout, Word }
 import ./orbits { Pattern, Reading, Shape }
-import ./position { Position, board_slot }
+import ./position { Position }
+import ./spots { Reserveless, Spot, with_zeros }
 import ./subsets { Run, each_bit, rank_of, with_rank }
 import ./symmetries { Stabilizer, Symmetries, SymmetryId, identity }
 import ./symmetry { Symmetry }
 import ./tables { Choice, Edge, Fork, Future, Node, Tables, add_node, end }
 
+// This is enough for a real game's groups and board.
+const stack_words = 24
+
 pub type FamilyConverter {
   symmetries: Symmetries,
   layout: Layout,
-  spots: List<Spot>,
-  reserveless: List<Size>,  // The groups that have no step for their reserve.
+  spots: List<Spot>,  // These are in the layout's words.
+  reserveless: Reserveless,
   tables: Tables,
   shapes: List<Shape>,
   readings: List<List<Reading>>,  // For each shape and pattern.
   orbits: List<Orbits>,
   orbits_at: List<u32?>,  // By a node's first edge, the orbits that it takes the next of, if any.
 }
-
-// Where a step's pieces are, in the layout's words. A step for the reserve has no squares.
-type Spot { group: Size, slot: Size, word: Size, squares: u64 }
 
 // One word's orbits of one shape.
 type Orbits {
@@ -56,26 +57,14 @@ fn Orbits.new(plan: FamilyPlan, word: Word, shape: Size) -> Orbits {
 
 // The plan's total has to fit in an Int.
 pub fn FamilyConverter.new(plan: FamilyPlan, group_count: Size) -> FamilyConverter {
-  var spots = List<Spot>(), has_reserve = List.filled(group_count, false)
-  for step in plan.steps {
-    group = step.rules.group
-    if step.region is some(region) {
-      slot = board_slot(group, region.word, group_count)
-      spots.push(Spot { group, slot, word: region.word, squares: region.squares })
-    } else {
-      spots.push(Spot { group, slot: 0, word: 0, squares: 0 })
-      has_reserve[group] = true
-    }
-  }
-
+  spots = plan.steps.map(step => Spot(step.rules.group, step.region, group_count))
   var used = Map<(Size, Size), Size>()
   (tables, orbits_at) = tables_for(plan, edit used)
-  groups = List<Size>.filled_by(group_count, group => group)
   FamilyConverter {
     symmetries: plan.symmetries,
     layout: plan.layout,
+    reserveless: Reserveless(spots, group_count),
     spots,
-    reserveless: groups.filter(group => not has_reserve[group]),
     tables,
     shapes: plan.shapes.values(),
     readings: plan.shapes.map((_, shape) => shape.readings(plan.symmetries)),
@@ -140,12 +129,10 @@ pub fn FamilyConverter.symmetry_to_stored(self, found: Found) -> Symmetry {
 
 // The position has to have the game's shape, and the game has to have a position.
 pub simd fn FamilyConverter.find(self, position: Position) -> Found? {
-  if position.has_any_reserve() and @reserveless.any(group => position.reserve(group) != 0) {
-    return none
-  }
+  if @reserveless.hold_any(position) { return none }
 
   slot_count = position.group_count * @layout.words.size
-  with_zeros(slot_count + @layout.words.size, (edit words) => {
+  with_zeros<stack_words, Found?>(slot_count + @layout.words.size, (edit words) => {
     @layout.read(position, edit words[..slot_count])
     @add_steps(position, edit words[..slot_count], edit words[slot_count..])
   })
@@ -231,7 +218,8 @@ inline fn Orbits.pattern_of(self, pieces: u64) -> Pattern {
 // returns the run that it's in.
 pub simd fn FamilyConverter.load_run(self, number: Int, edit position: Position) -> Run {
   position.clear()
-  with_zeros(@layout.words.size, (edit occupied) => {
+  with_zeros<stack_words, Run>(@layout.words.size, (edit words) => {
+    edit occupied = words[..@layout.words.size]  // One test of a word's index then does for both.
     var left = number, node = @tables.root, run = Run {}
     for spot in @spots {
       var ahead = spot.squares & ~occupied[spot.word], pieces: u64 = 0
@@ -282,13 +270,4 @@ inline fn FamilyConverter.follow(self, edit node: Node, edit left: Int) -> (Int,
   left = rest
   node = edge.next
   (choice, rank, edge.weight.value == 1)
-}
-
-// Lends some words to work in. A real game's are on the stack.
-inline fn with_zeros<T: Owned>(size: Size, work: fn(edit [u64]) -> T) -> T {
-  var small = [u64(0); 24]
-  if size <= small.size { return work(edit small[..size]) }
-
-  var large = List.filled(size, u64(0))
-  work(edit large[..])
 }

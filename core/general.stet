@@ -5,18 +5,19 @@ part proofs/general
 
 import ./counting { endings, endings_placing, is_size, known_choices, known_outcome }
 import ./plan { Plan, State, Step }
-import ./position { Position, board_slot }
+import ./position { Position }
+import ./spots { Reserveless, Spot, with_zeros }
 import ./subsets { Run, choose, rank_below, rank_of, with_rank }
 import ./tables { Edge, Node, Tables, describes, describes_count }
 
-// Where a step's pieces are. A step for the reserve has no squares.
-type Spot { group: Size, slot: Size, word: Size, squares: u64 }
+// This is enough for a board of 512 squares.
+const stack_words = 8
 
 pub type GeneralConverter {
   spots: List<Spot>,
   tables: Tables,
   forbidden: List<(Size, u64)>,  // Each slot that has squares which no step looks at, and those.
-  reserveless: List<Size>,       // The groups that have no step for their reserve.
+  reserveless: Reserveless,
   group_count: ProofOnly<Size>,
   plan: ProofOnly<Plan>,
 }
@@ -87,18 +88,20 @@ pub fn GeneralConverter.new(plan: Plan, take tables: Tables, empty: Position) ->
 
   claim result.is_for(plan, empty.group_count)
 
-  var seen = List.filled(empty.group_count * empty.word_count, u64(0))
-  var has_reserve = List.filled(empty.group_count, false), spots = List<Spot>()
-  for step in plan.steps {
-    if step.region is some(region) {
-      slot = board_slot(step.group, region.word, empty.group_count)
-      spots.push(Spot { group: step.group, slot, word: region.word, squares: region.squares })
-      seen[slot] |= region.squares
-    } else {
-      spots.push(Spot { group: step.group, slot: 0, word: 0, squares: 0 })
-      has_reserve[step.group] = true
-    }
+  spots = plan.steps.map(step => Spot(step.group, step.region, empty.group_count))
+  GeneralConverter {
+    forbidden: forbidden_squares(spots, empty),
+    reserveless: Reserveless(spots, empty.group_count),
+    spots,
+    tables,
+    group_count: proof_only(empty.group_count),
+    plan: proof_only(plan),
   }
+}
+
+fn forbidden_squares(spots: [Spot], empty: Position) -> List<(Size, u64)> {
+  var seen = List.filled(empty.group_count * empty.word_count, u64(0))
+  for spot in spots { seen[spot.slot] |= spot.squares }
 
   // A position never has a piece off the board, so a slot that's seen in full needs no test.
   var forbidden = List<(Size, u64)>()
@@ -108,15 +111,7 @@ pub fn GeneralConverter.new(plan: Plan, take tables: Tables, empty: Position) ->
     }
   }
 
-  groups = List<Size>.filled_by(empty.group_count, group => group)
-  GeneralConverter {
-    spots,
-    tables,
-    forbidden,
-    reserveless: groups.filter(group => not has_reserve[group]),
-    group_count: proof_only(empty.group_count),
-    plan: proof_only(plan),
-  }
+  forbidden
 }
 
 // Returns a position's number among those of its turn. It has to have the game's shape, and the
@@ -131,13 +126,16 @@ pub simd fn GeneralConverter.number_of(self, position: Position) -> Int? {
   }
 
   if @has_stray(position) { return none }
-  with_empty_board(position.word_count, (edit occupied) => @add_steps(position, edit occupied))
+  with_zeros<stack_words, Int?>(
+    position.word_count,
+    (edit occupied) => @add_steps(position, edit occupied),
+  )
 }
 
 // Whether a position has a piece where no step looks.
 inline fn GeneralConverter.has_stray(self, position: Position) -> Bool {
   @forbidden.any(((slot, squares)) => (position.board(slot) & squares) != 0)
-    or (position.has_any_reserve() and @reserveless.any(group => position.reserve(group) != 0))
+    or @reserveless.hold_any(position)
 }
 
 inline fn GeneralConverter.add_steps(self, position: Position, edit occupied: [u64]) -> Int? {
@@ -163,7 +161,8 @@ inline fn GeneralConverter.add_steps(self, position: Position, edit occupied: [u
       edge_takes_the_step(@tables.edges, node, steps, at, state, position)
     }
 
-    (count, rank) = try spot.read(position, edit occupied, proof_only(Place { steps, at, applies }))
+    (count, rank) =
+      try read_spot(spot, position, edit occupied, proof_only(Place { steps, at, applies }))
     choice = count - node.least
     if not (0 <= choice < node.edge_count) { return none }
     edge = @tables.edges[node.first_edge + choice]
@@ -186,8 +185,8 @@ inline fn GeneralConverter.add_steps(self, position: Position, edit occupied: [u
 }
 
 // Returns how many pieces a step has and their rank, or none if one is on an occupied square.
-inline fn Spot.read(
-  self,
+inline fn read_spot(
+  spot: Spot,
   position: Position,
   edit occupied: [u64],
   place: ProofOnly<Place>,
@@ -195,7 +194,7 @@ inline fn Spot.read(
   spec steps = place.steps
   spec at = place.at
   proved require 0 <= at < steps.size
-  proved require if place.applies { is_spot_for(self, steps[at], position.group_count) }
+  proved require if place.applies { is_spot_for(spot, steps[at], position.group_count) }
   proved require if place.applies {
     every word, squares in occupied { squares == taken_before(steps, at, position, word) }
   }
@@ -211,20 +210,20 @@ inline fn Spot.read(
   }
 
   proof no_pieces_rank_first(free_in(steps, at, position), 64)
-  if @squares == 0 { return (position.reserve(@group), 0) }
+  if spot.squares == 0 { return (position.reserve(spot.group), 0) }
 
-  pieces = position.board(@slot) & @squares
-  free = @squares & ~occupied[@word]
-  proof collisions_agree(position.stored(@slot), @squares, occupied[@word])
-  if (pieces & occupied[@word]) != 0 { return none }
-  occupied[@word] |= pieces
+  pieces = position.board(spot.slot) & spot.squares
+  free = spot.squares & ~occupied[spot.word]
+  proof collisions_agree(position.stored(spot.slot), spot.squares, occupied[spot.word])
+  if (pieces & occupied[spot.word]) != 0 { return none }
+  occupied[spot.word] |= pieces
   (pieces.count_ones(), rank_of(pieces, free))
 }
 
 // Overwrites the pieces of a position that has the game's shape, and returns the run that it's in.
 pub simd fn GeneralConverter.load_run(self, number: Int, edit position: Position) -> Run {
   position.clear()
-  with_empty_board(position.word_count, (edit occupied) => {
+  with_zeros<stack_words, Run>(position.word_count, (edit occupied) => {
     var left = number, node = @tables.root, run = Run {}
     for spot in @spots {
       choice = @tables.edge_holding(node, left)
@@ -247,13 +246,4 @@ pub simd fn GeneralConverter.load_run(self, number: Int, edit position: Position
 
     run
   })
-}
-
-// Lends a set of squares to work in. For a board of up to 512 squares, it's on the stack.
-inline fn with_empty_board<T: Owned>(word_count: Size, work: fn(edit [u64]) -> T) -> T {
-  var small = [u64(0); 8]
-  if word_count <= small.size { return work(edit small[..]) }
-
-  var large = List.filled(word_count, u64(0))
-  work(edit large[..])
 }
