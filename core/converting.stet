@@ -1,22 +1,17 @@
-// Converts positions to numbers and back, each way by the fastest method that suits the game. They
-// all give the same numbers. A game with symmetries has one method of its own.
+// The calls on a Numbering. They see to a position's shape and its turn, and leave its pieces to a
+// converter.
 
 import ./counting { default_max_effort, exact_total, survey }
 import ./description { Description, Refusal }
 import ./divisor { Divisor }
-import ./encoder { Encoder, encoder_for }
 import ./families { FamilyConverter, Found }
 import ./family_counting { survey_families }
-import ./general { GeneralConverter }
-import ./graph { Layer, layers_of }
-import ./layered { LayeredDecoder, layered_decoder_for }
 import ./plan { Plan }
 import ./position { Position }
+import ./position_converter { PositionConverter }
 import ./ranges { Range }
-import ./sparse { SparseDecoder, sparse_decoder_for }
 import ./subsets { Run, next_subset }
 import ./symmetry { Symmetry }
-import ./tables { Tables }
 
 // This is enough work to hide the cost of handing it to a thread.
 const fill_chunk_size = 4096
@@ -28,28 +23,15 @@ pub type Numbering {
   players: Size,
   turn_weight: Divisor,
   empty: Position,
-  general: General,
-  encoder: Encoder?,
-  decoder: Decoder,
+  converter: Converter,
 } where 0 <= per_turn <= total and players * per_turn <= total
-  claim @general is :positions(_) or @encoder is none
 
-// The method that's used where there's no faster one.
-type General = positions(GeneralConverter) | families(FamilyConverter)
-
-type Decoder = sparse(SparseDecoder) | layered(LayeredDecoder) | general
+// A game with symmetries numbers its families, and one without numbers each position.
+type Converter = positions(PositionConverter) | families(FamilyConverter)
 
 // Counts a description's positions, and builds the tables that convert them.
 pub fn Numbering.new(game: Description, max_effort: Size = default_max_effort) -> Numbering
     fails Refusal {
-  claim if succeeds and not game.has_symmetry() {
-    result.total == exact_total(Plan(game, max_effort), game.players)
-  }
-
-  claim if not game.has_symmetry() and fails :overflow {
-    exact_total(Plan(game, max_effort), game.players) > Int.max_value()
-  }
-
   // The turns' shares leave no numbers over.
   claim if succeeds { result.per_turn * game.players == result.total }
 
@@ -59,42 +41,27 @@ pub fn Numbering.new(game: Description, max_effort: Size = default_max_effort) -
   }
 
   claim if succeeds { result.empty.group_count == game.groups.size }
+
+  // Without symmetries, the total and the converter are those of the game's plan.
   claim if succeeds and not game.has_symmetry() {
-    result.general is :positions(general)
-      and general.is_for(Plan(game, max_effort), game.groups.size)
+    result.total == exact_total(Plan(game, max_effort), game.players)
   }
 
-  // No table is built for a description that's refused.
-  claim before Tables.new { survey returned _ }
-  claim if fails { Tables.new never called }
-
-  // Nor are the fast converters' tables, since they're all made from these layers.
-  claim before layers_of { survey returned _ }
-  claim if fails { layers_of never called }
-
-  // Nor are those of a game with symmetries.
-  claim before FamilyConverter.new { survey_families returned _ }
-  claim if fails { FamilyConverter.new never called }
-
-  if game.has_symmetry() {
-    (plan, total) = survey_families(game, max_effort)
-    return without_fast_methods(game, total, :families(FamilyConverter(plan, game.groups.size)))
+  claim if succeeds and not game.has_symmetry() {
+    result.converter is :positions(converter)
+      and converter.general.is_for(Plan(game, max_effort), game.groups.size)
   }
 
-  (plan, total) = survey(game, max_effort)
-  empty = Position(game)
-  tables = Tables(plan)
-  layers = if total > 0 { layers_of(plan.steps, tables, empty) } else { none }
-  var numbers = without_fast_methods(game, total, :positions(GeneralConverter(plan, tables, empty)))
-  if layers is some(found) {
-    numbers.encoder = encoder_for(found, empty)
-    numbers.decoder = decoder_for(found, game.board_size)
+  claim if not game.has_symmetry() and fails :overflow {
+    exact_total(Plan(game, max_effort), game.players) > Int.max_value()
   }
 
-  numbers
-}
+  (converter, total) = if game.has_symmetry() {
+    convert_families(game, max_effort)
+  } else {
+    convert_positions(game, max_effort)
+  }
 
-fn without_fast_methods(game: Description, total: Int, take general: General) -> Numbering {
   per_turn = total / game.players
   Numbering {
     total,
@@ -102,30 +69,19 @@ fn without_fast_methods(game: Description, total: Int, take general: General) ->
     players: game.players,
     turn_weight: Divisor(max(per_turn, 1)),  // With no positions, nothing is ever divided.
     empty: Position(game),
-    general,
-    encoder: none,
-    decoder: :general,
+    converter,
   }
 }
 
-inline fn General.number_of(self, position: Position) -> Int? {
-  match self {
-    :positions(converter) => converter.number_of(position)
-    :families(converter) => converter.find(position)?.number
-  }
+// Each of these two returns a converter and the total.
+fn convert_positions(game: Description, max_effort: Size) -> (Converter, Int) fails Refusal {
+  (plan, total) = survey(game, max_effort)
+  (:positions(PositionConverter(plan, Position(game), has_positions: total > 0)), total)
 }
 
-inline fn General.load_run(self, number: Int, edit position: Position) -> Run {
-  match self {
-    :positions(converter) => converter.load_run(number, edit position)
-    :families(converter) => converter.load_run(number, edit position)
-  }
-}
-
-fn decoder_for(layers: [Layer], board_size: Size) -> Decoder {
-  if sparse_decoder_for(layers) is some(decoder) { return :sparse(decoder) }
-  if layered_decoder_for(layers, board_size) is some(decoder) { return :layered(decoder) }
-  :general
+fn convert_families(game: Description, max_effort: Size) -> (Converter, Int) fails Refusal {
+  (plan, total) = survey_families(game, max_effort)
+  (:families(FamilyConverter(plan, game.groups.size)), total)
 }
 
 // Returns a position of this game with no pieces, in which it's player 0's turn.
@@ -143,18 +99,15 @@ pub inline fn Numbering.number_of(self, position: Position) -> Int? {
   claim if result is some(number) { 0 <= number < @total }
   claim if result is some(number) { 0 <= number - position.turn * @per_turn < @per_turn }
 
-  claim if @general is :families(converter) {
+  claim if @converter is :families(converter) {
     (result is none) == (@find(converter, position) is none)
   }
 
-  if not @has_shape_and_turn(position) { return none }
-
-  within_turn = try if @encoder is some(encoder) {
-    encoder.number_of(position)
-  } else if @total > 0 {
-    @general.number_of(position)
-  } else {
-    none
+  within_turn = try match @converter {
+    :positions(converter) => {
+      if @has_shape_and_turn(position) { converter.number_of(position) } else { none }
+    }
+    :families(converter) => @find(converter, position)?.number
   }
 
   @with_turn(position.turn, within_turn)
@@ -166,7 +119,7 @@ inline fn Numbering.has_shape_and_turn(self, position: Position) -> Bool {
 
 // Whether a position gets a number. With symmetries, `number_of` claims to go by `find`.
 spec fn Numbering.accepts(self, position: Position) -> Bool {
-  if @general is :families(converter) {
+  if @converter is :families(converter) {
     @find(converter, position) is not none
   } else {
     @number_of(position) is not none
@@ -177,7 +130,7 @@ spec fn Numbering.accepts(self, position: Position) -> Bool {
 pub fn Numbering.family_size(self, position: Position) -> Int? {
   claim (result is not none) == @accepts(position)
 
-  :families(converter) = @general else return @number_of(position).map(_ => 1)
+  :families(converter) = @converter else return @number_of(position).map(_ => 1)
   converter.family_size(try @find(converter, position))
 }
 
@@ -187,11 +140,12 @@ pub fn Numbering.symmetry_to_stored(self, position: Position) -> Symmetry? {
   claim (result is not none) == @accepts(position)
 
   :families(converter) =
-    @general else return @number_of(position).map(_ => Symmetry.identity(position.board_size))
+    @converter else return @number_of(position).map(_ => Symmetry.identity(position.board_size))
 
   converter.symmetry_to_stored(try @find(converter, position))
 }
 
+// This is the only way to a family's number, its size and its symmetry.
 inline fn Numbering.find(self, converter: FamilyConverter, position: Position) -> Found? {
   if @has_shape_and_turn(position) and @total > 0 { converter.find(position) } else { none }
 }
@@ -224,20 +178,18 @@ pub fn Numbering.load(self, number: Int, edit position: Position) {
   require 0 <= number < @total
 
   within_turn = @load_turn(number, edit position)
-  match @decoder {
-    :sparse(decoder) => decoder.load(within_turn, edit position)
-    :layered(decoder) => decoder.load(within_turn, edit position)
-    :general => _ = @general.load_run(within_turn, edit position)
+  match @converter {
+    :positions(converter) => converter.load(within_turn, edit position)
+    :families(converter) => _ = converter.load_run(within_turn, edit position)
   }
 }
 
 // The same, and also returns the run that the position is in.
 fn Numbering.load_run(self, number: Int, edit position: Position) -> Run {
   within_turn = @load_turn(number, edit position)
-  match @decoder {
-    :sparse(decoder) => decoder.load_run(within_turn, edit position)
-    :layered(decoder) => decoder.load_run(within_turn, edit position)
-    :general => @general.load_run(within_turn, edit position)
+  match @converter {
+    :positions(converter) => converter.load_run(within_turn, edit position)
+    :families(converter) => converter.load_run(within_turn, edit position)
   }
 }
 

@@ -4,19 +4,31 @@ import ../tests/by_hand { by_hand }
 import ../tests/model { some_blocked }
 import ../tests/samples { Method, samples }
 
+fn converter_for(game: Description) -> PositionConverter {
+  :positions(converter) = Numbering(game).converter else panic("the game has no symmetries")
+  converter
+}
+
+fn load_method(converter: PositionConverter) -> Method {
+  match converter.decoder {
+    :sparse(_) => :sparse
+    :layered(_) => :layered
+    :general => :general
+  }
+}
+
 // A slip in choosing a method gives the right answers slowly, which no other test would notice.
 test "real games get the fast methods" {
-  (game, is_sparse) = each(
-    (games.rook_ending(), true),
-    (games.checkers(8), false),
-    (games.morris(), false),
-    (games.dobutsu(), true),
-    (games.xiangqi_ending(), true),
+  (game, method) = each(
+    (games.rook_ending(), Method.sparse),
+    (games.checkers(8), Method.layered),
+    (games.morris(), Method.layered),
+    (games.dobutsu(), Method.sparse),
+    (games.xiangqi_ending(), Method.sparse),
   )
 
-  numbers = Numbering(game)
-  expect numbers.encoder is not none
-  expect if is_sparse { numbers.decoder is :sparse(_) } else { numbers.decoder is :layered(_) }
+  converter = converter_for(game)
+  expect converter.encoder is not none and load_method(converter) == method
 }
 
 // The methods and their tables are chosen by the plan, so the same plan means the same speed.
@@ -31,8 +43,8 @@ test "blocking squares gives the plan that leaving them out by hand does" (seed:
 // The sparse decoder is no use to so many pieces whose sets have gaps.
 test "a pawn slice gets the fast methods" {
   groups = games.rook_ending().groups[..4].list()
-  numbers = Numbering(Description { board_size: 64, groups, blocked: :only([28, 36]) })
-  expect numbers.encoder is not none and numbers.decoder is :layered(_)
+  converter = converter_for(Description { board_size: 64, groups, blocked: :only([28, 36]) })
+  expect converter.encoder is not none and load_method(converter) == :layered
 }
 
 test "loading clears a reserve that was too large to be inline" {
@@ -46,14 +58,8 @@ test "loading clears a reserve that was too large to be inline" {
 // test/every_position.stet only covers the methods that its games get.
 test "the games that are tried in full get the methods that they were chosen for" {
   for sample in samples() {
-    numbers = Numbering(sample.game)
-    decoder: Method = match numbers.decoder {
-      :sparse(_) => :sparse
-      :layered(_) => :layered
-      :general => :general
-    }
-
-    expect (sample.name, decoder, numbers.encoder is not none)
+    converter = converter_for(sample.game)
+    expect (sample.name, load_method(converter), converter.encoder is not none)
       == (sample.name, sample.decoder, sample.has_encoder)
   }
 }

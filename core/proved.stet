@@ -1,8 +1,31 @@
 // Laws about several calls. This file is only here for its proofs.
 
 import ./converting { Numbering }
+import ./counting { survey }
+import ./description { Description, Refusal }
+import ./families { FamilyConverter }
+import ./family_counting { survey_families }
+import ./graph { layers_of }
 import ./position { Position, three_moves_cancel, two_flips_cancel }
 import ./ranges { Range }
+import ./tables { Tables }
+
+// No table is built before a description has been counted, or for one that's refused.
+pub fn counting_comes_before_tables(game: Description, max_effort: Size) -> Numbering
+    fails Refusal {
+  claim before Tables.new { survey returned _ }
+  claim if fails { Tables.new never called }
+
+  // The fast methods' tables are all made from these layers.
+  claim before layers_of { survey returned _ }
+  claim if fails { layers_of never called }
+
+  // A game with symmetries has tables of its own.
+  claim before FamilyConverter.new { survey_families returned _ }
+  claim if fails { FamilyConverter.new never called }
+
+  Numbering(game, max_effort)
+}
 
 // Whichever of two identical pieces goes on which square, the position is the very same value, so
 // nothing that's computed from it can differ.
