@@ -1,6 +1,6 @@
 // What a caller says about a game, and the reasons for refusing it.
 
-part squares, validating
+part squares, usable, validating
 
 import ./subsets { each_bit }
 import ./symmetry { Symmetry }

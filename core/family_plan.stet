@@ -6,10 +6,12 @@
 // step is then a plain choice of a subset, as it would be in a game with none.
 
 import ./census { Census, Row }
-import ./description { Description, Refusal }
+import ./description { Description, Refusal, usable_sets }
 import ./layout { Layout }
 import ./orbits { Shape }
-import ./plan { Region, State, Step, plan_for }
+import ./plan {
+  Plan, Region, State, Step, check_word_count, keep_to, no_positions, plan_for, sets_with_room,
+}
 import ./subsets { binomial, each_bit }
 import ./symmetries { Stabilizer, Symmetries }
 
@@ -46,7 +48,7 @@ pub fn FamilyPlan.new(game: Description, max_effort: Size) -> FamilyPlan fails R
 
   symmetries = Symmetries(game)
   layout = Layout(symmetries, game.board_size)
-  plan = plan_for(game, layout.words.size, set => layout.set_of(set.words(game)), max_effort)
+  plan = plan_in_layout(game, layout, max_effort)
 
   var steps = List<FamilyStep>()
   for step in take plan.steps {
@@ -68,6 +70,16 @@ pub fn FamilyPlan.new(game: Description, max_effort: Size) -> FamilyPlan fails R
   }
 
   FamilyPlan { shapes: shapes_on(game.board_size, symmetries), symmetries, layout, steps, start }
+}
+
+// Room is looked for in the board's own words, which may be fewer than the layout's.
+fn plan_in_layout(game: Description, layout: Layout, max_effort: Size) -> Plan fails Refusal {
+  claim if fails { fails :too_intricate }
+  claim if succeeds { keep_to(result.steps, layout.sets_of(usable_sets(game))) }
+
+  sets = sets_with_room(game, max_effort) else return no_positions
+  check_word_count(game, layout.words.size, max_effort)
+  plan_for(game, layout.sets_of(sets), max_effort)
 }
 
 fn shapes_on(board_size: Size, symmetries: Symmetries) -> Map<(Stabilizer, Stabilizer), Shape> {

@@ -58,6 +58,8 @@ pub fn Layout.set_of(self, board_words: [u64]) -> List<u64> {
   set
 }
 
+pub fn Layout.sets_of(self, sets: [List<u64>]) -> List<List<u64>> { sets.map(set => @set_of(set)) }
+
 // Adds a position's pieces to slots that are numbered like its own, but hold this layout's words.
 pub inline fn Layout.read(self, position: Position, edit slots: [u64]) {
   for group in 0..position.group_count {

@@ -6,12 +6,14 @@
 // each may use all of it or none of it. So all that matters to them is how many pieces it has.
 // Regions merge as groups are finished, which keeps the number of states small.
 
-import ./description { Count, Description, Group, Refusal, Squares }
+import ./description { Count, Description, Group, Refusal, usable_sets }
 import ./room { lacks_room }
 import ./subsets { binomial, choose }
 
 // `start` is none if the description rules out every position before any step is taken.
 pub data Plan { start: State?, steps: List<Step> }
+
+pub const no_positions = Plan { start: none, steps: [] }
 
 pub data Step {
   group: Size,
@@ -56,45 +58,44 @@ pub fn Plan.new(game: Description, max_effort: Size) -> Plan fails Refusal {
     }
   }
 
-  plan_for(game, game.word_count(), set => set.words(game), max_effort)
+  sets = sets_with_room(game, max_effort) else return no_positions
+  plan_for(game, sets, max_effort)
 }
 
-// The same, for a board that's laid out in words in any way.
-pub fn plan_for(
-  game: Description,
-  word_count: Size,
-  words_of: pure fn(Squares) -> List<u64>,
-  max_effort: Size,
-) -> Plan fails Refusal {
+// Returns the squares that each group may use, or none if the pieces outnumber them.
+pub fn sets_with_room(game: Description, max_effort: Size) -> List<List<u64>>? fails Refusal {
   claim if fails { fails :too_intricate }
-  claim if succeeds {
-    every step in result.steps { avoids(step.region, words_of(game.blocked)) }
-  }
+  claim if succeeds and result is some(sets) { sets == usable_sets(game) }
 
-  // Looking for room goes by the board's own words, which may be fewer than a layout's.
-  max_words = max_effort / max(game.groups.size, 1)
-  if game.word_count() <= max_words and lacks_room(game) { return Plan { start: none, steps: [] } }
-  if word_count > max_words { fail :too_intricate }
+  check_word_count(game, game.word_count(), max_effort)
+  sets = usable_sets(game)
+  if lacks_room(game, sets) { none } else { sets }
+}
+
+// Each word of each group's set takes a unit of effort, so call this before making the sets.
+pub fn check_word_count(game: Description, word_count: Size, max_effort: Size) fails Refusal {
+  if word_count > max_effort / max(game.groups.size, 1) { fail :too_intricate }
+}
+
+// Makes the plan for a game that has room. The groups' sets may be laid out in words in any way.
+pub fn plan_for(game: Description, sets: [List<u64>], max_effort: Size) -> Plan fails Refusal {
+  claim if fails { fails :too_intricate }
+  claim if succeeds { keep_to(result.steps, sets) }
 
   tally_count = game.pools.size + 1
-
-  // Blocked squares go before the sets are sorted or cut up, so the plan is the very one that
-  // leaving them out by hand gives.
-  blocked = words_of(game.blocked)
-  squares = game.groups.map(group => without(words_of(group.squares), blocked))
 
   // With the smallest set first, one that lies inside the later ones needs only one step a word.
   // Changing this order would change the numbers, and spoil the tables that users have saved.
   var order = List.filled_by(game.groups.size, group => group)
-  order.sort_by(group => squares[group].sum(word => word.count_ones()))
+  order.sort_by(group => sets[group].sum(word => word.count_ones()))
 
   // A group's regions depend on the groups after it, so the steps are found from last to first.
   var steps = List<Step>(), partition = List<Part>()
   for index in reverse order {
-    invariant every step in steps { avoids(step.region, blocked) }
+    invariant keep_to(steps, sets)
 
     group = game.groups[index]
-    var group_steps = steps_for(game, index, split_off(edit partition, squares[index]))
+    var group_steps = steps_for(game, index, split_off(edit partition, sets[index]))
     add_quota(edit group_steps, 0, group.pieces, _ => true)
     steps.append(group_steps.reversed())
     if steps.size > max_choices(max_effort, partition.size, tally_count) { fail :too_intricate }
@@ -121,21 +122,16 @@ spec fn Step.may_use(self, square: Int) -> Bool {
     and ((region.squares >> (square % 64)) & 1) != 0
 }
 
-spec fn avoids(region: Region?, blocked: [u64]) -> Bool {
-  if region is some(Region { word, squares, .. }) {
-    word < blocked.size and (squares & blocked[word]) == 0
-  } else {
-    true
+// Whether every step's region lies inside its own group's set.
+pub spec fn keep_to(steps: [Step], sets: [List<u64>]) -> Bool {
+  every step in steps {
+    step.group < sets.size
+      and if step.region is some(region) { is_inside(region, sets[step.group]) }
   }
 }
 
-pub fn without(squares: [u64], blocked: [u64]) -> List<u64> {
-  claim result.size == squares.size
-  claim every word, bits in result {
-    word < blocked.size and bits == (squares[word] & ~blocked[word])
-  }
-
-  List.filled_by(squares.size, word => squares[word] & ~blocked[word])
+spec fn is_inside(region: Region, set: [u64]) -> Bool {
+  region.word < set.size and (region.squares & ~set[region.word]) == 0
 }
 
 // The squares of a region, whose id is its index in the partition.
@@ -143,9 +139,7 @@ type Part { word: Size, squares: u64 }
 
 // Refines the later groups' partition until `squares` is made of whole regions, and returns those.
 fn split_off(edit partition: List<Part>, squares: [u64]) -> List<Region> {
-  claim every region in result {
-    region.word < squares.size and (region.squares & ~squares[region.word]) == 0
-  }
+  claim every region in result { is_inside(region, squares) }
 
   var regions = List<Region>(), unshared = copy squares
   for next_id in 0..partition.size {
@@ -174,6 +168,7 @@ fn split_off(edit partition: List<Part>, squares: [u64]) -> List<Region> {
 }
 
 fn steps_for(game: Description, group: Size, regions: [Region]) -> List<Step> {
+  claim every step in result { step.group == group }
   claim every step in result {
     if step.region is some(region) { regions.has(region) }
   }
@@ -198,6 +193,7 @@ fn steps_for(game: Description, group: Size, regions: [Region]) -> List<Step> {
 // more to be placed than the later ones have room for.
 fn add_quota(edit steps: [Step], tally: Size, count: Count, is_counted: fn(Step) -> Bool) {
   claim every at, step in steps { step.region == (old steps)[at].region }
+  claim every at, step in steps { step.group == (old steps)[at].group }
 
   var least = count.least(), is_last = true
   for at in reverse 0..steps.size {

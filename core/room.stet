@@ -2,12 +2,12 @@
 // of 0, but on a large board only after trying every way to place the pieces that do fit.
 
 import ./description { Description }
-import ./plan { without }
 
 // Whether the groups, or any pool, need more pieces on the board than they have squares. If not,
-// there may still be no position. The description has to be valid.
-pub fn lacks_room(game: Description) -> Bool {
-  room = Room(game)
+// there may still be no position. The description has to be valid, and `sets` has the squares that
+// each group may use.
+pub fn lacks_room(game: Description, sets: [List<u64>]) -> Bool {
+  room = Room(sets, game.word_count())
 
   // A group that needs no squares is left out, or its set would hide the others' shortage.
   needs = game.groups.map(group => i128(group.pieces.least() - group.reserve.most()))
@@ -21,18 +21,15 @@ pub fn lacks_room(game: Description) -> Bool {
   })
 }
 
-// The unblocked squares that each group may use.
-type Room { sets: List<List<u64>>, stretches: List<Stretch> }
+type Room { sets: [List<u64>], stretches: List<Stretch> }
 
 // Words in a row over which no group's bits change. Going by these, a pool's cost depends on how
 // the sets are written, and not on the size of the board.
 type Stretch { first_word: Size, size: Size }
 
-fn Room.new(game: Description) -> Room {
-  blocked = game.blocked.words(game)
-  sets = game.groups.map(group => without(group.squares.words(game), blocked))
+fn Room.new(sets: [List<u64>], word_count: Size) -> Room {
   var stretches: List<Stretch> = [Stretch { first_word: 0, size: 1 }]
-  for word in 1..game.word_count() {
+  for word in 1..word_count {
     if sets.all(set => set[word] == set[word - 1]) {
       stretches[stretches.size - 1].size += 1
     } else {

@@ -22,20 +22,21 @@ pub fn Squares.words(self, game: Description) -> List<u64> {
   claim result.size == game.word_count()
   claim every square in 0..game.board_size { is_in(result, square) == @includes(square) }
 
+  var words = List.filled(game.word_count(), u64(0))
+  @each_word(game.board_size, (word, bits) => { words[word] |= bits })
+  words
+}
+
+// Visits the set as words' indexes and their bits. It skips the words that the set doesn't reach,
+// and visits a list's squares one at a time, so a small set is cheap on any board.
+inline fn Squares.each_word(self, board_size: Size, visit: fn(Size, u64)) {
   match self {
-    :all => List.filled_by(game.word_count(), word => bits_below(game.board_size, word))
-    :between(first, last) => {
-      List.filled_by(
-        game.word_count(),
-        word => bits_below(last + 1, word) & ~bits_below(first, word),
-      )
+    :all => for word in 0..board_size.ceil_div(64) { visit(word, bits_below(board_size, word)) }
+    :between(first, last) => for word in first / 64..last / 64 + 1 {
+      visit(word, bits_below(last + 1, word) & ~bits_below(first, word))
     }
-    :bits(bits) => List.filled_by(game.word_count(), word => if word == 0 { bits } else { u64(0) })
-    :only(squares) => {
-      var words = List.filled(game.word_count(), u64(0))
-      for square in squares { words[square / 64] |= u64(1) << (square % 64) }
-      words
-    }
+    :only(squares) => for square in squares { visit(square / 64, u64(1) << (square % 64)) }
+    :bits(bits) => visit(0, bits)
   }
 }
 

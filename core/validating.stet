@@ -47,43 +47,26 @@ fn Squares.fits(self, board_size: Size) -> Bool {
 // Returns the first group that a symmetry would take off its squares or onto a blocked one. The
 // symmetry and all the sets have to fit the board.
 fn Description.find_asymmetric_group(self, symmetry: Symmetry) -> Int? {
-  blocked = @blocked.words(self)
+  unblocked = Unblocked(self)
+  var members = List.filled(@word_count(), u64(0))
 
   // However many groups may stand anywhere, the whole board is tried only once.
-  keeps_board = Squares.all.is_kept_by(symmetry, blocked)
+  keeps_board = keeps_set(symmetry, :all, unblocked, edit members)
   @groups.find_where(group => match group.squares {
     :all => not keeps_board
-    else => not group.squares.is_kept_by(symmetry, blocked)
+    else => not keeps_set(symmetry, group.squares, unblocked, edit members)
   })
 }
 
-// Whether a symmetry takes each of these squares to another of them, leaving out the blocked ones.
-fn Squares.is_kept_by(self, symmetry: Symmetry, blocked: [u64]) -> Bool {
-  match self {
-    :all => every from in 0..symmetry.squares.size { stays(from, symmetry, blocked, _ => true) }
-    :between(first, last) => {
-      every from in first..last + 1 { stays(from, symmetry, blocked, to => first <= to <= last) }
-    }
-    :only(squares) => {
-      members = Set.of(squares)
-      squares.all(from => stays(from, symmetry, blocked, to => members.has(to)))
-    }
-    :bits(bits) => {
-      var is_kept = true
-      each_bit(bits, from => {
-        if not stays(from, symmetry, blocked, to => to < 64 and has_square([bits], to)) {
-          is_kept = false
-        }
-      })
+// Whether a symmetry takes each usable square of a set to another. `members` is an empty set to
+// work in, and is left empty. Making one for each group would cost them a whole board each.
+fn keeps_set(symmetry: Symmetry, set: Squares, unblocked: Unblocked, edit members: [u64]) -> Bool {
+  var is_kept = true
+  unblocked.each_word(set, (word, bits) => { members[word] |= bits })
+  unblocked.each_word(set, (word, bits) => each_bit(bits, bit => {
+    if not has_square(members, symmetry.squares[word * 64 + bit]) { is_kept = false }
+  }))
 
-      is_kept
-    }
-  }
-}
-
-// Whether a piece on this square would stay on its set, and off the blocked squares. No piece is on
-// a blocked one, so those may go anywhere.
-fn stays(from: Size, symmetry: Symmetry, blocked: [u64], is_in_set: fn(Size) -> Bool) -> Bool {
-  to = symmetry.squares[from]
-  has_square(blocked, from) or (is_in_set(to) and not has_square(blocked, to))
+  unblocked.each_word(set, (word, _) => { members[word] = 0 })
+  is_kept
 }
