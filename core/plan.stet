@@ -6,7 +6,9 @@
 // each may use all of it or none of it. So all that matters to them is how many pieces it has.
 // Regions merge as groups are finished, which keeps the number of states small.
 
-import ./description { Count, Description, Group, Refusal, usable_sets }
+part proofs/plan
+
+import ./description { Count, Description, Group, Pool, Refusal, usable_sets }
 import ./room { lacks_room }
 import ./subsets { binomial, choose }
 
@@ -84,54 +86,30 @@ pub fn plan_for(game: Description, sets: [List<u64>], max_effort: Size) -> Plan 
 
   tally_count = game.pools.size + 1
 
-  // With the smallest set first, one that lies inside the later ones needs only one step a word.
-  // Changing this order would change the numbers, and spoil the tables that users have saved.
-  var order = List.filled_by(game.groups.size, group => group)
-  order.sort_by(group => sets[group].sum(word => word.count_ones()))
-
   // A group's regions depend on the groups after it, so the steps are found from last to first.
   var steps = List<Step>(), partition = List<Part>()
-  for index in reverse order {
+  for group in reverse placing_order(sets) {
     invariant keep_to(steps, sets)
 
-    group = game.groups[index]
-    var group_steps = steps_for(game, index, split_off(edit partition, sets[index]))
-    add_quota(edit group_steps, 0, group.pieces, _ => true)
-    steps.append(group_steps.reversed())
+    steps.append(steps_for(game, group, split_off(edit partition, sets[group])).reversed())
     if steps.size > max_choices(max_effort, partition.size, tally_count) { fail :too_intricate }
   }
 
-  // A pool with no groups gets no quota. If it wanted any pieces, it would have lacked room.
   steps.reverse()
-  for index, pool in game.pools {
-    members = Set.of(pool.groups)
-    add_quota(edit steps, index + 1, pool.pieces, step => members.has(step.group))
-  }
-
-  start = State {
-    tallies: List<Size>.filled(tally_count, 0),
-    occupied: List.filled(partition.size, u8(0)),
-  }
-
-  Plan { start, steps }
+  add_pool_quotas(edit steps, game.pools)
+  Plan { start: State.empty(tally_count, partition.size), steps }
 }
 
-spec fn Step.may_use(self, square: Int) -> Bool {
-  @region is some(region)
-    and region.word == square / 64
-    and ((region.squares >> (square % 64)) & 1) != 0
+// With the smallest set first, one that lies inside the later ones needs only one step a word.
+// Changing this order would change the numbers, and spoil the tables that users have saved.
+fn placing_order(sets: [List<u64>]) -> List<Size> {
+  var groups = List<Size>.filled_by(sets.size, group => group)
+  groups.sort_by(group => sets[group].sum(word => word.count_ones()))
+  groups
 }
 
-// Whether every step's region lies inside its own group's set.
-pub spec fn keep_to(steps: [Step], sets: [List<u64>]) -> Bool {
-  every step in steps {
-    step.group < sets.size
-      and if step.region is some(region) { is_inside(region, sets[step.group]) }
-  }
-}
-
-spec fn is_inside(region: Region, set: [u64]) -> Bool {
-  region.word < set.size and (region.squares & ~set[region.word]) == 0
+fn State.empty(tallies: Size, regions: Size) -> State {
+  State { tallies: List<Size>.filled(tallies, 0), occupied: List.filled(regions, u8(0)) }
 }
 
 // The squares of a region, whose id is its index in the partition.
@@ -186,14 +164,24 @@ fn steps_for(game: Description, group: Size, regions: [Region]) -> List<Step> {
     steps.push(Step { group, region, least: 0, most })
   }
 
+  add_quota(edit steps, 0, pieces, _ => true)
   steps
+}
+
+// A pool with no groups gets no quota. If it wanted any pieces, it would have lacked room.
+fn add_pool_quotas(edit steps: [Step], pools: [Pool]) {
+  claim have_same_places(steps, old steps)
+
+  for index, pool in pools {
+    members = Set.of(pool.groups)
+    add_quota(edit steps, index + 1, pool.pieces, step => members.has(step.group))
+  }
 }
 
 // Holds the pieces of the steps that pass a test to a count. Each of those steps has to leave no
 // more to be placed than the later ones have room for.
 fn add_quota(edit steps: [Step], tally: Size, count: Count, is_counted: fn(Step) -> Bool) {
-  claim every at, step in steps { step.region == (old steps)[at].region }
-  claim every at, step in steps { step.group == (old steps)[at].group }
+  claim have_same_places(steps, old steps)
 
   var least = count.least(), is_last = true
   for at in reverse 0..steps.size {
