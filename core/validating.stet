@@ -28,9 +28,7 @@ pub fn Description.validate(self) fails Refusal {
     if not symmetry.is_one_to_one(@board_size) { fail :bad_symmetry(index) }
   }
 
-  for index, symmetry in @symmetries {
-    if @find_asymmetric_group(symmetry) is some(group) { fail :asymmetric_squares(index, group) }
-  }
+  if @find_asymmetry() is some((symmetry, group)) { fail :asymmetric_squares(symmetry, group) }
 }
 
 fn Count.is_backward(self) -> Bool { @least() > @most() }
@@ -44,18 +42,24 @@ fn Squares.fits(self, board_size: Size) -> Bool {
   }
 }
 
-// Returns the first group that a symmetry would take off its squares or onto a blocked one. The
-// symmetry and all the sets have to fit the board.
-fn Description.find_asymmetric_group(self, symmetry: Symmetry) -> Int? {
+// Returns the first symmetry that would take a group off its usable squares, and the first such
+// group. The symmetries and all the sets have to fit the board.
+fn Description.find_asymmetry(self) -> (Int, Int)? {
+  if @symmetries.is_empty() { return none }  // The board may then be too large to hold as bits.
+
   unblocked = Unblocked(self)
   var members = List.filled(@word_count(), u64(0))
 
-  // However many groups may stand anywhere, the whole board is tried only once.
-  keeps_board = keeps_set(symmetry, :all, unblocked, edit members)
-  @groups.find_where(group => match group.squares {
-    :all => not keeps_board
-    else => not keeps_set(symmetry, group.squares, unblocked, edit members)
-  })
+  // However many groups may stand anywhere, only the first of them is tried.
+  first_anywhere = @groups.find_where(group => group.squares is :all)
+  for index, symmetry in @symmetries {
+    for at, group in @groups {
+      if group.squares is :all and first_anywhere != at { continue }
+      if not keeps_set(symmetry, group.squares, unblocked, edit members) { return (index, at) }
+    }
+  }
+
+  none
 }
 
 // Whether a symmetry takes each usable square of a set to another. `members` is an empty set to

@@ -134,3 +134,16 @@ test "many pools don't each go through a wide board" {
 
   expect tasks.isolated(tasks.Limits { cpu: :total(5s) }, () => count(game)) == 0
 }
+
+test "many groups don't each go through a wide board to check its symmetries" {
+  mirror = Symmetry.left_right(1000, 1000)
+  pairs = List.filled_by(100_000, at => Squares.only([at, mirror.squares[at]]))
+  sets = pairs + List.filled(100_000, Squares.all)
+  game = Description {
+    board_size: 1_000_000,
+    groups: sets.map(squares => Group { pieces: :exactly(1), squares }),
+    symmetries: [mirror],
+  }
+
+  expect tasks.isolated(tasks.Limits { cpu: :total(5s) }, () => game.validate()) succeeds
+}
