@@ -1,7 +1,7 @@
 // Counts squares by their region, and by which symmetries leave them alone. Squares that agree in
 // both are as good as each other to the pieces that are still to come.
 
-import ./symmetries { Stabilizer }
+import ./combined_symmetries { Stabilizer }
 
 // The rows are sorted, and none has a count of 0, so equal counts make equal values.
 pub data Census { rows: List<Row> = [] }

@@ -7,7 +7,7 @@
 
 part proofs/encoder
 
-import ./graph { Board, Layer, Slot, Word, max_words }
+import ./layers { Board, Layer, Slot, Word, max_words }
 import ./position { Position }
 import ./short_subsets { short_rank_of }
 import ./subsets {

@@ -4,13 +4,13 @@
 // moves the position as it goes, so that each orbit has the lowest pattern of its family. At the
 // end, it has become the stored member.
 
+import ./combined_symmetries { Stabilizer, CombinedSymmetries, SymmetryId, identity }
 import ./family_plan { FamilyPlan, Frontier }
 import ./layout { Layout, Word }
 import ./orbits { Pattern, Reading, Shape }
 import ./position { Position }
 import ./spots { Reserveless, Spot, with_zeros }
 import ./subsets { Run, each_bit, rank_of, with_rank }
-import ./symmetries { Stabilizer, Symmetries, SymmetryId, identity }
 import ./symmetry { Symmetry }
 import ./tables { Choice, Edge, Fork, Future, Node, Tables, add_node, end }
 
@@ -18,7 +18,7 @@ import ./tables { Choice, Edge, Fork, Future, Node, Tables, add_node, end }
 const stack_words = 24
 
 pub type FamilyConverter {
-  symmetries: Symmetries,
+  symmetries: CombinedSymmetries,
   layout: Layout,
   spots: List<Spot>,  // These are in the layout's words.
   reserveless: Reserveless,

@@ -6,6 +6,7 @@
 // step is then a plain choice of a subset, as it would be in a game with none.
 
 import ./census { Census, Row }
+import ./combined_symmetries { Stabilizer, CombinedSymmetries }
 import ./description { Description, Refusal, usable_sets }
 import ./layout { Layout }
 import ./orbits { Shape }
@@ -13,11 +14,10 @@ import ./plan {
   Plan, Region, State, Step, check_word_count, keep_to, no_positions, plan_for, sets_with_room,
 }
 import ./subsets { binomial, each_bit }
-import ./symmetries { Stabilizer, Symmetries }
 
 // `start` is none if the description rules out every position before any choice is made.
 pub type FamilyPlan {
-  pub readonly symmetries: Symmetries,
+  pub readonly symmetries: CombinedSymmetries,
   pub readonly layout: Layout,
   pub readonly steps: List<FamilyStep>,
   pub readonly start: Stage?,
@@ -46,7 +46,7 @@ pub data Choices { shape: Size?, least: Int, most: Int }
 pub fn FamilyPlan.new(game: Description, max_effort: Size) -> FamilyPlan fails Refusal {
   claim if fails { fails :too_many_symmetries | :too_intricate }
 
-  symmetries = Symmetries(game)
+  symmetries = CombinedSymmetries(game)
   layout = Layout(symmetries, game.board_size)
   plan = plan_in_layout(game, layout, max_effort)
 
@@ -82,7 +82,10 @@ fn plan_in_layout(game: Description, layout: Layout, max_effort: Size) -> Plan f
   plan_for(game, layout.sets_of(sets), max_effort)
 }
 
-fn shapes_on(board_size: Size, symmetries: Symmetries) -> Map<(Stabilizer, Stabilizer), Shape> {
+fn shapes_on(
+  board_size: Size,
+  symmetries: CombinedSymmetries,
+) -> Map<(Stabilizer, Stabilizer), Shape> {
   var of_squares = Set<Stabilizer>()
   for square in 0..board_size { of_squares.add(symmetries.fixing(square)) }
 

@@ -3,9 +3,9 @@
 //
 // A board of up to 64 squares stays as it is.
 
+import ./combined_symmetries { Stabilizer, CombinedSymmetries, SymmetryId, max_symmetries }
 import ./position { Position, board_slot }
 import ./subsets { each_bit }
-import ./symmetries { Stabilizer, Symmetries, SymmetryId, max_symmetries }
 
 // A place is a word's index times 64, plus a bit.
 pub type Layout { pub readonly words: List<Word>, places: List<Size> }
@@ -18,7 +18,7 @@ pub type Word {
   images: [[Bit; 64]; max_symmetries],
 }
 
-pub fn Layout.new(symmetries: Symmetries, board_size: Size) -> Layout {
+pub fn Layout.new(symmetries: CombinedSymmetries, board_size: Size) -> Layout {
   var packed: List<List<Size>> = [[]]
   for square in 0..board_size {
     orbit = Set.of(symmetries.all.map(symmetry => symmetry.squares[square])).keys()
@@ -36,7 +36,7 @@ pub fn Layout.new(symmetries: Symmetries, board_size: Size) -> Layout {
   Layout { words: packed.map(squares => Word(squares, symmetries, places)), places }
 }
 
-fn Word.new(take squares: List<Size>, symmetries: Symmetries, places: [Size]) -> Word {
+fn Word.new(take squares: List<Size>, symmetries: CombinedSymmetries, places: [Size]) -> Word {
   var images = [[Bit(0); 64]; max_symmetries]
   for id, symmetry in symmetries.all {
     for bit, square in squares { images[id][bit] = u8(places[symmetry.squares[square]] % 64) }

@@ -10,14 +10,14 @@ fn square_board(side: Size) -> Description {
 }
 
 test "a board of one word stays as it is" {
-  layout = Layout(Symmetries(square_board(8)), 64)
+  layout = Layout(CombinedSymmetries(square_board(8)), 64)
   expect layout.set_of([0x8000_0102_0000_00f1]) == [0x8000_0102_0000_00f1]
   expect layout.words[0].bits_where(fixing => fixing != 1) == 0x8142_2418_1824_4281
 }
 
 test "moving a piece within its word is moving it on the board" {
   game = square_board(each(3, 8, 9, 19))
-  symmetries = Symmetries(game)
+  symmetries = CombinedSymmetries(game)
   layout = Layout(symmetries, game.board_size)
   for square in 0..game.board_size {
     var position = Position(game), slots = List.filled(2 * layout.words.size, u64(0))

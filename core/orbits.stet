@@ -3,8 +3,10 @@
 // An orbit is the squares that some symmetries take one square, its start, to. How they move those
 // squares depends only on which of them leave the start alone, so many orbits have one Shape.
 
+import ./combined_symmetries {
+  Stabilizer, CombinedSymmetries, SymmetryId, identity, max_symmetries,
+}
 import ./subsets { each_bit }
-import ./symmetries { Stabilizer, Symmetries, SymmetryId, identity, max_symmetries }
 
 // Which of an orbit's squares have a piece. Bit n is where the shape's nth mover takes the start.
 pub type Pattern = u16
@@ -38,7 +40,7 @@ Outcome is Ordered
 pub data Class { outcome: Outcome, patterns: List<Pattern> }
 
 // The shape of an orbit under the symmetries `acting`, of which `fixing` leave the start alone.
-pub fn Shape.new(symmetries: Symmetries, acting: Stabilizer, fixing: Stabilizer) -> Shape {
+pub fn Shape.new(symmetries: CombinedSymmetries, acting: Stabilizer, fixing: Stabilizer) -> Shape {
   var movers = List<SymmetryId>(), bit_of = [Size(0); max_symmetries], unseen = acting
   while unseen != 0 {
     mover = u8(unseen.trailing_zeros())
@@ -98,7 +100,7 @@ pub data Reading {
 }
 
 // Returns each pattern's reading. One that's already the lowest gets the identity.
-pub fn Shape.readings(self, symmetries: Symmetries) -> List<Reading> {
+pub fn Shape.readings(self, symmetries: CombinedSymmetries) -> List<Reading> {
   var readings = List.filled(1 << @movers.size, Reading {})
   for index, class in @classes {
     for rank, lowest in class.patterns {

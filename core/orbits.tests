@@ -2,9 +2,9 @@ import ./description { Description }
 import ./symmetry { Symmetry }
 
 // The shape of one square's orbit, under all of a board's symmetries.
-fn shape_of(start: Size, take listed: List<Symmetry>) -> (Shape, Symmetries) {
+fn shape_of(start: Size, take listed: List<Symmetry>) -> (Shape, CombinedSymmetries) {
   game = Description { board_size: listed[0].squares.size, groups: [], symmetries: listed }
-  symmetries = Symmetries(game)
+  symmetries = CombinedSymmetries(game)
   (Shape(symmetries, symmetries.whole(), symmetries.fixing(start)), symmetries)
 }
 

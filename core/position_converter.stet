@@ -3,11 +3,11 @@
 
 import ./encoder { Encoder, encoder_for }
 import ./general { GeneralConverter }
-import ./graph { Layer, layers_of }
-import ./layered { LayeredDecoder, layered_decoder_for }
+import ./layered_decoder { LayeredDecoder, layered_decoder_for }
+import ./layers { Layer, layers_of }
 import ./plan { Plan }
 import ./position { Position }
-import ./sparse { SparseDecoder, sparse_decoder_for }
+import ./sparse_decoder { SparseDecoder, sparse_decoder_for }
 import ./subsets { Run }
 import ./tables { Tables }
 

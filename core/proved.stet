@@ -5,7 +5,7 @@ import ./counting { survey }
 import ./description { Description, Refusal }
 import ./families { FamilyConverter }
 import ./family_counting { survey_families }
-import ./graph { layers_of }
+import ./layers { layers_of }
 import ./position { Position, three_moves_cancel, two_flips_cancel }
 import ./ranges { Range }
 import ./tables { Tables }

@@ -2,8 +2,8 @@
 // layer's branch, and a division parts the rank of its pieces from the rest of the number.
 
 import ./divisor { Divisor }
-import ./graph { Board, Layer, Slot, Word, max_words }
 import ./guide { Guide, Section }
+import ./layers { Board, Layer, Slot, Word, max_words }
 import ./position { Position, inline_slots }
 import ./short_subsets { packed_with_rank, short_size, spread }
 import ./subsets { Run, is_unbroken, with_rank }

@@ -6,8 +6,8 @@
 // down. The eight places are the bytes of one vector, so they're turned into squares together.
 
 import ./divisor { Divisor }
-import ./graph { Board, Branch, Layer, Slot, Word }
 import ./guide { Guide, Section }
+import ./layers { Board, Branch, Layer, Slot, Word }
 import ./position { Position, inline_slots }
 import ./subsets { Run, is_unbroken, with_rank }
 

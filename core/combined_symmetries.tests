@@ -1,5 +1,5 @@
-fn all_of(board_size: Size, take symmetries: List<Symmetry>) -> Symmetries {
-  Symmetries(Description { board_size, groups: [], symmetries })
+fn all_of(board_size: Size, take symmetries: List<Symmetry>) -> CombinedSymmetries {
+  CombinedSymmetries(Description { board_size, groups: [], symmetries })
 }
 
 fn ring(size: Size) -> Symmetry {

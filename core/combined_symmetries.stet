@@ -12,14 +12,14 @@ pub const identity: SymmetryId = 0
 // The symmetries that leave something as it is, with a bit for each one's id.
 pub type Stabilizer = u16
 
-pub type Symmetries {
+pub type CombinedSymmetries {
   // These are sorted, so the identity is first, and no id depends on how they were listed.
   pub readonly all: List<Symmetry>,
   products: [[SymmetryId; max_symmetries]; max_symmetries],
 } where 1 <= all.size <= max_symmetries
 
 // The description has to be valid.
-pub fn Symmetries.new(game: Description) -> Symmetries fails Refusal {
+pub fn CombinedSymmetries.new(game: Description) -> CombinedSymmetries fails Refusal {
   var all: List<Symmetry> = [Symmetry.identity(game.board_size)], done = 0
   while done < all.size {
     decreases max_symmetries - done
@@ -42,7 +42,7 @@ pub fn Symmetries.new(game: Description) -> Symmetries fails Refusal {
     }
   }
 
-  Symmetries { all, products }
+  CombinedSymmetries { all, products }
 }
 
 fn combined(first: Symmetry, second: Symmetry) -> Symmetry {
@@ -50,23 +50,27 @@ fn combined(first: Symmetry, second: Symmetry) -> Symmetry {
 }
 
 // The symmetry that does one and then the other.
-pub inline fn Symmetries.product(self, first: SymmetryId, second: SymmetryId) -> SymmetryId {
+pub inline fn CombinedSymmetries.product(
+  self,
+  first: SymmetryId,
+  second: SymmetryId,
+) -> SymmetryId {
   @products[first][second]
 }
 
-pub fn Symmetries.inverse(self, id: SymmetryId) -> SymmetryId {
+pub fn CombinedSymmetries.inverse(self, id: SymmetryId) -> SymmetryId {
   u8(@products[id].find(identity) else panic("every symmetry can be undone"))
 }
 
-pub inline fn Symmetries.whole(self) -> Stabilizer { u16((1 << @all.size) - 1) }
+pub inline fn CombinedSymmetries.whole(self) -> Stabilizer { u16((1 << @all.size) - 1) }
 
 // The symmetries that pass a test.
-fn Symmetries.those(self, test: fn(SymmetryId) -> Bool) -> Stabilizer {
+fn CombinedSymmetries.those(self, test: fn(SymmetryId) -> Bool) -> Stabilizer {
   var passed: Stabilizer = 0
   for id in 0..@all.size { passed |= u16(test(u8(id))) << id }
   passed
 }
 
-pub fn Symmetries.fixing(self, square: Size) -> Stabilizer {
+pub fn CombinedSymmetries.fixing(self, square: Size) -> Stabilizer {
   @those(id => @all[id].squares[square] == square)
 }
