@@ -1,9 +1,10 @@
 // Turns numbers into positions for a compact game that never has more than eight pieces on its
 // board, with hardly a branch that depends on the number.
 //
-// The layers are gathered into a few stages, and each stage lists all of its choices. A choice
-// gives each of its pieces as a place: how many squares below it are still empty when it's put
-// down. The eight places are the bytes of one vector, so they're turned into squares together.
+// The layers are gathered into a few batches, and each batch lists all of its placements. A
+// placement gives each of its pieces as a place: how many squares below it are still empty when
+// it's put down. The eight places are the bytes of one vector, so they're turned into squares
+// together.
 
 import ./divisor { Divisor }
 import ./guide { Guide, Section }
@@ -12,7 +13,7 @@ import ./position { Position, inline_slots }
 import ./subsets { Run, is_unbroken, with_rank }
 
 const max_pieces = 8
-const max_layers = 20  // A Future holds a digit for each.
+const max_layers = 20  // A MenuKey holds a digit for each.
 
 // The pieces' bytes, in the smallest vector that there is.
 const lane_count = 16
@@ -24,31 +25,31 @@ type Slots = [u8; lane_count]
 // The bytes that have no piece go to this slot, which is then emptied.
 const spare_slot = inline_slots - 1
 
-// A stage takes in another layer if that leaves it with no more choices than this.
-const stage_size = 4096
-const max_choices = 1 << 15
-const cells_per_choice = 4
+// A batch takes in another layer if that leaves it with no more placements than this.
+const batch_size = 4096
+const max_placements = 1 << 15
+const cells_per_placement = 4
 
-// A row has the choices of one stage in one state, in the order of their numbers, and then one
+// A menu has the placements of one batch in one state, in the order of their numbers, and then one
 // more that only marks the end. They start at `first`.
-data Row { first: u16 = 0, section: Section = Section {} }
+data Menu { first: u16 = 0, section: Section = Section {} }
 
-data Choice { start: Int, places: u64, outcome: u16 }
+data Placement { start: Int, places: u64, effect: u16 }
 
-// What many choices have in common.
-data Outcome { slots: Slots, reserves: u64, next: Row = Row {}, run: Spot? }
+// What many placements have in common.
+data Effect { slots: Slots, reserves: u64, next: Menu = Menu {}, run: RunSquares? }
 
 // Where the pieces are that change fastest as the numbers go up.
-data Spot { slot: Slot, word: Word, squares: u64 }
+data RunSquares { slot: Slot, word: Word, squares: u64 }
 
-// If a stage's choices all have the same weight, a division finds one.
-type Stage = even(Divisor) | uneven
+// If a batch's placements all have the same weight, a division finds one.
+type Batch = even(Divisor) | uneven
 
 pub type SparseDecoder {
-  stages: List<Stage> = [],  // This leaves out the last, whose choices have one number each.
-  root: Row = Row {},
-  choices: List<Choice> = [],
-  outcomes: List<Outcome> = [],
+  batches: List<Batch> = [],  // This leaves out the last, whose placements have one number each.
+  root: Menu = Menu {},
+  placements: List<Placement> = [],
+  effects: List<Effect> = [],
   guide: Guide = Guide(),
   spare_mask: u64,  // This keeps the spare slot if a game needs it for its own pieces.
 }
@@ -60,47 +61,47 @@ pub simd fn SparseDecoder.load(self, number: Int, edit position: Position) {
 
 // The same, and also returns the run that the position is in.
 pub simd fn SparseDecoder.load_run(self, number: Int, edit position: Position) -> Run {
-  spot = @outcomes[@decode(number, edit position)].run else return Run {}
+  run = @effects[@decode(number, edit position)].run else return Run {}
 
   var occupied: u64 = 0
-  for group in 0..position.group_count { occupied |= position.bits(group, spot.word) }
-  pieces = position.boards[spot.slot] & spot.squares
-  Run { slot: spot.slot, pieces, free: spot.squares & (~occupied | pieces) }
+  for group in 0..position.group_count { occupied |= position.bits(group, run.word) }
+  pieces = position.boards[run.slot] & run.squares
+  Run { slot: run.slot, pieces, free: run.squares & (~occupied | pieces) }
 }
 
-// Returns the last stage's outcome.
+// Returns the last batch's effect.
 inline fn SparseDecoder.decode(self, number: Int, edit position: Position) -> u16 {
-  var left = number, row = @root, places: u64 = 0, slots = [u8(spare_slot); lane_count]
+  var left = number, menu = @root, places: u64 = 0, slots = [u8(spare_slot); lane_count]
   var reserves: u64 = 0
-  for stage in @stages {
+  for batch in @batches {
     var at = 0
-    match stage {
+    match batch {
       :even(weight) => {
         (index, rest) = weight.divide(left)
-        (at, left) = (row.first + index, rest)
+        (at, left) = (menu.first + index, rest)
       }
       :uneven => {
-        at = @guide.guess(row.section, left)
-        at += Int(@choices[at + 1].start <= left)
-        while @choices[at + 1].start <= left { at += 1 }
-        left -= @choices[at].start
+        at = @guide.guess(menu.section, left)
+        at += Int(@placements[at + 1].start <= left)
+        while @placements[at + 1].start <= left { at += 1 }
+        left -= @placements[at].start
       }
     }
 
-    outcome = @outcomes[@choices[at].outcome]
-    places |= @choices[at].places
-    add_slots(edit slots, outcome.slots)
-    reserves |= outcome.reserves
-    row = outcome.next
+    effect = @effects[@placements[at].effect]
+    places |= @placements[at].places
+    add_slots(edit slots, effect.slots)
+    reserves |= effect.reserves
+    menu = effect.next
   }
 
-  last = @choices[row.first + left]
-  outcome = @outcomes[last.outcome]
-  position.reserves = reserves | outcome.reserves
-  add_slots(edit slots, outcome.slots)
+  last = @placements[menu.first + left]
+  effect = @effects[last.effect]
+  position.reserves = reserves | effect.reserves
+  add_slots(edit slots, effect.slots)
   put_down(squares_at(places | last.places), slots, edit position.boards)
   position.boards[spare_slot] &= @spare_mask
-  last.outcome
+  last.effect
 }
 
 inline fn add_slots(edit slots: Slots, more: Slots) {
@@ -146,7 +147,7 @@ inline fn put_down(squares: Lanes, slots: Slots, edit boards: [u64; inline_slots
   }
 }
 
-// The pieces so far of a position that's being set up, and what its current stage has added.
+// The pieces so far of a position that's being set up, and what its current batch has added.
 data Setup {
   fork: Size = 0,
   occupied: Board = [0, 0],
@@ -156,10 +157,10 @@ data Setup {
   places: u64 = 0,
   slots: Slots = [0; lane_count],
   reserves: u64 = 0,
-  run: Spot? = none,
+  run: RunSquares? = none,
 }
 
-// Returns none if the game has too many pieces, or its stages would have too many choices.
+// Returns none if the game has too many pieces, or its batches would have too many placements.
 pub fn sparse_decoder_for(layers: [Layer]) -> SparseDecoder? {
   if layers.is_empty() or layers.size > max_layers or most_pieces(layers) > max_pieces {
     return none
@@ -167,12 +168,13 @@ pub fn sparse_decoder_for(layers: [Layer]) -> SparseDecoder? {
 
   needs_spare = layers.any(layer => layer.slot == spare_slot)
   var decoder = SparseDecoder { spare_mask: if needs_spare { u64.max_value() } else { 0 } }
-  var states: List<Setup> = [Setup {}], exits = List<Exit>(), at = 0
+  var states: List<Setup> = [Setup {}], handoffs = List<Handoff>(), at = 0
   while at < layers.size {
-    (length, size) = try next_stage(layers[at..], states, room: max_choices - decoder.choices.size)
-    decoder.choices.reserve(size)
-    (states, exits) =
-      decoder.add_stage(layers[at..at + length], layers[at + length..], states, exits)
+    (length, size) =
+      try next_batch(layers[at..], states, room: max_placements - decoder.placements.size)
+    decoder.placements.reserve(size)
+    (states, handoffs) =
+      decoder.add_batch(layers[at..at + length], layers[at + length..], states, handoffs)
     at += length
   }
 
@@ -194,10 +196,10 @@ fn most_pieces(layers: [Layer]) -> Int {
   most[0]
 }
 
-// Returns how many of the layers the next stage takes, and the size of its rows.
-fn next_stage(layers: [Layer], states: [Setup], room: Int) -> (Int, Int)? {
+// Returns how many of the layers the next batch takes, and the size of its menus.
+fn next_batch(layers: [Layer], states: [Setup], room: Int) -> (Int, Int)? {
   // A piece's place in a set with gaps depends on the very squares of the pieces before it. Only
-  // the first stage knows those, so it has to reach the last such set.
+  // the first batch knows those, so it has to reach the last such set.
   least = (layers.find_last_where(layer => not is_unbroken(layer.squares)) else 0) + 1
 
   var paths_to = Map<Size, i128>(), size = 0
@@ -211,7 +213,7 @@ fn next_stage(layers: [Layer], states: [Setup], room: Int) -> (Int, Int)? {
     }
 
     longer_size = next.values().sum() + i128(states.size)
-    if length >= least and longer_size > min(stage_size, room) { return (length, size) }
+    if length >= least and longer_size > min(batch_size, room) { return (length, size) }
     if longer_size > room { return none }
     (paths_to, size) = (next, Int(longer_size))
   }
@@ -221,7 +223,7 @@ fn next_stage(layers: [Layer], states: [Setup], room: Int) -> (Int, Int)? {
 
 // Visits each way to go on through the layers, in the order of their numbers.
 // allow(deep-input): It goes one deeper for each layer, and there are at most `max_layers`.
-fn Setup.each_choice(self, layers: [Layer], visit: fn(Setup)) {
+fn Setup.each_placement(self, layers: [Layer], visit: fn(Setup)) {
   decreases layers.size
 
   layer = layers.first() else return visit(self)
@@ -229,7 +231,7 @@ fn Setup.each_choice(self, layers: [Layer], visit: fn(Setup)) {
   for branch in layer.forks[@fork].branches {
     for rank in 0..branch.ways {
       @after(layer, branch, rank, with_rank(rank, branch.count, free))
-        .each_choice(layers[1..], visit)
+        .each_placement(layers[1..], visit)
     }
   }
 }
@@ -255,8 +257,8 @@ fn Setup.after(self, layer: Layer, branch: Branch, rank: Int, pieces: u64) -> Se
   }
 
   if pieces != 0 {
-    spot = Spot { slot: layer.slot, word: layer.word, squares: layer.squares }
-    next.run = if branch.weight == 1 { spot } else { none }
+    run = RunSquares { slot: layer.slot, word: layer.word, squares: layer.squares }
+    next.run = if branch.weight == 1 { run } else { none }
   }
 
   next
@@ -267,70 +269,70 @@ fn Setup.pieces_below(self, word: Word, bit: Int) -> Int {
   below.count_ones() + @occupied[..word].sum(bits => bits.count_ones())
 }
 
-// Two setups can share their later rows if this is the same, since a piece in an unbroken set gets
+// Two setups can share their later menus if this is the same, since a piece in an unbroken set gets
 // its place from its rank and from how many pieces are below that set.
-data Future { fork: Size, placed: Size, pieces_below: u64 }
+data MenuKey { fork: Size, placed: Size, pieces_below: u64 }
 
-fn Setup.future(self, later: [Layer]) -> Future {
+fn Setup.menu_key(self, later: [Layer]) -> MenuKey {
   var pieces_below: u64 = 0
   for layer in later {
     first_bit = if layer.squares == 0 { 0 } else { layer.squares.trailing_zeros() }
     pieces_below = pieces_below * (max_pieces + 1) + u64(@pieces_below(layer.word, first_bit))
   }
 
-  Future { fork: @fork, placed: @placed, pieces_below }
+  MenuKey { fork: @fork, placed: @placed, pieces_below }
 }
 
-// An outcome, and which of the next stage's states it leads to.
-data Exit { outcome: Size, state: Size }
+// An effect, and which of the next batch's states it leads to.
+data Handoff { effect: Size, state: Size }
 
-// Adds a row for each state, and points the last stage's exits at them. Returns the states and the
-// exits for the next stage.
-fn SparseDecoder.add_stage(
+// Adds a menu for each state, and points the last batch's handoffs at them. Returns the states and
+// the handoffs for the next batch.
+fn SparseDecoder.add_batch(
   edit self,
   layers: [Layer],
   later: [Layer],
   states: [Setup],
-  entrances: [Exit],
-) -> (List<Setup>, List<Exit>) {
+  earlier_handoffs: [Handoff],
+) -> (List<Setup>, List<Handoff>) {
   last = layers[layers.size - 1]
   weight = last.forks[0].branches[0].weight
   is_even = not last.any_branch(branch => branch.weight != weight)
   if not later.is_empty() {
-    @stages.push(if is_even { :even(Divisor(weight)) } else { :uneven })
+    @batches.push(if is_even { :even(Divisor(weight)) } else { :uneven })
   }
 
-  var next_states = List<Setup>(), state_of = Map<Future, Size>(), rows = List<Row>()
-  var exits = List<Exit>(), outcome_of = Map<(Outcome, Size), Size>()
+  var next_states = List<Setup>(), state_of = Map<MenuKey, Size>(), menus = List<Menu>()
+  var handoffs = List<Handoff>(), effect_of = Map<(Effect, Size), Size>()
   for state in states {
-    var row = Row { first: u16(@choices.size) }, end = 0
-    state.each_choice(layers, setup => {
-      next = state_of.get_or_insert(setup.future(later), next_states.size)
+    var menu = Menu { first: u16(@placements.size) }, end = 0
+    state.each_placement(layers, setup => {
+      next = state_of.get_or_insert(setup.menu_key(later), next_states.size)
       if next == next_states.size {
         next_states.push(Setup { fork: setup.fork, occupied: setup.occupied, placed: setup.placed })
       }
 
-      outcome = Outcome { slots: setup.slots, reserves: setup.reserves, run: setup.run }
-      index = outcome_of.get_or_insert((outcome, next), @outcomes.size)
-      if index == @outcomes.size {
-        @outcomes.push(outcome)
-        exits.push(Exit { outcome: index, state: next })
+      effect = Effect { slots: setup.slots, reserves: setup.reserves, run: setup.run }
+      index = effect_of.get_or_insert((effect, next), @effects.size)
+      if index == @effects.size {
+        @effects.push(effect)
+        handoffs.push(Handoff { effect: index, state: next })
       }
 
-      @choices.push(Choice { start: setup.start, places: setup.places, outcome: u16(index) })
+      @placements.push(Placement { start: setup.start, places: setup.places, effect: u16(index) })
       end = setup.start + setup.weight
     })
 
-    @choices.push(Choice { start: end, places: 0, outcome: 0 })
+    @placements.push(Placement { start: end, places: 0, effect: 0 })
     if not is_even {
-      ends = @choices[row.first + 1..].map(choice => choice.start)
-      row.section = @guide.add(ends, row.first, ends.size * cells_per_choice)
+      ends = @placements[menu.first + 1..].map(placement => placement.start)
+      menu.section = @guide.add(ends, menu.first, ends.size * cells_per_placement)
     }
 
-    rows.push(row)
+    menus.push(menu)
   }
 
-  if entrances.is_empty() { @root = rows[0] }
-  for entrance in entrances { @outcomes[entrance.outcome].next = rows[entrance.state] }
-  (next_states, exits)
+  if earlier_handoffs.is_empty() { @root = menus[0] }
+  for handoff in earlier_handoffs { @effects[handoff.effect].next = menus[handoff.state] }
+  (next_states, handoffs)
 }
