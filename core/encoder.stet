@@ -1,13 +1,13 @@
 // Finds the number of a compact game's position, in few instructions and with hardly a branch that
 // depends on where the pieces are.
 //
-// Each fork has a link for every count that its layer can have on the board and in reserve, so
+// Each junction has a link for every count that its layer can have on the board and in reserve, so
 // finding one takes no search. A count that isn't allowed leads outside the links of its layer, or
 // of the next one.
 
 part proofs/encoder
 
-import ./layers { Board, Layer, Slot, Word, max_words }
+import ./layers { Board, Layer, Shift, Slot, WordIndex, max_words }
 import ./position { Position }
 import ./short_subsets { short_rank_of }
 import ./subsets {
@@ -32,10 +32,9 @@ type Offset = Int where -(1 << 56) < it < 1 << 56
 type Share = Int where 0 <= it < 1 << 58
 
 type LinkCount = Int where 0 <= it <= max_links
-type Shift = Int where 0 <= it < 64
 type Held = u64 where it < 16
 
-// A link adds `offset + rank * weight` to the number, and names the next fork's first link.
+// A link adds `offset + rank * weight` to the number, and names the next junction's first link.
 type Links {
   offsets: [Offset; max_links] = [0; max_links],
   weights: [Weight; max_links] = [0; max_links],
@@ -51,15 +50,15 @@ table Depth | pieces: Int {
 }
 
 // How to read one layer from a position.
-type Reading {
+type LayerReader {
   depth: Depth = :unused,
   slot: Slot = 0,
-  word: Word = 0,
+  word: WordIndex = 0,
   outside: u64 = 0,
   watched: u64 = 0,  // The slot's bits, less those that other layers read.
   reserve_shift: Shift = 0,
   reserve_mask: Held = 0,
-  count_step: LinkCount = 0,  // How far apart a fork's links for two counts on the board are.
+  count_step: LinkCount = 0,  // How far apart a junction's links for two counts on the board are.
   links_end: LinkCount = 0,
 
   // These stand in for the links if the game's counts are fixed.
@@ -90,8 +89,8 @@ pub type Encoder {
   unread_slots: List<Slot>,
   only_offset: Offset,  // If the counts are fixed, this is the sum of the links' offsets.
   links: Box<Links>,
-  fenced: [Reading; max_fenced],
-  open: [Reading; max_open],
+  fenced: [LayerReader; max_fenced],
+  open: [LayerReader; max_open],
 }
 
 // Returns none if the game is too large for an Encoder.
@@ -99,20 +98,20 @@ pub fn encoder_for(layers: [Layer], empty: Position) -> Encoder? {
   fenced_count = (layers.find_last_where(layer => not is_open(layer, empty)) else -1) + 1
   if fenced_count > max_fenced or layers.size - fenced_count > max_open { return none }
 
-  var fenced = [Reading {}; max_fenced], open = [Reading {}; max_open]
+  var fenced = [LayerReader {}; max_fenced], open = [LayerReader {}; max_open]
   var links = Box.of(Links {}), links_end = 0, read_reserves: u64 = 0
   for at, layer in layers {
-    reading = try reading_for(layer, layers, links_end)
+    reader = try reader_for(layer, layers, links_end)
     off_board = if at < fenced_count { 0 } else { 64 - layer.squares.count_ones() }
     next_spacing = layers.get(at + 1).map(next => spacing(next)) else 0
-    try links.add(layer, reading, links_end, off_board, next_spacing)
-    links_end = reading.links_end
-    read_reserves |= reading.reserve_mask << reading.reserve_shift
-    if at < fenced_count { fenced[at] = reading } else { open[at - fenced_count] = reading }
+    try links.add(layer, reader, links_end, off_board, next_spacing)
+    links_end = reader.links_end
+    read_reserves |= reader.reserve_mask << reader.reserve_shift
+    if at < fenced_count { fenced[at] = reader } else { open[at - fenced_count] = reader }
   }
 
   is_fixed = layers.size == empty.group_count
-    and layers.all(layer => layer.forks is [fork] and fork.branches.size == 1)
+    and layers.all(layer => layer.junctions is [junction] and junction.branches.size == 1)
 
   style = style_for(empty.word_count > 1, read_reserves != 0, is_fixed)
   var unread_slots = List<Slot>()
@@ -141,18 +140,18 @@ fn is_open(layer: Layer, empty: Position) -> Bool {
   layer.squares.count_ones() == empty.squares_in(layer.word)
 }
 
-// How far apart the first links of a layer's forks are. Those between are for the reserve.
+// How far apart the first links of a layer's junctions are. Those between are for the reserve.
 fn spacing(layer: Layer) -> Int { 1 << layer.most(branch => branch.held).bit_width() }
 
-fn reading_for(layer: Layer, layers: [Layer], links_start: Int) -> Reading? {
+fn reader_for(layer: Layer, layers: [Layer], links_start: Int) -> LayerReader? {
   var read_squares: u64 = 0
   for other in layers {
     if other.slot == layer.slot { read_squares |= other.squares }
   }
 
   most = layer.most(branch => branch.count)
-  count_step = try LinkCount.of(layer.forks.size * spacing(layer))
-  Reading {
+  count_step = try LinkCount.of(layer.junctions.size * spacing(layer))
+  LayerReader {
     depth: Depth.all.first_where(depth => depth.pieces >= most) else :four,
     slot: layer.slot,
     word: layer.word,
@@ -163,7 +162,7 @@ fn reading_for(layer: Layer, layers: [Layer], links_start: Int) -> Reading? {
     count_step,
     links_end: try LinkCount.of(links_start + (most + 1) * count_step),
     only_count: most,
-    only_weight: try Weight.of(layer.forks[0].branches[0].weight),
+    only_weight: try Weight.of(layer.junctions[0].branches[0].weight),
   }
 }
 
@@ -172,21 +171,21 @@ fn reading_for(layer: Layer, layers: [Layer], links_start: Int) -> Reading? {
 fn Links.add(
   edit self,
   layer: Layer,
-  reading: Reading,
+  reader: LayerReader,
   start: Int,
   off_board: Int,
   next_spacing: Int,
 ) -> ()? {
-  for index, fork in layer.forks {
-    first_link = start + index * Int(reading.reserve_mask + 1)
-    for branch in fork.branches {
+  for index, junction in layer.junctions {
+    first_link = start + index * Int(reader.reserve_mask + 1)
+    for branch in junction.branches {
       // The branch's last number has to be in range too, or a Share might not be.
       _ = try Offset.of(branch.offset + branch.ways * branch.weight)
-      surplus = surplus_rank(reading.depth, branch.count, fork.room + off_board)
-      link = first_link + branch.count * reading.count_step + branch.held
+      surplus = surplus_rank(reader.depth, branch.count, junction.room + off_board)
+      link = first_link + branch.count * reader.count_step + branch.held
       @offsets[link] = try Offset.of(branch.offset - try branch.weight.checked_mul(surplus))
       @weights[link] = try Weight.of(branch.weight)
-      @nexts[link] = u16(try LinkCount.of(reading.links_end + branch.next * next_spacing))
+      @nexts[link] = u16(try LinkCount.of(reader.links_end + branch.next * next_spacing))
     }
   }
 
@@ -226,30 +225,30 @@ inline fn Encoder.read(self, position: Position, style: Style) -> Int? {
   _ = sum.add_four(position, @links, @fenced[..4], style, :fenced)
     and sum.add_four(position, @links, @fenced[4..], style, :fenced)
 
-  if sum.fork == nowhere { return none }
+  if sum.junction == nowhere { return none }
   _ = sum.add_four(position, @links, @open[..4], style, :open)
     and sum.add_four(position, @links, @open[4..8], style, :open)
     and sum.add_four(position, @links, @open[8..], style, :open)
 
-  if sum.fork == nowhere { none } else { sum.number }
+  if sum.junction == nowhere { none } else { sum.number }
 }
 
 // What the layers so far come to. Its methods return whether to go on to the next layer. Their
 // style and reach are only folded in if they're passed as arguments, and not if they're fields.
-type Sum { number: Int, fork: u16 = 0, occupied: Board = [0; max_words] }
+type Sum { number: Int, junction: u16 = 0, occupied: Board = [0; max_words] }
 
 inline fn Sum.add_four(
   edit self,
   position: Position,
   links: Links,
-  readings: [Reading],
+  readers: [LayerReader],
   style: Style,
   reach: Reach,
 ) -> Bool {
-  @add(position, links, readings[0], style, reach)
-    and @add(position, links, readings[1], style, reach)
-    and @add(position, links, readings[2], style, reach)
-    and @add(position, links, readings[3], style, reach)
+  @add(position, links, readers[0], style, reach)
+    and @add(position, links, readers[1], style, reach)
+    and @add(position, links, readers[2], style, reach)
+    and @add(position, links, readers[3], style, reach)
 }
 
 // Each depth has its own copy of the code.
@@ -257,35 +256,35 @@ inline fn Sum.add(
   edit self,
   position: Position,
   links: Links,
-  reading: Reading,
+  reader: LayerReader,
   style: Style,
   reach: Reach,
 ) -> Bool {
-  if reading.depth is :one {
-    return @add_layer(position, links, reading, style, reach, :one)
+  if reader.depth is :one {
+    return @add_layer(position, links, reader, style, reach, :one)
   }
 
-  if reading.depth is :two {
-    return @add_layer(position, links, reading, style, reach, :two)
+  if reader.depth is :two {
+    return @add_layer(position, links, reader, style, reach, :two)
   }
 
-  reading.depth is :four and @add_layer(position, links, reading, style, reach, :four)
+  reader.depth is :four and @add_layer(position, links, reader, style, reach, :four)
 }
 
 inline fn Sum.add_layer(
   edit self,
   position: Position,
   links: Links,
-  reading: Reading,
+  reader: LayerReader,
   style: Style,
   reach: Reach,
   depth: Depth,
 ) -> Bool {
-  word = if style.is_wide { reading.word } else { 0 }
-  var pieces = position.boards[reading.slot], blocked = @occupied[word]
+  word = if style.is_wide { reader.word } else { 0 }
+  var pieces = position.boards[reader.slot], blocked = @occupied[word]
   if reach is :fenced {
-    blocked |= reading.outside
-    if style.has_links { pieces &= reading.watched }
+    blocked |= reader.outside
+    if style.has_links { pieces &= reader.watched }
   }
 
   if (pieces & blocked) != 0 { return @refuse() }
@@ -293,25 +292,25 @@ inline fn Sum.add_layer(
   blocked |= pieces
 
   if not style.has_links {
-    if pieces.count_ones() != reading.only_count { return @refuse() }
-    @number += share(pieces, blocked, reading.outside, depth, reading.only_weight)
+    if pieces.count_ones() != reader.only_count { return @refuse() }
+    @number += share(pieces, blocked, reader.outside, depth, reader.only_weight)
     return true
   }
 
-  var link = @fork + pieces.count_ones() * reading.count_step
+  var link = @junction + pieces.count_ones() * reader.count_step
   if style.has_reserves {
-    link += Int((position.reserves >> reading.reserve_shift) & reading.reserve_mask)
+    link += Int((position.reserves >> reader.reserve_shift) & reader.reserve_mask)
   }
 
-  if link >= reading.links_end { return @refuse() }
+  if link >= reader.links_end { return @refuse() }
   @number += links.offsets[link]
-  @number += share(pieces, blocked, reading.outside, depth, links.weights[link])
-  @fork = links.nexts[link]
+  @number += share(pieces, blocked, reader.outside, depth, links.weights[link])
+  @junction = links.nexts[link]
   true
 }
 
 inline fn Sum.refuse(edit self) -> Bool {
-  @fork = nowhere
+  @junction = nowhere
   false
 }
 

@@ -8,9 +8,9 @@ pub type Guide { cells: List<u16> }
 pub fn Guide.new() -> Guide { Guide { cells: [] } }
 
 // The cells of one row.
-pub data Section { first_cell: u32 = 0, shift: Shift = 0 }
+pub data Section { first_cell: u32 = 0, shift: CellShift = 0 }
 
-pub type Shift = u8 where it < 64
+pub type CellShift = u8 where it < 64
 
 // Adds about `cell_count` cells for a row, or fewer if that gives each number its own. `ends` has
 // where each interval ends, and the first interval's index is `first`.

@@ -3,7 +3,7 @@
 
 import ./divisor { Divisor }
 import ./guide { Guide, Section }
-import ./layers { Board, Layer, Slot, Word, max_words }
+import ./layers { Board, Layer, Shift, Slot, WordIndex, max_words }
 import ./position { Position, inline_slots }
 import ./short_subsets { packed_with_rank, short_size, spread }
 import ./subsets { Run, is_unbroken, with_rank }
@@ -13,36 +13,43 @@ const cells_per_branch = 32
 const max_cells = 1 << 16
 const max_branches = 1 << 16
 
-type Count = u8 where it <= 64
-type Shift = Int where 0 <= it < 64
+type PieceCount = u8 where it <= 64
 
-// It has the numbers from `start` up to `end`.
-type Branch { start: Int, end: Int, weight: Divisor, reserves: u64, next: Section, count: Count }
+// A layer's branch, which has the numbers from `start` up to `end`.
+type Interval {
+  start: Int,
+  end: Int,
+  weight: Divisor,
+  reserves: u64,
+  next: Section,
+  count: PieceCount,
+}
 
-// `shift` is set if the squares lie side by side and are always free, and is the first of them.
-type Spot { slot: Slot, word: Word, squares: u64, shift: Shift? }
+// Where a layer's pieces go. `shift` is set if the squares lie side by side and are always free,
+// and is the first of them.
+type Target { slot: Slot, word: WordIndex, squares: u64, shift: Shift? }
 
 pub type LayeredDecoder {
-  spots: List<Spot>,
+  targets: List<Target>,
   root: Section,
-  branches: List<Branch>,
+  intervals: List<Interval>,
   guide: Guide,
   byte_count: Size,  // How many bytes the board takes.
 }
 
 // Returns none if the game has too many branches.
 pub fn layered_decoder_for(layers: [Layer], board_size: Size) -> LayeredDecoder? {
-  branch_count = layers.sum(layer => layer.forks.sum(fork => Int(fork.branches.size)))
+  branch_count = layers.sum(layer => layer.junctions.sum(junction => Int(junction.branches.size)))
   if not (0 < branch_count <= max_branches) { return none }
 
   cells = min(max_cells / branch_count, cells_per_branch)
-  var branches = List<Branch>(), guide = Guide(), sections = List<Section>()
-  branches.reserve(branch_count)
+  var intervals = List<Interval>(), guide = Guide(), sections = List<Section>()
+  intervals.reserve(branch_count)
   for layer in reverse layers {
-    sections = layer.forks.map(fork => {
-      first = branches.size
-      for branch in fork.branches {
-        branches.push(Branch {
+    sections = layer.junctions.map(junction => {
+      first = intervals.size
+      for branch in junction.branches {
+        intervals.push(Interval {
           start: branch.offset,
           end: branch.offset + branch.ways * branch.weight,
           weight: Divisor(branch.weight),
@@ -52,19 +59,26 @@ pub fn layered_decoder_for(layers: [Layer], board_size: Size) -> LayeredDecoder?
         })
       }
 
-      ends = branches[first..].map(branch => branch.end)
+      ends = intervals[first..].map(interval => interval.end)
       guide.add(ends, first, 1 + (ends.size - 1) * cells)
     })
   }
 
-  spots = layers.map(spot_for)
-  LayeredDecoder { spots, root: sections[0], branches, guide, byte_count: board_size.ceil_div(8) }
+  targets = layers.map(target_for)
+  LayeredDecoder {
+    targets,
+    root: sections[0],
+    intervals,
+    guide,
+    byte_count: board_size.ceil_div(8),
+  }
 }
 
-fn spot_for(layer: Layer) -> Spot {
+fn target_for(layer: Layer) -> Target {
   Layer { slot, word, squares, .. } = layer
-  is_clear = is_unbroken(squares) and layer.forks.all(fork => fork.room == squares.count_ones())
-  Spot {
+  is_clear =
+    is_unbroken(squares) and layer.junctions.all(junction => junction.room == squares.count_ones())
+  Target {
     slot,
     word,
     squares,
@@ -99,32 +113,36 @@ inline fn LayeredDecoder.decode_bytes(
   position.boards = [0; inline_slots]
   var left = number, section = @root, reserves: u64 = 0, run = Run {}
   var occupied: u64 = 0, words: Board = [0; max_words]
-  for spot in @spots {
+  for target in @targets {
     var at = @guide.guess(section, left)
-    while @branches[at].end <= left { at += 1 }
-    branch = @branches[at]
-    (left, section) = (left - branch.start, branch.next)
-    reserves |= branch.reserves
+    while @intervals[at].end <= left { at += 1 }
+    interval = @intervals[at]
+    (left, section) = (left - interval.start, interval.next)
+    reserves |= interval.reserves
 
     // A long board's pieces take a branch each anyway, and many of its layers have none.
-    if not is_short and branch.count == 0 { continue }
+    if not is_short and interval.count == 0 { continue }
 
-    (rank, rest) = branch.weight.divide(left)
+    (rank, rest) = interval.weight.divide(left)
     left = rest
-    if not is_short { occupied = words[spot.word] }
-    free = spot.squares & ~occupied
+    if not is_short { occupied = words[target.word] }
+    free = target.squares & ~occupied
     pieces = if is_short {
-      packed = packed_with_rank(rank, branch.count, byte_count)
-      if spot.shift is some(shift) { packed <<% shift } else { spread(packed, free, byte_count) }
+      packed = packed_with_rank(rank, interval.count, byte_count)
+      if target.shift is some(shift) { packed <<% shift } else { spread(packed, free, byte_count) }
     } else {
-      with_rank(rank, branch.count, free)
+      with_rank(rank, interval.count, free)
     }
 
     occupied |= pieces
-    if not is_short { words[spot.word] = occupied }
-    position.boards[spot.slot] |= pieces
+    if not is_short { words[target.word] = occupied }
+    position.boards[target.slot] |= pieces
     if pieces != 0 {
-      run = Run { slot: spot.slot, pieces: if branch.weight.value == 1 { pieces } else { 0 }, free }
+      run = Run {
+        slot: target.slot,
+        pieces: if interval.weight.value == 1 { pieces } else { 0 },
+        free,
+      }
     }
   }
 

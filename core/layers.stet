@@ -12,14 +12,21 @@ pub const max_words = 2
 const max_edges = 1 << 14
 
 pub type Slot = Int where 0 <= it < inline_slots
-pub type Word = Int where 0 <= it < max_words
+pub type WordIndex = Int where 0 <= it < max_words
+pub type Shift = Int where 0 <= it < 64
 pub type Board = [u64; max_words]
 
 // A group that can't be on the board has a layer with no squares.
-pub data Layer { group: Size, word: Word, slot: Slot, squares: u64, forks: List<Fork> = [] }
+pub data Layer {
+  group: Size,
+  word: WordIndex,
+  slot: Slot,
+  squares: u64,
+  junctions: List<Junction> = [],
+}
 
 // A state that a layer can start in. `room` is how many of the layer's squares are free there.
-pub data Fork { room: Size, branches: List<Branch> }
+pub data Junction { room: Size, branches: List<Branch> }
 
 // A choice that leads to some position. Its numbers are the `ways * weight` that start at `offset`.
 pub data Branch {
@@ -28,7 +35,7 @@ pub data Branch {
   offset: Int,
   ways: Int,
   weight: Int,
-  next: Size,  // A fork of the next layer.
+  next: Size,  // A junction of the next layer.
 }
 
 // Returns the layers, or none if the game isn't compact. It has to have a position.
@@ -36,7 +43,8 @@ pub fn layers_of(steps: [Step], tables: Tables, empty: Position) -> List<Layer>?
   if empty.word_count > max_words or not empty.spill.is_empty() { return none }
   if tables.edges.size > max_edges { return none }
 
-  var layers = List<Layer>(), visits: List<Visit> = [Visit { node: tables.root, occupied: [0, 0] }]
+  var layers = List<Layer>()
+  var arrivals: List<Arrival> = [Arrival { node: tables.root, occupied: [0, 0] }]
   var at = 0
   while at < steps.size {
     group = steps[at].group
@@ -50,7 +58,7 @@ pub fn layers_of(steps: [Step], tables: Tables, empty: Position) -> List<Layer>?
       at += 1
     }
 
-    visits = layer.add_forks(tables, visits, has_reserve, is_last: at == steps.size)
+    arrivals = layer.add_junctions(tables, arrivals, has_reserve, is_last: at == steps.size)
     if layer.any_branch(branch => branch.held >= inline_reserve_limit) { return none }
     layers.push(layer)
   }
@@ -59,46 +67,46 @@ pub fn layers_of(steps: [Step], tables: Tables, empty: Position) -> List<Layer>?
 }
 
 // A node, and the squares that are taken in one of the positions that reach it.
-data Visit { node: Node, occupied: Board }
+data Arrival { node: Node, occupied: Board }
 
-// Adds a fork for each visit, and returns the visits that start the next layer.
-fn Layer.add_forks(
+// Adds a junction for each arrival, and returns the arrivals that start the next layer.
+fn Layer.add_junctions(
   edit self,
   tables: Tables,
-  visits: [Visit],
+  arrivals: [Arrival],
   has_reserve: Bool,
   is_last: Bool,
-) -> List<Visit> {
-  var next_visits = List<Visit>(), indexes = Map<Node, Size>()
-  for visit in visits {
-    free = @squares & ~visit.occupied[@word]
-    var fork = Fork { room: free.count_ones(), branches: [] }
-    for first in exits(tables, visit.node, has_reserve) {
+) -> List<Arrival> {
+  var next_arrivals = List<Arrival>(), indexes = Map<Node, Size>()
+  for arrival in arrivals {
+    free = @squares & ~arrival.occupied[@word]
+    var junction = Junction { room: free.count_ones(), branches: [] }
+    for first in exits(tables, arrival.node, has_reserve) {
       for second in exits(tables, first.node, @squares != 0) {
         if second.node.edge_count == 0 and not is_last { continue }
 
-        next = indexes.get_or_insert(second.node, next_visits.size)
-        if next == next_visits.size {
-          var occupied = visit.occupied
+        next = indexes.get_or_insert(second.node, next_arrivals.size)
+        if next == next_arrivals.size {
+          var occupied = arrival.occupied
           occupied[@word] |= with_rank(0, second.count, free)
-          next_visits.push(Visit { node: second.node, occupied })
+          next_arrivals.push(Arrival { node: second.node, occupied })
         }
 
-        fork.branches.push(Branch {
+        junction.branches.push(Branch {
           held: first.count,
           count: second.count,
           offset: first.offset + second.offset,
-          ways: binomial(fork.room, second.count),
+          ways: binomial(junction.room, second.count),
           weight: if @squares != 0 { second.weight } else { first.weight },
           next,
         })
       }
     }
 
-    @forks.push(fork)
+    @junctions.push(junction)
   }
 
-  next_visits
+  next_arrivals
 }
 
 data Exit { count: Size, offset: Int, weight: Int, node: Node }
@@ -119,14 +127,14 @@ fn exits(tables: Tables, node: Node, has_step: Bool) -> List<Exit> {
 }
 
 pub fn Layer.any_branch(self, test: fn(Branch) -> Bool) -> Bool {
-  @forks.any(fork => fork.branches.any(branch => test(branch)))
+  @junctions.any(junction => junction.branches.any(branch => test(branch)))
 }
 
 // Returns the largest value that any branch has.
 pub fn Layer.most(self, value: fn(Branch) -> Size) -> Size {
   var most: Size = 0
-  for fork in @forks {
-    for branch in fork.branches { most = max(most, value(branch)) }
+  for junction in @junctions {
+    for branch in junction.branches { most = max(most, value(branch)) }
   }
 
   most

@@ -83,7 +83,7 @@ pub fn Position.place(edit self, group: Int, square: Int) {
   require not @has(group, square)
 
   claim never panics
-  claim @is_flip_of(old self, @spot(group, square))
+  claim @is_flip_of(old self, @stored_bit(group, square))
   claim @differs_at_most_at(old self, group, square) and @has(group, square)
 
   proof one_bit_changes(@bits(group, square / 64), square)
@@ -95,7 +95,7 @@ pub fn Position.remove(edit self, group: Int, square: Int) {
   require @has(group, square)
 
   claim never panics
-  claim @is_flip_of(old self, @spot(group, square))
+  claim @is_flip_of(old self, @stored_bit(group, square))
   claim @differs_at_most_at(old self, group, square) and not @has(group, square)
 
   @board(board_slot(group, square / 64, @group_count)) ^= bit_for(square)
@@ -115,7 +115,7 @@ pub spec fn Position.differs_at_most_at(self, other: Position, group: Int, squar
 
 // Moves one piece. It doesn't capture, so remove any other piece that's on `to`.
 pub fn Position.move(edit self, group: Int, from: Int, to: Int) {
-  claim @is_move_of(old self, @spot(group, from), @spot(group, to))
+  claim @is_move_of(old self, @stored_bit(group, from), @stored_bit(group, to))
   claim @has(group, to) and (from == to or not @has(group, from))
 
   @remove(group, from)

@@ -85,9 +85,9 @@ pub fn trading_by_moves_keeps_the_number(
     first,
     second,
     traded,
-    start.spot(group, a),
-    start.spot(group, b),
-    start.spot(group, spare),
+    start.stored_bit(group, a),
+    start.stored_bit(group, b),
+    start.stored_bit(group, spare),
   )
   have_one_number(numbers, traded, start)
 }
@@ -110,8 +110,8 @@ pub fn trading_by_removal_keeps_the_number(
   traded.place(group, b)
   spec third = traded
   traded.place(group, a)
-  proof two_flips_cancel(first, second, third, start.spot(group, b))
-  proof two_flips_cancel(start, first, traded, start.spot(group, a))
+  proof two_flips_cancel(first, second, third, start.stored_bit(group, b))
+  proof two_flips_cancel(start, first, traded, start.stored_bit(group, a))
   have_one_number(numbers, traded, start)
 }
 

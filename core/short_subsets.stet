@@ -25,8 +25,8 @@ const guides: [[ByteGuide; short_size + 1]; 2] = guide_table()
 const cell_count = 1024
 
 // A cell has the byte for the lowest of the ranks that are its index after a shift.
-type ByteGuide { shift: Shift = 0, cells: [u8; cell_count] = [0; cell_count] }
-type Shift = u8 where it < 32
+type ByteGuide { shift: RankShift = 0, cells: [u8; cell_count] = [0; cell_count] }
+type RankShift = u8 where it < 32
 
 // spreads[free][bits] has the bits of a packed byte on the free squares, and gathers undoes that.
 const spreads: [[u8; 256]; 256] = spread_table()
@@ -63,7 +63,7 @@ pub inline fn spread(packed: u64, free: u64, byte_count: Int) -> u64 {
 }
 
 inline fn spread_byte(at: Int, packed: u64, free: u64) -> u64 {
-  u64(spreads[byte_of(free, at)][u8.wrap(packed >> bits_below(free, at))]) << (at * 8)
+  u64(spreads[byte_of(free, at)][u8.wrap(packed >> count_below_byte(free, at))]) << (at * 8)
 }
 
 // Returns the rank of `pieces` among the subsets of `free` that have as many bits.
@@ -80,17 +80,17 @@ pub inline fn short_rank_of(pieces: u32, free: u32) -> Int {
 }
 
 inline fn gather_byte(at: Int, pieces: u64, free: u64) -> u64 {
-  u64(gathers[byte_of(free, at)][byte_of(pieces, at)]) << bits_below(free, at)
+  u64(gathers[byte_of(free, at)][byte_of(pieces, at)]) << count_below_byte(free, at)
 }
 
 inline fn rank_of_byte(at: Int, packed: u64) -> Int {
-  smaller[at][bits_below(packed, at + 1)][byte_of(packed, at)]
+  smaller[at][count_below_byte(packed, at + 1)][byte_of(packed, at)]
 }
 
 inline fn byte_of(mask: u64, at: Int) -> u8 { u8.wrap(mask >> (at * 8)) }
 
 // Counts the bits below a byte.
-inline fn bits_below(mask: u64, at: Int) -> Int {
+inline fn count_below_byte(mask: u64, at: Int) -> Int {
   u32.wrap(mask & ((u64(1) << (at * 8)) - 1)).count_ones()
 }
 

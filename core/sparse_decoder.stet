@@ -8,7 +8,7 @@
 
 import ./divisor { Divisor }
 import ./guide { Guide, Section }
-import ./layers { Board, Branch, Layer, Slot, Word }
+import ./layers { Board, Branch, Layer, Slot, WordIndex }
 import ./position { Position, inline_slots }
 import ./subsets { Run, is_unbroken, with_rank }
 
@@ -40,7 +40,7 @@ data Placement { start: Int, places: u64, effect: u16 }
 data Effect { slots: Slots, reserves: u64, next: Menu = Menu {}, run: RunSquares? }
 
 // Where the pieces are that change fastest as the numbers go up.
-data RunSquares { slot: Slot, word: Word, squares: u64 }
+data RunSquares { slot: Slot, word: WordIndex, squares: u64 }
 
 // If a batch's placements all have the same weight, a division finds one.
 type Batch = even(Divisor) | uneven
@@ -149,7 +149,7 @@ inline fn put_down(squares: Lanes, slots: Slots, edit boards: [u64; inline_slots
 
 // The pieces so far of a position that's being set up, and what its current batch has added.
 data Setup {
-  fork: Size = 0,
+  junction: Size = 0,
   occupied: Board = [0, 0],
   placed: Size = 0,
   start: Int = 0,
@@ -185,11 +185,11 @@ pub fn sparse_decoder_for(layers: [Layer]) -> SparseDecoder? {
 fn most_pieces(layers: [Layer]) -> Int {
   var most = List<Int>()
   for layer in reverse layers {
-    most = layer.forks.map(fork => {
-      counts = fork.branches.map(
+    most = layer.junctions.map(junction => {
+      counts = junction.branches.map(
         branch => branch.count + (if most.is_empty() { 0 } else { most[branch.next] })
       )
-      counts.max() else panic("a fork has a branch")
+      counts.max() else panic("a junction has a branch")
     })
   }
 
@@ -203,11 +203,11 @@ fn next_batch(layers: [Layer], states: [Setup], room: Int) -> (Int, Int)? {
   least = (layers.find_last_where(layer => not is_unbroken(layer.squares)) else 0) + 1
 
   var paths_to = Map<Size, i128>(), size = 0
-  for state in states { paths_to.get_or_insert(state.fork, 0) += 1 }
+  for state in states { paths_to.get_or_insert(state.junction, 0) += 1 }
   for length, layer in layers {
     var next = Map<Size, i128>()
-    for fork, paths in paths_to {
-      for branch in layer.forks[fork].branches {
+    for junction, paths in paths_to {
+      for branch in layer.junctions[junction].branches {
         next.get_or_insert(branch.next, 0) += paths * i128(branch.ways)
       }
     }
@@ -228,7 +228,7 @@ fn Setup.each_placement(self, layers: [Layer], visit: fn(Setup)) {
 
   layer = layers.first() else return visit(self)
   free = layer.squares & ~@occupied[layer.word]
-  for branch in layer.forks[@fork].branches {
+  for branch in layer.junctions[@junction].branches {
     for rank in 0..branch.ways {
       @after(layer, branch, rank, with_rank(rank, branch.count, free))
         .each_placement(layers[1..], visit)
@@ -239,7 +239,7 @@ fn Setup.each_placement(self, layers: [Layer], visit: fn(Setup)) {
 fn Setup.after(self, layer: Layer, branch: Branch, rank: Int, pieces: u64) -> Setup {
   var next = Setup {
     ..self,
-    fork: branch.next,
+    junction: branch.next,
     start: @start + branch.offset + rank * branch.weight,
     weight: branch.weight,
     reserves: @reserves | (u64(branch.held) << layer.reserve_shift()),
@@ -264,14 +264,14 @@ fn Setup.after(self, layer: Layer, branch: Branch, rank: Int, pieces: u64) -> Se
   next
 }
 
-fn Setup.pieces_below(self, word: Word, bit: Int) -> Int {
+fn Setup.pieces_below(self, word: WordIndex, bit: Int) -> Int {
   below = @occupied[word] & ((u64(1) << bit) - 1)
   below.count_ones() + @occupied[..word].sum(bits => bits.count_ones())
 }
 
 // Two setups can share their later menus if this is the same, since a piece in an unbroken set gets
 // its place from its rank and from how many pieces are below that set.
-data MenuKey { fork: Size, placed: Size, pieces_below: u64 }
+data MenuKey { junction: Size, placed: Size, pieces_below: u64 }
 
 fn Setup.menu_key(self, later: [Layer]) -> MenuKey {
   var pieces_below: u64 = 0
@@ -280,7 +280,7 @@ fn Setup.menu_key(self, later: [Layer]) -> MenuKey {
     pieces_below = pieces_below * (max_pieces + 1) + u64(@pieces_below(layer.word, first_bit))
   }
 
-  MenuKey { fork: @fork, placed: @placed, pieces_below }
+  MenuKey { junction: @junction, placed: @placed, pieces_below }
 }
 
 // An effect, and which of the next batch's states it leads to.
@@ -296,7 +296,7 @@ fn SparseDecoder.add_batch(
   earlier_handoffs: [Handoff],
 ) -> (List<Setup>, List<Handoff>) {
   last = layers[layers.size - 1]
-  weight = last.forks[0].branches[0].weight
+  weight = last.junctions[0].branches[0].weight
   is_even = not last.any_branch(branch => branch.weight != weight)
   if not later.is_empty() {
     @batches.push(if is_even { :even(Divisor(weight)) } else { :uneven })
@@ -309,7 +309,11 @@ fn SparseDecoder.add_batch(
     state.each_placement(layers, setup => {
       next = state_of.get_or_insert(setup.menu_key(later), next_states.size)
       if next == next_states.size {
-        next_states.push(Setup { fork: setup.fork, occupied: setup.occupied, placed: setup.placed })
+        next_states.push(Setup {
+          junction: setup.junction,
+          occupied: setup.occupied,
+          placed: setup.placed,
+        })
       }
 
       effect = Effect { slots: setup.slots, reserves: setup.reserves, run: setup.run }

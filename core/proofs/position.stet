@@ -3,18 +3,18 @@
 part of position
 
 // Where one square of one group is stored.
-internal spec data Spot { slot: Int, bit: u64 }
+internal spec data StoredBit { slot: Int, bit: u64 }
 
-internal spec fn Position.spot(self, group: Size, square: Size) -> Spot {
-  Spot { slot: square / 64 * @group_count + group, bit: bit_for(square) }
+internal spec fn Position.stored_bit(self, group: Size, square: Size) -> StoredBit {
+  StoredBit { slot: square / 64 * @group_count + group, bit: bit_for(square) }
 }
 
 // Whether two positions are stored alike, but for one bit.
-internal spec fn Position.is_flip_of(self, other: Position, spot: Spot) -> Bool {
+internal spec fn Position.is_flip_of(self, other: Position, bit: StoredBit) -> Bool {
   opaque
 
   @has_frame_of(other)
-    and every at in 0..@stored_count() { @stored(at) == flipped(other.stored(at), at, spot) }
+    and every at in 0..@stored_count() { @stored(at) == flipped(other.stored(at), at, bit) }
 }
 
 // Whether two positions agree on all but the contents of `boards` and `spill`.
@@ -39,29 +39,39 @@ internal spec fn Position.held(self, group: Size) -> Int {
   @inline_reserve(group) + Int(@stored(spilled_at))
 }
 
-spec fn flipped(word: u64, slot: Int, spot: Spot) -> u64 { word ^ spot.bit_in(slot) }
+spec fn flipped(word: u64, slot: Int, bit: StoredBit) -> u64 { word ^ bit.bit_in(slot) }
 
-spec fn Spot.bit_in(self, slot: Int) -> u64 {
+spec fn StoredBit.bit_in(self, slot: Int) -> u64 {
   if slot == @slot { @bit } else { 0 }
 }
 
-internal spec fn Position.is_move_of(self, other: Position, from: Spot, to: Spot) -> Bool {
+internal spec fn Position.is_move_of(
+  self,
+  other: Position,
+  from: StoredBit,
+  to: StoredBit,
+) -> Bool {
   opaque
 
   @has_frame_of(other)
     and every at in 0..@stored_count() { @stored(at) == moved(other.stored(at), at, from, to) }
 }
 
-spec fn moved(word: u64, slot: Int, from: Spot, to: Spot) -> u64 {
+spec fn moved(word: u64, slot: Int, from: StoredBit, to: StoredBit) -> u64 {
   flipped(flipped(word, slot, from), slot, to)
 }
 
-internal proof fn two_flips_cancel(start: Position, middle: Position, end: Position, spot: Spot) {
-  require middle.is_flip_of(start, spot), end.is_flip_of(middle, spot)
+internal proof fn two_flips_cancel(
+  start: Position,
+  middle: Position,
+  end: Position,
+  bit: StoredBit,
+) {
+  require middle.is_flip_of(start, bit), end.is_flip_of(middle, bit)
   claim end == start
 }
 
-proof fn word_comes_back(word: u64, slot: Int, a: Spot, b: Spot, spare: Spot) {
+proof fn word_comes_back(word: u64, slot: Int, a: StoredBit, b: StoredBit, spare: StoredBit) {
   claim moved(moved(moved(word, slot, a, spare), slot, b, a), slot, spare, b) == word
 }
 
@@ -70,9 +80,9 @@ internal proof fn three_moves_cancel(
   first: Position,
   second: Position,
   end: Position,
-  a: Spot,
-  b: Spot,
-  spare: Spot,
+  a: StoredBit,
+  b: StoredBit,
+  spare: StoredBit,
 ) {
   require first.is_move_of(start, a, spare),
     second.is_move_of(first, b, a),
