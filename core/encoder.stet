@@ -281,19 +281,21 @@ inline fn Sum.add_layer(
   depth: Depth,
 ) -> Bool {
   word = if style.is_wide { reader.word } else { 0 }
-  var pieces = position.boards[reader.slot], blocked = @occupied[word]
+
+  // A square is closed if it's occupied, or outside the layer's squares.
+  var pieces = position.boards[reader.slot], closed = @occupied[word]
   if reach is :fenced {
-    blocked |= reader.outside
+    closed |= reader.outside
     if style.has_links { pieces &= reader.watched }
   }
 
-  if (pieces & blocked) != 0 { return @refuse() }
+  if (pieces & closed) != 0 { return @refuse() }
   @occupied[word] |= pieces
-  blocked |= pieces
+  closed |= pieces
 
   if not style.has_links {
     if pieces.count_ones() != reader.only_count { return @refuse() }
-    @number += share(pieces, blocked, reader.outside, depth, reader.only_weight)
+    @number += share(pieces, closed, reader.outside, depth, reader.only_weight)
     return true
   }
 
@@ -304,7 +306,7 @@ inline fn Sum.add_layer(
 
   if link >= reader.links_end { return @refuse() }
   @number += links.offsets[link]
-  @number += share(pieces, blocked, reader.outside, depth, links.weights[link])
+  @number += share(pieces, closed, reader.outside, depth, links.weights[link])
   @junction = links.nexts[link]
   true
 }
@@ -314,43 +316,43 @@ inline fn Sum.refuse(edit self) -> Bool {
   false
 }
 
-// Returns the pieces' rank times the weight. `blocked` includes them. Up to the depth, a piece that
+// Returns the pieces' rank times the weight. `closed` includes them. Up to the depth, a piece that
 // isn't there counts as if it stood above the whole word, which `surplus_rank` undoes.
-inline fn share(pieces: u64, blocked: u64, outside: u64, depth: Depth, weight: Weight) -> Share {
+inline fn share(pieces: u64, closed: u64, outside: u64, depth: Depth, weight: Weight) -> Share {
   spec count = pieces.count_ones()
-  claim if is_within(pieces, blocked) and depth is not :unused and count <= depth.pieces {
-    result == padded_rank(pieces, blocked, 64, depth.pieces) * weight
+  claim if is_within(pieces, closed) and depth is not :unused and count <= depth.pieces {
+    result == padded_rank(pieces, closed, 64, depth.pieces) * weight
   }
 
-  proof first_terms(pieces, blocked)
-  var rank = open_below(pieces, blocked)
+  proof first_terms(pieces, closed)
+  var rank = open_below(pieces, closed)
   if depth is :one { return rank * weight }
 
   var left = without_lowest(pieces)
-  proof one_more_term(pieces, blocked, left, 1, rank)
-  rank += pair_terms[open_below(left, blocked)]
+  proof one_more_term(pieces, closed, left, 1, rank)
+  rank += pair_terms[open_below(left, closed)]
   if depth is :two { return rank * weight }
 
   if pieces.count_ones() > 4 {
-    return rank_of_many(pieces, (~blocked & ~outside) | pieces) * weight
+    return rank_of_many(pieces, (~closed & ~outside) | pieces) * weight
   }
 
   for k in 2..4 {
     left = without_lowest(left)
-    proof one_more_term(pieces, blocked, left, k, rank)
-    rank += terms[k][open_below(left, blocked)]
+    proof one_more_term(pieces, closed, left, k, rank)
+    rank += terms[k][open_below(left, closed)]
   }
 
-  proof all_are_ranked(pieces, blocked, without_lowest(left), 4, rank)
+  proof all_are_ranked(pieces, closed, without_lowest(left), 4, rank)
   rank * weight
 }
 
 // The rank of the pieces below `end`, and the surplus for those that are missing up to a depth.
-spec fn padded_rank(pieces: u64, blocked: u64, end: Int, depth: Int) -> Int {
+spec fn padded_rank(pieces: u64, closed: u64, end: Int, depth: Int) -> Int {
   opaque
 
-  rank_below(pieces, ~blocked | pieces, end)
-    + missing_terms(pieces.count_ones(), depth, (~blocked).count_ones())
+  rank_below(pieces, ~closed | pieces, end)
+    + missing_terms(pieces.count_ones(), depth, (~closed).count_ones())
 }
 
 spec fn missing_terms(count: Int, depth: Int, empty: Int) -> Int {
@@ -373,8 +375,8 @@ simd fn rank_of_many(pieces: u64, free: u64) -> Int {
 
 inline fn without_lowest(pieces: u64) -> u64 { pieces & (pieces -% 1) }
 
-// Counts the squares below the lowest piece that aren't blocked.
-inline fn open_below(pieces: u64, blocked: u64) -> Int { (~blocked & (pieces -% 1)).count_ones() }
+// Counts the squares below the lowest piece that aren't closed.
+inline fn open_below(pieces: u64, closed: u64) -> Int { (~closed & (pieces -% 1)).count_ones() }
 
 fn surplus_rank(depth: Depth, count: Int, room: Int) -> Int {
   claim result == missing_terms(count, depth.pieces, room - count)
