@@ -32,13 +32,20 @@ pub fn counting_comes_before_tables(game: Description, max_effort: Size) -> Numb
 pub fn swapping_changes_nothing(start: Position, group: Int, a: Int, b: Int) -> Bool {
   claim result
 
+  (straight, swapped) = placed_both_ways(start, group, a, b)
+  straight == swapped
+}
+
+fn placed_both_ways(start: Position, group: Int, a: Int, b: Int) -> (Position, Position) {
+  claim result.0 == result.1
+
   var straight = copy start, swapped = copy start
   straight.place(group, a)
   straight.place(group, b)
   swapped.place(group, b)
   swapped.place(group, a)
   proof bits_commute(start.bits(group, a / 64), u64(1) << (a % 64), u64(1) << (b % 64))
-  straight == swapped
+  (straight, swapped)
 }
 
 proof fn bits_commute(word: u64, a: u64, b: u64) { claim ((word | a) | b) == ((word | b) | a) }
@@ -53,13 +60,7 @@ pub fn placing_order_keeps_the_number(
 ) -> Bool {
   claim result
 
-  var straight = copy start, swapped = copy start
-  straight.place(group, a)
-  straight.place(group, b)
-  swapped.place(group, b)
-  swapped.place(group, a)
-  proof bits_commute(start.bits(group, a / 64), u64(1) << (a % 64), u64(1) << (b % 64))
-  prove straight == swapped
+  (straight, swapped) = placed_both_ways(start, group, a, b)
   have_one_number(numbers, straight, swapped)
 }
 
