@@ -3,7 +3,6 @@ import numbering { Description, Numbering, Position, Range }
 import random
 import unicode
 import ../examples/games
-import ../tests/folded_games
 
 // This is too many for the processor to learn which way each branch goes.
 const sample_size = 20_000
@@ -97,11 +96,11 @@ fn main() {
     measure("morris", games.morris()),
     measure("dobutsu", games.dobutsu()),
     measure("xiangqi", games.xiangqi_ending()),
-    measure("rook mate / 8", folded_games.rook_mate()),
-    measure("two pawns / 2", folded_games.two_pawns()),
+    measure("rook mate / 8", games.rook_mate_ending()),
+    measure("two pawns / 2", games.two_pawns_ending()),
     measure("chess / 2", games.mirrored(games.rook_ending(), 8)),
     measure("pawnless / 8", games.two_rooks_ending()),
-    measure("morris / 16", games.folded_morris()),
+    measure("morris / 16", games.morris_with_symmetries()),
     measure("dobutsu / 2", games.mirrored(games.dobutsu(), 3)),
     measure("xiangqi / 2", games.mirrored(games.xiangqi_ending(), 9)),
   ]

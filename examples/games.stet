@@ -16,6 +16,15 @@ pub fn pawnless(take groups: List<Group>) -> Description {
   Description { board_size: 64, groups, symmetries }
 }
 
+// King and rook against king.
+pub fn rook_mate_ending() -> Description { pawnless(List.filled(3, one_on(:all))) }
+
+// Two kings and two pawns of one side, which can only be mirrored from left to right.
+pub fn two_pawns_ending() -> Description {
+  pawns = Group { pieces: :exactly(2), squares: :between(8, 55) }
+  mirrored(Description { board_size: 64, groups: List.filled(2, one_on(:all)) + [pawns] }, 8)
+}
+
 // Seven pieces, of which two are identical rooks.
 pub fn two_rooks_ending() -> Description {
   pawnless(List.filled(5, one_on(:all)) + [Group { pieces: :exactly(2) }])
@@ -52,7 +61,7 @@ pub fn morris() -> Description {
 }
 
 // The same with its 16 symmetries. Square 8r + p is point p of ring r, clockwise from a corner.
-pub fn folded_morris() -> Description {
+pub fn morris_with_symmetries() -> Description {
   quarter_turn = on_rings((ring, point) => ring * 8 + (point + 2) % 8)
   mirror = on_rings((ring, point) => ring * 8 + (8 - point) % 8)
   inside_out = on_rings((ring, point) => (2 - ring) * 8 + point)

@@ -2,8 +2,8 @@
 import numbering { Description, Group, Pool, Symmetry, count }
 import random
 import ../examples/games
+import ../tests/builders { all_eight, ring_step, stones }
 import ../tests/family_checks { Judge }
-import ../tests/folded_games { all_eight, ring_step, rook_mate, stones }
 import ../tests/neighbors { neighbor }
 import ../tests/plain_families { family_count }
 
@@ -31,7 +31,7 @@ fn try_in_full(name: Str, game: Description) {
 }
 
 fn main() {
-  try_in_full("king and rook", rook_mate())
+  try_in_full("king and rook", games.rook_mate_ending())
   try_in_full("noughts and crosses", stones(2, all_eight(3)))
   try_in_full("only turned", stones(2, [Symmetry.quarter_turn(3)]))
   try_in_full("a ring of 16", stones(1, [ring_step(16)]))
@@ -40,7 +40,13 @@ fn main() {
 
   men = Group { pieces: :between(2, 3), reserve: :up_to(1) }
   few_men = Pool { groups: [0, 1], pieces: :up_to(5) }
-  morris = Description { ..games.folded_morris(), groups: [men, men], pools: [few_men], players: 1 }
+  morris = Description {
+    ..games.morris_with_symmetries(),
+    groups: [men, men],
+    pools: [few_men],
+    players: 1,
+  }
+
   try_in_full("morris with five men", morris)
 
   xiangqi = games.mirrored(games.xiangqi_ending(), 9)

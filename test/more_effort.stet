@@ -1,6 +1,6 @@
 // README.md names two plain games that the default effort refuses, and an effort that's enough.
 import numbering { Description, Group, Numbering, Pool, count }
-import ../tests/folded_games { all_eight }
+import ../tests/builders { all_eight }
 
 const enough_effort = 20_000_000
 

@@ -27,7 +27,7 @@ fn main() {
   sample(games.xiangqi_ending())
   sample(games.mirrored(games.rook_ending(), 8))
   sample(games.two_rooks_ending())
-  sample(games.folded_morris())
+  sample(games.morris_with_symmetries())
   sample(games.mirrored(games.dobutsu(), 3))
   sample(games.mirrored(games.xiangqi_ending(), 9))
 

@@ -3,7 +3,7 @@ import numbering { Description, Group, Numbering, Pool, Position, Squares, Symme
 import random
 import ../examples/games
 import ./by_hand { by_hand }
-import ./family_model { any_folded_game, with_blocked_orbits }
+import ./family_model { any_game_with_symmetries, with_blocked_orbits }
 import ./model { some_blocked }
 import ./plain_families { family_count }
 import ./rules { squares_of }
@@ -196,7 +196,7 @@ fn expect_cause_named(game: Description, symmetry: Int, group: Int) {
 }
 
 test "a generated game with symmetries is numbered or refused as it is by hand" (seed: u64) {
-  var rng = random.new(seed), game = any_folded_game(edit rng)
+  var rng = random.new(seed), game = any_game_with_symmetries(edit rng)
   if rng.below(2) == 0 {
     game = with_blocked_orbits(game, edit rng)
   } else {

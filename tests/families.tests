@@ -2,9 +2,9 @@
 import numbering { Description, Numbering, Position, Range, Symmetry }
 import random
 import ../examples/games
+import ./builders { all_eight, ring_step, stones }
 import ./family_checks { Judge }
-import ./family_model { any_folded_game, folded_game, with_blocked_orbits }
-import ./folded_games { all_eight, ring_step, rook_mate, stones, two_pawns }
+import ./family_model { any_game_with_symmetries, game_with_symmetries, with_blocked_orbits }
 import ./neighbors { neighbor }
 import ./plain_families { family_count }
 
@@ -28,8 +28,10 @@ fn expect_samples_right(game: Description, edit rng: random.Rng) {
 }
 
 test "small games number every family once" (seed: u64) {
-  var rng = random.new(seed), game = folded_game(edit rng, 1 + rng.below(8), 3, 3)
-  while family_count(game) > 300 { game = folded_game(edit rng, 1 + rng.below(8), 2, 2) }
+  var rng = random.new(seed), game = game_with_symmetries(edit rng, 1 + rng.below(8), 3, 3)
+  while family_count(game) > 300 {
+    game = game_with_symmetries(edit rng, 1 + rng.below(8), 2, 2)
+  }
 
   judge = Judge(game)
   expect judge.numbers.total == family_count(game)
@@ -39,12 +41,12 @@ test "small games number every family once" (seed: u64) {
 
 test "generated games round-trip" (seed: u64) {
   var rng = random.new(seed)
-  expect_samples_right(any_folded_game(edit rng), edit rng)
+  expect_samples_right(any_game_with_symmetries(edit rng), edit rng)
 }
 
 test "generated games with blocked squares have the right total, and round-trip" (seed: u64) {
   var rng = random.new(seed)
-  whole = any_folded_game(edit rng)
+  whole = any_game_with_symmetries(edit rng)
   game = with_blocked_orbits(whole, edit rng)
   expect Numbering(game).total == family_count(game)
   expect_samples_right(game, edit rng)
@@ -53,11 +55,11 @@ test "generated games with blocked squares have the right total, and round-trip"
 test "real games, and totals at the edge of overflow, round-trip" {
   var rng = random.new(1)
   game = each(
-    rook_mate(),
-    two_pawns(),
+    games.rook_mate_ending(),
+    games.two_pawns_ending(),
     games.mirrored(games.rook_ending(), 8),
     games.two_rooks_ending(),
-    games.folded_morris(),
+    games.morris_with_symmetries(),
     games.mirrored(games.dobutsu(), 3),
     games.mirrored(games.xiangqi_ending(), 9),
     stones(1, [ring_step(16)]),
@@ -77,7 +79,7 @@ test "a game with no groups has one family for each turn" {
 
 test "the numbers don't depend on how the symmetries are listed" (seed: u64) {
   var rng = random.new(seed)
-  game = any_folded_game(edit rng)
+  game = any_game_with_symmetries(edit rng)
 
   var symmetries = game.symmetries + [Symmetry.identity(game.board_size)]
   symmetries[0] = symmetries[0].inverse()
@@ -111,7 +113,7 @@ fn families_by_size(game: Description) -> List<(Int, Int)> {
 }
 
 test families_by_size {
-  rook_mate()                       => [(4, 336), (8, 62_328)]
+  games.rook_mate_ending()          => [(4, 336), (8, 62_328)]
   stones(2, all_eight(3))           => [(1, 27), (2, 54), (4, 675), (8, 2106)]
   stones(2, [Symmetry.identity(9)]) => [(1, 19_683)]
 }
@@ -123,7 +125,7 @@ fn singles_on(numbers: Numbering, squares: [Int]) -> Position {
 }
 
 test "a stored rook's square can be taken back to the real board" {
-  numbers = Numbering(rook_mate())
+  numbers = Numbering(games.rook_mate_ending())
   expect numbers.per_turn == 31_332
   expect numbers.family_size(singles_on(numbers, [0, 18, 63])) == 4
 
@@ -138,16 +140,18 @@ test "a stored rook's square can be taken back to the real board" {
 
 test "a turn and another mirror store the same positions as two mirrors" {
   turn = Symmetry.quarter_turn(8)
-  numbers = Numbering(rook_mate())
-  relisted =
-    Numbering(Description { ..rook_mate(), symmetries: [turn, Symmetry.top_bottom(8, 8), turn] })
+  numbers = Numbering(games.rook_mate_ending())
+  relisted = Numbering(Description {
+    ..games.rook_mate_ending(),
+    symmetries: [turn, Symmetry.top_bottom(8, 8), turn],
+  })
 
   expect relisted.total == numbers.total
   numbers.each(numbers.all(), (number, stored) => { expect relisted.position_at(number) == stored })
 }
 
 test "a position that isn't allowed has no number, size or symmetry" {
-  numbers = Numbering(two_pawns())
+  numbers = Numbering(games.two_pawns_ending())
   var position = singles_on(numbers, [4, 60, 12])
   position.place(2, 13)
   expect numbers.family_size(position) == 2

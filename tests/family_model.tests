@@ -1,7 +1,7 @@
 // Makes games with every sort of symmetry, on boards whose squares are in no useful order.
 import numbering { Count, Description, Group, Pool, Squares, Symmetry }
 import random
-import ./folded_games { ring_step }
+import ./builders { ring_step }
 import ./model { some_count }
 import ./plain_families { all_symmetries }
 
@@ -44,7 +44,7 @@ fn some_orbit(edit rng: random.Rng, orbit: Size, moves: [List<Size>]) -> List<Sq
 }
 
 // The board has at least that many squares, and a group has at most that many pieces.
-pub fn folded_game(
+pub fn game_with_symmetries(
   edit rng: random.Rng,
   min_squares: Size,
   groups: Size,
@@ -88,10 +88,10 @@ pub fn folded_game(
 }
 
 // Sparse or crowded, and on one word or several.
-pub fn any_folded_game(edit rng: random.Rng) -> Description {
+pub fn any_game_with_symmetries(edit rng: random.Rng) -> Description {
   (min_squares, groups, max_pieces) =
     [(4, 3, 4), (10, 2, 12), (24, 1, 40), (20, 4, 2), (60, 2, 3), (130, 2, 2)][rng.below(6)]
-  folded_game(edit rng, min_squares, groups, max_pieces)
+  game_with_symmetries(edit rng, min_squares, groups, max_pieces)
 }
 
 // The same game with a few squares blocked, together with all their images.

@@ -2,16 +2,16 @@
 import numbering { Description, Group, Symmetry, count }
 import random
 import ../examples/games
-import ./family_model { any_folded_game }
-import ./folded_games { all_eight, ring_step, rook_mate, stones, two_pawns }
+import ./builders { all_eight, ring_step, stones }
+import ./family_model { any_game_with_symmetries }
 import ./plain_families { family_count }
 
 test count {
-  rook_mate()                               => 62_664
-  two_pawns()                               => 4_266_096
+  games.rook_mate_ending()                  => 62_664
+  games.two_pawns_ending()                  => 4_266_096
   games.mirrored(games.rook_ending(), 8)    => 649_872_293_760
   games.two_rooks_ending()                  => 391_366_305_120
-  games.folded_morris()                     => 121_266_171_922
+  games.morris_with_symmetries()            => 121_266_171_922
   games.mirrored(games.dobutsu(), 3)        => 1_568_058_480
   games.mirrored(games.xiangqi_ending(), 9) => 88_477_704
   stones(2, [Symmetry.quarter_turn(3)])     => 4995
@@ -22,7 +22,7 @@ test count {
 
 test "a generated game has as many families as Burnside's lemma says" (seed: u64) {
   var rng = random.new(seed)
-  game = any_folded_game(edit rng)
+  game = any_game_with_symmetries(edit rng)
   expect count(game) == family_count(game)
 }
 
@@ -50,8 +50,11 @@ test "Go overflows, though it has too many stages to count" {
 }
 
 test "a description's symmetries are checked, also if they move nothing" {
-  symmetries = two_pawns().symmetries + [Symmetry.diagonal(8)]
-  expect count(Description { ..two_pawns(), symmetries }) fails :asymmetric_squares(1, 2)
+  symmetries = games.two_pawns_ending().symmetries + [Symmetry.diagonal(8)]
+  expect count(Description { ..games.two_pawns_ending(), symmetries }) fails :asymmetric_squares(
+    1,
+    2,
+  )
   expect count(stones(1, [ring_step(17)])) fails :too_many_symmetries
 
   squares: List<Size> = each([0, 0, 2, 3], [1, 0, 2], [1, 2, 3, 4], [0, 1, 2])
@@ -62,7 +65,7 @@ test "a description's symmetries are checked, also if they move nothing" {
 }
 
 test "a description that needs too much effort is refused" {
-  expect count(games.folded_morris(), max_effort: 1000) fails :too_intricate
+  expect count(games.morris_with_symmetries(), max_effort: 1000) fails :too_intricate
 
   hoard = Group { pieces: :up_to(1 << 56), reserve: :up_to(1 << 56) }
   expect count(games.pawnless([hoard])) fails :too_intricate

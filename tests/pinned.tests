@@ -2,7 +2,7 @@
 // update an expected value. They also catch an edit that's made to the plain version too.
 import numbering { Description, Group, Numbering, Pool, Position, Range, Squares, Symmetry }
 import ../examples/games
-import ./folded_games { all_eight, ring_step, rook_mate, stones, two_pawns }
+import ./builders { all_eight, ring_step, stones }
 
 test "the numbers are the same in every version" {
   expect sample_text(games.rook_ending(), 1_000_000_000_000)
@@ -197,11 +197,11 @@ fn family_fingerprint(game: Description) -> u64 {
 }
 
 test family_fingerprint {
-  rook_mate()                               => 0xe7a4_4a44_8275_e559
-  two_pawns()                               => 0x5f98_c1c2_6830_7e55
+  games.rook_mate_ending()                  => 0xe7a4_4a44_8275_e559
+  games.two_pawns_ending()                  => 0x5f98_c1c2_6830_7e55
   games.mirrored(games.rook_ending(), 8)    => 0x55dd_3edf_d512_0b85
   games.two_rooks_ending()                  => 0xea9a_8157_faa1_900e
-  games.folded_morris()                     => 0xcdfa_3994_880d_4723
+  games.morris_with_symmetries()            => 0xcdfa_3994_880d_4723
   games.mirrored(games.dobutsu(), 3)        => 0x93a6_2b34_bdf0_d135
   games.mirrored(games.xiangqi_ending(), 9) => 0x8e2f_d4e6_ddac_4b9c
   stones(2, all_eight(3))                   => 0x9ec1_9af6_5b03_24cc

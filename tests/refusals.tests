@@ -1,6 +1,6 @@
 // The slips that a description is refused for, their texts, and which of several is reported.
 import numbering { Description, Group, Numbering, Pool, Symmetry, count }
-import ./folded_games { ring_step }
+import ./builders { ring_step }
 
 fn refusal_text(game: Description) -> Text {
   total = count(game) catch refusal { return "{refusal}" }

@@ -1,8 +1,8 @@
 // Descriptions whose pieces outnumber their squares, or only just fit.
 import numbering { Count, Description, Group, Numbering, Pool, Position, Squares, Symmetry, count }
 import random
+import ./builders { all_eight }
 import ./by_hand { by_hand }
-import ./folded_games { all_eight }
 import ./rules { bounds_of, is_allowed, squares_of }
 
 fn on_board(pieces: Count) -> Group { Group { pieces } }

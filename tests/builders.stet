@@ -1,16 +1,5 @@
-// Games with symmetries that several tests and scripts use.
+// Short ways to write parts of games, for the tests and the scripts.
 import numbering { Description, Group, Symmetry }
-import ../examples/games
-
-pub fn rook_mate() -> Description {
-  games.pawnless(List.filled(3, Group { pieces: :exactly(1) }))
-}
-
-pub fn two_pawns() -> Description {
-  king = Group { pieces: :exactly(1) }
-  pawns = Group { pieces: :exactly(2), squares: :between(8, 55) }
-  games.mirrored(Description { board_size: 64, groups: [king, king, pawns] }, 8)
-}
 
 // One player, and groups that may have any number of pieces.
 pub fn stones(groups: Size, take symmetries: List<Symmetry>) -> Description {
