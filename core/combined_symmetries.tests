@@ -1,9 +1,7 @@
+import ../tests/builders { ring_step }
+
 fn all_of(board_size: Size, take symmetries: List<Symmetry>) -> CombinedSymmetries {
   CombinedSymmetries(Description { board_size, groups: [], symmetries })
-}
-
-fn ring(size: Size) -> Symmetry {
-  Symmetry { squares: List<Size>.filled_by(size, square => (square + 1) % size) }
 }
 
 test "how symmetries are listed makes no difference" {
@@ -22,6 +20,6 @@ test "products and inverses move squares as their symmetries do" {
   expect square.fixing(4) == 0xff and square.fixing(0).count_ones() == 2
 }
 
-expect all_of(16, [ring(16)]).all.size == 16
-expect all_of(17, [ring(17)]) fails :too_many_symmetries
-expect all_of(9, [ring(9), Symmetry.left_right(9, 1)]) fails :too_many_symmetries
+expect all_of(16, [ring_step(16)]).all.size == 16
+expect all_of(17, [ring_step(17)]) fails :too_many_symmetries
+expect all_of(9, [ring_step(9), Symmetry.left_right(9, 1)]) fails :too_many_symmetries

@@ -1,3 +1,4 @@
+import ../tests/builders { ring_step }
 import ./description { Description }
 import ./symmetry { Symmetry }
 
@@ -17,8 +18,7 @@ test "a square's corners have six families" {
 }
 
 test "a ring of 16 has as many families as there are necklaces" {
-  step = Symmetry { squares: List<Size>.filled_by(16, square => (square + 1) % 16) }
-  expect shape_of(0, [step]).0.classes.sum(class => class.patterns.size) == 4116
+  expect shape_of(0, [ring_step(16)]).0.classes.sum(class => class.patterns.size) == 4116
 }
 
 test "a reading's symmetry takes its pattern's squares to those of the lowest" {

@@ -1,13 +1,17 @@
 // Descriptions of real games, to copy from. The tests and the benchmark use them too.
 import numbering { Description, Group, Pool, Squares, Symmetry }
 
-fn one_on(take squares: Squares) -> Group { Group { pieces: :exactly(1), squares } }
+pub fn one_on(take squares: Squares) -> Group { Group { pieces: :exactly(1), squares } }
+
+// Pieces that are all different, and may stand anywhere.
+pub fn singles(pieces: Size) -> List<Group> { List.filled(pieces, one_on(:all)) }
+
+// One side's pawns in chess, which can't stand on the first rank or the last.
+pub fn pawns(pieces: Size) -> Group { Group { pieces: :exactly(pieces), squares: :between(8, 55) } }
 
 // Chess, with a king, a rook and two pawns against a king, a rook and a pawn.
 pub fn rook_ending() -> Description {
-  pawn_squares = Squares.between(8, 55)
-  pawns: List<Group> = [Group { pieces: :exactly(2), squares: pawn_squares }, one_on(pawn_squares)]
-  Description { board_size: 64, groups: List.filled(4, one_on(:all)) + pawns }
+  Description { board_size: 64, groups: singles(4) + [pawns(2), pawns(1)] }
 }
 
 // Chess with no pawns, which can be turned and mirrored in all eight ways.
@@ -17,18 +21,15 @@ pub fn pawnless(take groups: List<Group>) -> Description {
 }
 
 // King and rook against king.
-pub fn rook_mate_ending() -> Description { pawnless(List.filled(3, one_on(:all))) }
+pub fn rook_mate_ending() -> Description { pawnless(singles(3)) }
 
 // Two kings and two pawns of one side, which can only be mirrored from left to right.
 pub fn two_pawns_ending() -> Description {
-  pawns = Group { pieces: :exactly(2), squares: :between(8, 55) }
-  mirrored(Description { board_size: 64, groups: List.filled(2, one_on(:all)) + [pawns] }, 8)
+  mirrored(Description { board_size: 64, groups: singles(2) + [pawns(2)] }, 8)
 }
 
 // Seven pieces, of which two are identical rooks.
-pub fn two_rooks_ending() -> Description {
-  pawnless(List.filled(5, one_on(:all)) + [Group { pieces: :exactly(2) }])
-}
+pub fn two_rooks_ending() -> Description { pawnless(singles(5) + [Group { pieces: :exactly(2) }]) }
 
 // The same game, with one number for a position and its left-right mirror image.
 pub fn mirrored(game: Description, columns: Size) -> Description {

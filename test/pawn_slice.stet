@@ -1,10 +1,11 @@
 // A table that was saved before squares could be blocked has to stay good, at every number.
 import numbering { Description, Group, Numbering }
+import ../examples/games { singles }
 import ../tests/by_hand { by_hand }
 import ../tests/rules { is_allowed }
 
 fn main() {
-  groups = List.filled(4, Group { pieces: :exactly(1) })
+  groups = singles(4)
   game = Description { board_size: 64, groups, blocked: :only([28, 36]) }
   (numbers, saved) = (Numbering(game), Numbering(by_hand(game)))
   if numbers.total != saved.total { panic("the totals differ") }

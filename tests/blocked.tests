@@ -1,26 +1,16 @@
 // Descriptions that block some squares.
 import numbering { Description, Group, Numbering, Pool, Position, Squares, Symmetry, count }
 import random
-import ../examples/games
+import ../examples/games { pawns, singles }
+import ./builders { placed }
 import ./by_hand { by_hand }
 import ./family_model { any_game_with_symmetries, with_blocked_orbits }
 import ./model { some_blocked }
 import ./plain_families { family_count }
 import ./rules { squares_of }
 
-fn singles(pieces: Size) -> List<Group> { List.filled(pieces, Group { pieces: :exactly(1) }) }
-
-fn two_pawns() -> Group { Group { pieces: :exactly(2), squares: :between(8, 55) } }
-
 fn chess(take groups: List<Group>, take blocked: Squares) -> Description {
   Description { board_size: 64, groups, blocked }
-}
-
-// Each group gets one of the squares, and the last gets all that are left.
-fn placed(numbers: Numbering, squares: [Int]) -> Position {
-  var position = numbers.empty_position()
-  for at, square in squares { position.place(min(at, position.group_count - 1), square) }
-  position
 }
 
 fn comes_back(numbers: Numbering, position: Position) -> Bool {
@@ -49,7 +39,7 @@ test "a slice with pawns on e4 and e5 numbers the other pieces" {
 }
 
 test "a square that's blocked twice counts once, and is blocked for every group" {
-  numbers = Numbering(chess(singles(2) + [two_pawns()], :only([0, 28, 36, 28])))
+  numbers = Numbering(chess(singles(2) + [pawns(2)], :only([0, 28, 36, 28])))
   expect numbers.total == 7_083_540
   expect comes_back(numbers, placed(numbers, [4, 60, 12, 35]))
   expect numbers.number_of(placed(numbers, [0, 60, 12, 35])) is none
@@ -95,9 +85,9 @@ test three_on_three {
 }
 
 test "blocking squares that no group could use changes nothing" {
-  game = chess([two_pawns()], :only([0, 63]))
+  game = chess([pawns(2)], :only([0, 63]))
   expect count(game) == 2256
-  expect_same_numbers(game, Description { board_size: 64, groups: [two_pawns()] })
+  expect_same_numbers(game, Description { board_size: 64, groups: [pawns(2)] })
 }
 
 test "blocked squares that are off the board or backward are refused, after other slips" {
@@ -154,7 +144,7 @@ test "the refusal of a mirror names both of its causes" {
 }
 
 test "a symmetry needn't keep blocked squares that no group could use" {
-  game = games.mirrored(chess([two_pawns()], :only([0, 63])), 8)
+  game = games.mirrored(chess([pawns(2)], :only([0, 63])), 8)
   expect_same_numbers(game, Description { ..game, blocked: :only([]) })
 }
 
@@ -168,7 +158,7 @@ test "a symmetry needn't keep the part of a set that's blocked" {
 
 test "a slip in the blocked squares is reported before one in the symmetries" {
   symmetry = each(Symmetry { squares: [0, 0] }, Symmetry.diagonal(8))
-  game = Description { ..chess([two_pawns()], :only([64])), symmetries: [symmetry] }
+  game = Description { ..chess([pawns(2)], :only([64])), symmetries: [symmetry] }
   expect count(game) fails :bad_blocked_squares
 }
 

@@ -1,5 +1,9 @@
-// Short ways to write parts of games, for the tests and the scripts.
-import numbering { Description, Group, Symmetry }
+// Short ways to write games and positions, for the tests and the scripts.
+import numbering { Count, Description, Group, Numbering, Pool, Position, Symmetry }
+
+pub fn pool_of_all(groups: Size, pieces: Count) -> Pool {
+  Pool { groups: List<Size>.filled_by(groups, group => group), pieces }
+}
 
 // One player, and groups that may have any number of pieces.
 pub fn stones(groups: Size, take symmetries: List<Symmetry>) -> Description {
@@ -19,4 +23,11 @@ pub fn all_eight(side: Size) -> List<Symmetry> {
 // Moves each square of a ring on by one.
 pub fn ring_step(size: Size) -> Symmetry {
   Symmetry { squares: List<Size>.filled_by(size, square => (square + 1) % size) }
+}
+
+// Each group gets one of the squares, and the last gets all that are left.
+pub fn placed(numbers: Numbering, squares: [Int]) -> Position {
+  var position = numbers.empty_position()
+  for at, square in squares { position.place(min(at, position.group_count - 1), square) }
+  position
 }

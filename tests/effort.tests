@@ -2,11 +2,9 @@
 import numbering { Description, Group, Numbering, Pool, Squares, Symmetry, count }
 import random
 import tasks
+import ../examples/games { singles }
+import ./builders { pool_of_all }
 import ./model { some_blocked }
-
-fn pool_of_all(groups: Size) -> Pool {
-  Pool { groups: List<Size>.filled_by(groups, group => group), pieces: :up_to(groups) }
-}
 
 // A unit of effort covers one step, with a quota for each of some thirty pools.
 fn limits_for(max_effort: Size) -> tasks.Limits {
@@ -16,8 +14,8 @@ fn limits_for(max_effort: Size) -> tasks.Limits {
 test "many pools on a wide board are refused before they fill the memory" {
   game = Description {
     board_size: 64_000,
-    groups: List.filled(10, Group { pieces: :exactly(1) }),
-    pools: List.filled(500, pool_of_all(10)),
+    groups: singles(10),
+    pools: List.filled(500, pool_of_all(10, :up_to(10))),
   }
 
   expect tasks.isolated(limits_for(10_000), () => count(game, 10_000)) fails :too_intricate
@@ -39,7 +37,7 @@ fn sprawling_game(edit rng: random.Rng) -> Description {
     groups.push(Group { ..group, squares: :only(board.filter(square => (square >> bit) % 2 == 0)) })
   }
 
-  pools = List.filled([0, 3, 30, 300][rng.below(4)], pool_of_all(groups.size))
+  pools = List.filled([0, 3, 30, 300][rng.below(4)], pool_of_all(groups.size, :up_to(groups.size)))
   Description { board_size, groups, pools }
 }
 
@@ -94,7 +92,7 @@ test "a game with one choice at each step is counted with just that much effort"
   game = Description {
     board_size: words * 64,
     groups: List.filled(5, Group { pieces: :exactly(0) }),
-    pools: List.filled(pools, pool_of_all(5)),
+    pools: List.filled(pools, pool_of_all(5, :up_to(5))),
   }
 
   effort = 5 * words * effort_per_step
@@ -119,8 +117,11 @@ test "needs and reserves may add up to more than an Int" {
   expect count(crowd) == 0
 
   hoard = Group { pieces: :exactly(0), reserve: :up_to(1 << 56) }
-  expect count(Description { ..crowd, groups: List.filled(200, hoard), pools: [pool_of_all(200)] })
-    == 2
+  expect count(Description {
+    ..crowd,
+    groups: List.filled(200, hoard),
+    pools: [pool_of_all(200, :up_to(200))],
+  }) == 2
 }
 
 test "many pools don't each go through a wide board" {

@@ -2,7 +2,7 @@
 import numbering { Description, Numbering, Position, Range, Symmetry }
 import random
 import ../examples/games
-import ./builders { all_eight, ring_step, stones }
+import ./builders { all_eight, placed, ring_step, stones }
 import ./family_checks { Judge }
 import ./family_model { any_game_with_symmetries, game_with_symmetries, with_blocked_orbits }
 import ./neighbors { neighbor }
@@ -118,21 +118,15 @@ test families_by_size {
   stones(2, [Symmetry.identity(9)]) => [(1, 19_683)]
 }
 
-fn singles_on(numbers: Numbering, squares: [Int]) -> Position {
-  var position = numbers.empty_position()
-  for group, square in squares { position.place(group, square) }
-  position
-}
-
 test "a stored rook's square can be taken back to the real board" {
   numbers = Numbering(games.rook_mate_ending())
   expect numbers.per_turn == 31_332
-  expect numbers.family_size(singles_on(numbers, [0, 18, 63])) == 4
+  expect numbers.family_size(placed(numbers, [0, 18, 63])) == 4
 
-  number = numbers.number_of(singles_on(numbers, [1, 10, 59])) else panic("it's allowed")
+  number = numbers.number_of(placed(numbers, [1, 10, 59])) else panic("it's allowed")
   stored = numbers.position_at(number) else panic("it's in range")
   squares = each([1, 10, 59], [6, 13, 60], [8, 17, 31])
-  position = singles_on(numbers, squares)
+  position = placed(numbers, squares)
   symmetry = numbers.symmetry_to_stored(position) else panic("it's allowed")
   expect numbers.number_of(position) == number
   expect symmetry.inverse().apply_to_square(stored.squares(1)[0]) == squares[1]
@@ -152,7 +146,7 @@ test "a turn and another mirror store the same positions as two mirrors" {
 
 test "a position that isn't allowed has no number, size or symmetry" {
   numbers = Numbering(games.two_pawns_ending())
-  var position = singles_on(numbers, [4, 60, 12])
+  var position = placed(numbers, [4, 60, 12])
   position.place(2, 13)
   expect numbers.family_size(position) == 2
 
@@ -162,7 +156,7 @@ test "a position that isn't allowed has no number, size or symmetry" {
     2 => position.remove(2, 13)
     3 => position.set_reserve(2, 1 << 56)
     4 => position.turn = 2
-    else => position = singles_on(Numbering(games.rook_ending()), [4, 60, 12])
+    else => position = placed(Numbering(games.rook_ending()), [4, 60, 12])
   }
 
   expect numbers.number_of(position) is none

@@ -1,7 +1,7 @@
 // The totals of games with symmetries, and the reasons for refusing one.
 import numbering { Description, Group, Symmetry, count }
 import random
-import ../examples/games
+import ../examples/games { singles }
 import ./builders { all_eight, ring_step, stones }
 import ./family_model { any_game_with_symmetries }
 import ./plain_families { family_count }
@@ -36,7 +36,7 @@ test "overflow is judged by the number of families" {
 }
 
 test "a huge number of dead ends isn't an overflow" {
-  crowd = List.filled(41, Group { pieces: :exactly(1) })
+  crowd = singles(41)
   expect count(games.mirrored(Description { board_size: 40, groups: crowd }, 2)) == 0
 
   // With a roomier group beside them, only counting shows that they don't fit.

@@ -1,7 +1,7 @@
 // Games that are too large to try in full, which are checked on a sample of their positions.
 import numbering { Count, Description, Group, Numbering, Pool, Position, Range, Squares, count }
 import random
-import ../examples/games
+import ../examples/games { singles }
 import ./model { some_blocked, some_count }
 import ./plain { PlainNumbering }
 import ./rules { is_allowed }
@@ -91,17 +91,9 @@ test "totals at the edge of overflow round-trip" {
   game = each(
     Description { board_size: 63, groups: [Group { pieces: :between(1, 63) }], players: 1 },
     Description { board_size: 64, groups: [Group { pieces: :exactly(32) }], players: 5 },
-    Description {
-      board_size: 20,
-      groups: List.filled(20, Group { pieces: :exactly(1) }),
-      players: 3,
-    },
+    Description { board_size: 20, groups: singles(20), players: 3 },
     Description { board_size: 39, groups: List.filled(2, Group { pieces: :up_to(39) }) },
-    Description {
-      board_size: 361,
-      groups: List.filled(7, Group { pieces: :exactly(1) }),
-      players: 12,
-    },
+    Description { board_size: 361, groups: singles(7), players: 12 },
   )
 
   expect count(game) > 1 << 62

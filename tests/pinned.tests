@@ -1,8 +1,8 @@
 // Users save tables that are indexed by these numbers, so a change that fails here is a bug. Never
 // update an expected value. They also catch an edit that's made to the plain version too.
 import numbering { Description, Group, Numbering, Pool, Position, Range, Squares, Symmetry }
-import ../examples/games
-import ./builders { all_eight, ring_step, stones }
+import ../examples/games { one_on, singles }
+import ./builders { all_eight, placed, pool_of_all, ring_step, stones }
 
 test "the numbers are the same in every version" {
   expect sample_text(games.rook_ending(), 1_000_000_000_000)
@@ -22,24 +22,15 @@ fn sample_text(game: Description, number: Int) -> Text {
   "{position.turn}: {groups.join(" ")}"
 }
 
-fn one_on(take squares: Squares) -> Group { Group { pieces: :exactly(1), squares } }
-
 test "the smaller set goes first, however large both are" {
   game = Description { board_size: 361, groups: [one_on(:all), one_on(:between(19, 341))] }
   expect sample_text(game, 1000) == "0: [112] [322]"
 }
 
-// Each group gets one of the squares.
-fn placed(numbers: Numbering, squares: [Int]) -> Position {
-  var position = numbers.empty_position()
-  for group, square in squares { position.place(group, square) }
-  position
-}
-
 test "a half turn keeps its numbers and its stored member" {
   numbers = Numbering(Description {
     board_size: 9,
-    groups: List.filled(2, one_on(:all)),
+    groups: singles(2),
     symmetries: [Symmetry.half_turn(3, 3)],
   })
 
@@ -86,7 +77,7 @@ test "seventeen groups and a large reserve keep their numbers" {
   game = Description {
     board_size: 20,
     groups: List.filled(16, Group { pieces: :up_to(1) }) + [hoard],
-    pools: [Pool { groups: List<Size>.filled_by(16, group => group), pieces: :up_to(2) }],
+    pools: [pool_of_all(16, :up_to(2))],
     players: 1,
   }
 

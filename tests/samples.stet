@@ -1,6 +1,7 @@
 // Games that reach the larger cases of each method, and yet are small enough to try in full.
 import numbering { Count, Description, Group, Pool, Squares }
 import ../examples/games
+import ./builders { pool_of_all }
 
 pub type Method = sparse | layered | general
 
@@ -18,10 +19,6 @@ fn sample(
 }
 
 fn group(pieces: Count, take squares: Squares = :all) -> Group { Group { pieces, squares } }
-
-fn pool_of_all(groups: Size, pieces: Count) -> Pool {
-  Pool { groups: List<Size>.filled_by(groups, index => index), pieces }
-}
 
 // Single pieces, each on a span that overlaps the next one's.
 fn chain(length: Size, stride: Size, width: Size) -> List<Group> {

@@ -1,11 +1,10 @@
 // Totals that are known from a formula or from the literature, and the edges of overflow.
 import numbering { Description, Group, Pool, count }
-
-fn singles(pieces: Size) -> List<Group> { List.filled(pieces, Group { pieces: :exactly(1) }) }
+import ../examples/games { pawns, singles }
+import ./builders { pool_of_all }
 
 test "nested sets multiply" {
-  pawns = Group { pieces: :exactly(2), squares: :between(8, 55) }
-  game = Description { board_size: 64, groups: singles(2) + [pawns] }
+  game = Description { board_size: 64, groups: singles(2) + [pawns(2)] }
   expect count(game) == 48 * 47 / 2 * 62 * 61 * 2
 }
 
@@ -17,7 +16,7 @@ test "overlapping sets leave out just the collisions" {
 
 test "48 seeds lie in 12 pits in C(59, 11) ways" {
   pit = Group { pieces: :up_to(48), reserve: :up_to(48) }
-  seeds = Pool { groups: List<Size>.filled_by(12, group => group), pieces: :exactly(48) }
+  seeds = pool_of_all(12, :exactly(48))
   game = Description { board_size: 0, groups: List.filled(12, pit), pools: [seeds], players: 1 }
   expect count(game) == 279_871_768_995
 }

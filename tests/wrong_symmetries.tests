@@ -1,13 +1,13 @@
 // The two slips that README.md warns of. The package knows no moves, so it accepts them.
 import numbering { Description, Group, Numbering, Symmetry }
+import ../examples/games { singles }
+import ./builders { placed }
 
 // Whether two positions, each with one square for each group, have the same number.
 fn share_an_entry(game: Description, squares: [Int], others: [Int]) -> Bool {
   numbers = Numbering(game)
-  var position = numbers.empty_position(), other = numbers.empty_position()
-  for group, square in squares { position.place(group, square) }
-  for group, square in others { other.place(group, square) }
-  numbers.number_of(position) is some(number) and numbers.number_of(other) == number
+  numbers.number_of(placed(numbers, squares)) is some(number)
+    and numbers.number_of(placed(numbers, others)) == number
 }
 
 test "a top-bottom mirror gives a pawn on a7 the entry of one on a2" {
@@ -25,7 +25,7 @@ test "a board of 9 columns and 10 rows is only mirrored if the columns come firs
   (columns, rows) = each((9, 10), (10, 9))
   game = Description {
     board_size: 90,
-    groups: List.filled(2, Group { pieces: :exactly(1) }),
+    groups: singles(2),
     symmetries: [Symmetry.left_right(columns, rows)],
   }
 
