@@ -3,7 +3,7 @@ import numbering { Description, Group, Pool, Symmetry, count }
 import random
 import ../examples/games
 import ../tests/builders { all_eight, ring_step, stones }
-import ../tests/family_checks { Judge }
+import ../tests/judge { Judge }
 import ../tests/neighbors { neighbor }
 import ../tests/plain_families { family_count }
 

@@ -2,35 +2,25 @@
 //
 // If each number gives an allowed position that has that number, they're all different. Their total
 // is compared with the plain version's in tests/large_games.tests, so none is left out.
-import numbering { Description, Numbering, Position }
 import random
+import ../tests/judge { Judge }
 import ../tests/neighbors { neighbor }
-import ../tests/rules { is_allowed }
 import ../tests/samples { samples }
-
-fn is_judged_rightly(game: Description, numbers: Numbering, position: Position) -> Bool {
-  number = numbers.number_of(position) else return not is_allowed(game, position)
-  numbers.position_at(number) == position
-}
-
-fn is_right(game: Description, numbers: Numbering, number: Int, walked: Position) -> Bool {
-  var rng = random.new(u64(number))
-  is_allowed(game, walked)
-    and numbers.position_at(number) == walked
-    and numbers.number_of(walked) == number
-    and is_judged_rightly(game, numbers, neighbor(walked, edit rng))
-}
 
 fn main() {
   for sample in samples() {
-    numbers = Numbering(sample.game)
-    var verdicts = List.filled(numbers.total, false)
-    numbers.fill(edit verdicts, (number, walked) => is_right(sample.game, numbers, number, walked))
+    judge = Judge(sample.game)
+    var verdicts = List.filled(judge.numbers.total, false)
+    judge.numbers.fill(edit verdicts, (number, walked) => {
+      var rng = random.new(u64(number))
+      judge.is_stored_at(number, walked) and judge.is_judged_rightly(neighbor(walked, edit rng))
+    })
+
     if verdicts.find(false) is some(number) {
       Console.print("{sample.name}: number {number} is wrong")
       panic("a position or its neighbor was converted wrongly")
     }
 
-    Console.print("{sample.name}: {numbers.total} positions")
+    Console.print("{sample.name}: {verdicts.size} positions")
   }
 }

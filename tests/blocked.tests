@@ -5,9 +5,11 @@ import ../examples/games { pawns, singles }
 import ./builders { placed }
 import ./by_hand { by_hand }
 import ./family_model { any_game_with_symmetries, with_blocked_orbits }
+import ./judge { gets_no_answer }
 import ./model { some_blocked }
 import ./plain_families { family_count }
 import ./rules { squares_of }
+import ./same_numbers { expect_same_numbers }
 
 fn chess(take groups: List<Group>, take blocked: Squares) -> Description {
   Description { board_size: 64, groups, blocked }
@@ -15,15 +17,6 @@ fn chess(take groups: List<Group>, take blocked: Squares) -> Description {
 
 fn comes_back(numbers: Numbering, position: Position) -> Bool {
   numbers.number_of(position) is some(number) and numbers.position_at(number) == position
-}
-
-// Compares the totals, and up to that many numbers from the whole range.
-fn expect_same_numbers(game: Description, other: Description, samples: Size = 2256) {
-  (numbers, others) = (Numbering(game), Numbering(other))
-  expect numbers.total == others.total
-  for part in numbers.all().split(samples) {
-    expect numbers.position_at(part.start) == others.position_at(part.start)
-  }
 }
 
 test "a slice with pawns on e4 and e5 numbers the other pieces" {
@@ -34,8 +27,7 @@ test "a slice with pawns on e4 and e5 numbers the other pieces" {
   expect_same_numbers(game, by_hand(game))
 
   on_a_pawn = placed(numbers, [4, 60, 28, 63])
-  expect numbers.number_of(on_a_pawn) is none
-  expect numbers.family_size(on_a_pawn) is none and numbers.symmetry_to_stored(on_a_pawn) is none
+  expect gets_no_answer(numbers, on_a_pawn)
 }
 
 test "a square that's blocked twice counts once, and is blocked for every group" {
@@ -121,8 +113,7 @@ test "a slice keeps the mirror if its pawns are each other's images" {
   expect numbers.family_size(placed(numbers, [4, 60, 0])) == 2
 
   on_a_pawn = placed(numbers, [4, 60, each(27, 28)])
-  expect numbers.number_of(on_a_pawn) is none
-  expect numbers.family_size(on_a_pawn) is none and numbers.symmetry_to_stored(on_a_pawn) is none
+  expect gets_no_answer(numbers, on_a_pawn)
 }
 
 test "a symmetry that would take a piece onto a blocked square is refused" {

@@ -3,10 +3,11 @@ import numbering { Description, Numbering, Position, Range, Symmetry }
 import random
 import ../examples/games
 import ./builders { all_eight, placed, ring_step, stones }
-import ./family_checks { Judge }
 import ./family_model { any_game_with_symmetries, game_with_symmetries, with_blocked_orbits }
+import ./judge { Judge, gets_no_answer }
 import ./neighbors { neighbor }
 import ./plain_families { family_count }
+import ./same_numbers { expect_same_numbers }
 
 fn expect_right(judge: Judge, range: Range, edit rng: random.Rng) {
   judge.numbers.each(range, (number, walked) => {
@@ -86,22 +87,14 @@ test "the numbers don't depend on how the symmetries are listed" (seed: u64) {
   symmetries.push(Symmetry { squares: symmetries[0].squares.map(to => symmetries[1].squares[to]) })
   rng.shuffle(edit symmetries)
 
-  (numbers, relisted) = (Numbering(game), Numbering(Description { ..game, symmetries }))
-  expect relisted.total == numbers.total
-  for part in numbers.all().split(20) {
-    expect relisted.position_at(part.start) == numbers.position_at(part.start)
-  }
+  expect_same_numbers(game, Description { ..game, symmetries }, samples: 20)
 }
 
 test "symmetries that move nothing leave the numbers as they are with none" {
   game = each(stones(2, [Symmetry.identity(9)]), games.xiangqi_ending())
   symmetries = List.filled(2, Symmetry.identity(game.board_size))
-  numbers = Numbering(Description { ..game, symmetries })
-  plain = Numbering(Description { ..game, symmetries: [] })
-  expect numbers.total == plain.total
-  for part in numbers.all().split(19_683) {
-    expect numbers.position_at(part.start) == plain.position_at(part.start)
-  }
+  plain = Description { ..game, symmetries: [] }
+  expect_same_numbers(Description { ..game, symmetries }, plain, samples: 19_683)
 }
 
 // How many families there are of each size.
@@ -159,6 +152,5 @@ test "a position that isn't allowed has no number, size or symmetry" {
     else => position = placed(Numbering(games.rook_ending()), [4, 60, 12])
   }
 
-  expect numbers.number_of(position) is none
-  expect numbers.family_size(position) is none and numbers.symmetry_to_stored(position) is none
+  expect gets_no_answer(numbers, position)
 }

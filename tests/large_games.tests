@@ -2,6 +2,7 @@
 import numbering { Count, Description, Group, Numbering, Pool, Position, Range, Squares, count }
 import random
 import ../examples/games { singles }
+import ./judge { Judge }
 import ./model { some_blocked, some_count }
 import ./plain { PlainNumbering }
 import ./rules { is_allowed }
@@ -11,7 +12,8 @@ import ./samples { samples }
 // Changing it gives a position that comes back from its own number if it's allowed, and has none if
 // it isn't.
 fn expect_round_trips(game: Description, edit rng: random.Rng) {
-  numbers = Numbering(game)
+  judge = Judge(game)
+  numbers = judge.numbers
   var plain = PlainNumbering(game)
   expect numbers.total == plain.per_turn() * game.players
   if numbers.total == 0 { return }
@@ -26,21 +28,15 @@ fn expect_round_trips(game: Description, edit rng: random.Rng) {
     expect position.turn == number / numbers.per_turn
 
     move_any_piece(edit position, edit rng)
-    expect_judged_rightly(game, numbers, position)
+    expect judge.is_judged_rightly(position)
     change_any_count(edit position, edit rng)
-    expect_judged_rightly(game, numbers, position)
+    expect judge.is_judged_rightly(position)
   }
 
   start = rng.below(numbers.total)
   numbers.each(Range { start, end: start + min(numbers.total - start, 100) }, (number, walked) => {
     expect numbers.position_at(number) == walked
   })
-}
-
-fn expect_judged_rightly(game: Description, numbers: Numbering, position: Position) {
-  found = numbers.number_of(position)
-  expect (found is not none) == is_allowed(game, position)
-  if found is some(number) { expect numbers.position_at(number) == position }
 }
 
 fn move_any_piece(edit position: Position, edit rng: random.Rng) {

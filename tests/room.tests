@@ -3,6 +3,7 @@ import numbering { Count, Description, Group, Numbering, Pool, Position, Squares
 import random
 import ./builders { all_eight }
 import ./by_hand { by_hand }
+import ./judge { gets_no_answer }
 import ./rules { bounds_of, is_allowed, squares_of }
 
 fn on_board(pieces: Count) -> Group { Group { pieces } }
@@ -19,10 +20,7 @@ fn expect_no_positions(game: Description) {
 
   numbers = Numbering(game)
   expect numbers.total == 0 and numbers.per_turn == 0 and numbers.position_at(0) is none
-
-  empty = numbers.empty_position()
-  expect numbers.number_of(empty) is none
-  expect numbers.family_size(empty) is none and numbers.symmetry_to_stored(empty) is none
+  expect gets_no_answer(numbers, numbers.empty_position())
 }
 
 test "eighty pieces have no position on the strip" {

@@ -1,7 +1,7 @@
-// What has to hold of each number of a game with symmetries, for the tests and the scripts.
+// What has to hold of each number and each position of a game, for the tests and the scripts.
 //
 // If it holds of every number, they all stand for different families. If the total is right too,
-// no family is left out.
+// no family is left out. With no symmetries, each position is a family by itself.
 import numbering { Description, Numbering, Position, Symmetry }
 import ./plain_families { all_symmetries, family_of }
 import ./rules { is_allowed }
@@ -35,13 +35,15 @@ fn Judge.leads_back(self, member: Position, stored: Position) -> Bool {
 
 // Whether any position gets its own family's number, or none if it isn't allowed.
 pub fn Judge.is_judged_rightly(self, position: Position) -> Bool {
-  if not is_allowed(@game, position) {
-    return @numbers.number_of(position) is none
-      and @numbers.family_size(position) is none
-      and @numbers.symmetry_to_stored(position) is none
-  }
+  if not is_allowed(@game, position) { return gets_no_answer(@numbers, position) }
 
   number = @numbers.number_of(position) else return false
   stored = @numbers.position_at(number) else return false
   family_of(stored, @symmetries).has(position)
+}
+
+pub fn gets_no_answer(numbers: Numbering, position: Position) -> Bool {
+  numbers.number_of(position) is none
+    and numbers.family_size(position) is none
+    and numbers.symmetry_to_stored(position) is none
 }
