@@ -151,12 +151,12 @@ inline fn Numbering.find(self, converter: FamilyConverter, position: Position) -
 }
 
 // Puts a number among those of its turn. One that's too large would reach another turn's entries.
-// It isn't marked inline, or the check of each caller of `number_of` would have to prove the sum.
+// It isn't marked inline and has no `require`, or the check of each caller of `number_of` would
+// have to prove the sum or the condition.
 fn Numbering.with_turn(self, turn: Size, within_turn: Int) -> Int {
-  require turn < @players
-
   claim 0 <= result < @total and 0 <= result - turn * @per_turn < @per_turn
 
+  if turn >= @players { panic("the turn was tested before the pieces were") }
   if not (0 <= within_turn < @per_turn) { panic("a converter's number is within its turn") }
   turn * @per_turn + within_turn
 }
