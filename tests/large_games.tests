@@ -4,6 +4,7 @@ import random
 import ../examples/games { singles }
 import ./judge { Judge }
 import ./model { some_blocked, some_count }
+import ./neighbors { neighbor }
 import ./plain { PlainNumbering }
 import ./rules { is_allowed }
 import ./samples { samples }
@@ -27,41 +28,20 @@ fn expect_round_trips(game: Description, edit rng: random.Rng) {
     expect plain.number_of(position) == number
     expect position.turn == number / numbers.per_turn
 
-    move_any_piece(edit position, edit rng)
-    expect judge.is_judged_rightly(position)
-    change_any_count(edit position, edit rng)
-    expect judge.is_judged_rightly(position)
+    // About one neighbor in seven only moves a piece. The next `load` reuses the last of them.
+    loaded = copy position
+    for _ in 0..8 {
+      position = neighbor(loaded, edit rng)
+      expect judge.is_judged_rightly(position)
+      position = neighbor(position, edit rng)
+      expect judge.is_judged_rightly(position)
+    }
   }
 
   start = rng.below(numbers.total)
   numbers.each(Range { start, end: start + min(numbers.total - start, 100) }, (number, walked) => {
     expect numbers.position_at(number) == walked
   })
-}
-
-fn move_any_piece(edit position: Position, edit rng: random.Rng) {
-  group = rng.below(position.group_count)
-  squares = position.squares(group)
-  to = rng.below(position.board_size)
-  if rng.choice(squares) is some(from) and not squares.has(to) { position.move(group, from, to) }
-}
-
-// Adds or removes a piece, changes a reserve, or does both.
-fn change_any_count(edit position: Position, edit rng: random.Rng) {
-  group = rng.below(position.group_count)
-  kind = rng.below(3)
-  if kind != 0 {
-    held = position.reserve(group)
-    position.set_reserve(group, [max(held - 1, 0), held + 1, held + 16][rng.below(3)])
-  }
-
-  if kind == 1 { return }
-  square = rng.below(position.board_size)
-  if rng.below(2) == 0 and rng.choice(position.squares(group)) is some(taken) {
-    position.remove(group, taken)
-  } else if not position.has(group, square) {
-    position.place(group, square)
-  }
 }
 
 test "real games round-trip" {
