@@ -2,22 +2,7 @@
 # Checks callers' programs in a project of their own, which must warn of nothing inside the package.
 set -eu
 
-package=$PWD
-caller=$(mktemp -d)
-trap 'rm -rf "$caller"' EXIT
-cd "$caller"
-
-stet new . tool empty >/dev/null
-stet add "$package" games/numbering >/dev/null
-
-status=0
-
-# Checks the program that's on standard input.
-check() {
-  cat >src/main.stet
-  stet check -v >report 2>&1 || { cat report; exit 1; }
-  if grep '^deps/.*warning' report; then status=1; fi
-}
+. test/shared/caller.sh
 
 check <<'END'
 import games/numbering { Description, Group, Numbering }
@@ -107,7 +92,7 @@ END
 # A call that's added later has to be tried above too.
 pattern='s/^pub (inline |simd )?fn (Numbering|Position|Range|Symmetry)(\.[a-z_]+).*/\3(/p'
 for call in $(sed -En "$pattern" "$package"/core/*.stet); do
-  grep -qF "$call" src/main.stet || { echo "no caller tries $call)"; status=1; }
+  grep -qF "$call" src/main.stet || { echo "no caller tries $call)"; exit 1; }
 done
 
 # In a long function, the check gives up on guards that it would prove in a short one.
@@ -130,5 +115,3 @@ done)
 
 fn main() {}
 END
-
-exit $status

@@ -3,23 +3,15 @@
 # warn of nothing inside the package.
 set -eu
 
-package=$PWD
-caller=$(mktemp -d)
-trap 'rm -rf "$caller"' EXIT
-cd "$caller"
-
-stet new . tool empty >/dev/null
-stet add "$package" games/numbering
+. test/shared/caller.sh
 
 # Takes which example it is, and then the lines that it has to print.
 try_example() {
   awk -v wanted="$1" '/^```/ { inside = ($0 == "```stet" && ++seen == wanted); next } inside' \
-    "$package/README.md" >src/main.stet
+    "$package/README.md" >example
   shift
 
-  stet check -v >report 2>&1 || { cat report; exit 1; }
-  if grep '^deps/.*warning' report; then exit 1; fi
-
+  check <example
   stet run >printed
   printf '%s\n' "$@" | diff - printed
 }
