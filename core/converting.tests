@@ -1,7 +1,7 @@
 import random
 import ../examples/games
 import ../tests/by_hand { by_hand }
-import ../tests/model { some_blocked }
+import ../tests/generators { some_squares }
 import ../tests/samples { Method, samples }
 
 fn converter_for(game: Description) -> PositionConverter {
@@ -35,7 +35,7 @@ test "real games get the fast methods" {
 test "blocking squares gives the plan that leaving them out by hand does" (seed: u64) {
   var rng = random.new(seed)
   for sample in samples() {
-    game = Description { ..sample.game, blocked: some_blocked(edit rng, sample.game.board_size) }
+    game = Description { ..sample.game, blocked: some_squares(edit rng, sample.game.board_size) }
     expect Plan(game, default_max_effort) == Plan(by_hand(game), default_max_effort)
   }
 }

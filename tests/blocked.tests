@@ -4,12 +4,12 @@ import random
 import ../examples/games { pawns, singles }
 import ./builders { placed }
 import ./by_hand { by_hand }
-import ./family_model { any_game_with_symmetries, with_blocked_orbits }
+import ./generators { some_squares }
 import ./judge { gets_no_answer }
-import ./model { some_blocked }
 import ./plain_families { family_count }
 import ./rules { squares_of }
 import ./same_numbers { expect_same_numbers }
+import ./symmetry_generators { any_game_with_symmetries, with_blocked_orbits }
 
 fn chess(take groups: List<Group>, take blocked: Squares) -> Description {
   Description { board_size: 64, groups, blocked }
@@ -181,11 +181,11 @@ test "a generated game with symmetries is numbered or refused as it is by hand" 
   if rng.below(2) == 0 {
     game = with_blocked_orbits(game, edit rng)
   } else {
-    game.blocked = some_blocked(edit rng, game.board_size)
+    game.blocked = some_squares(edit rng, game.board_size)
   }
 
   if rng.below(2) == 0 {
-    game.groups[0].squares = some_blocked(edit rng, game.board_size)
+    game.groups[0].squares = some_squares(edit rng, game.board_size)
   }
 
   if first_asymmetry(game) is some((symmetry, group)) {

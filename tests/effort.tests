@@ -4,7 +4,7 @@ import random
 import tasks
 import ../examples/games { singles }
 import ./builders { pool_of_all }
-import ./model { some_blocked }
+import ./generators { some_squares }
 
 // A unit of effort covers one step, with a quota for each of some thirty pools.
 fn limits_for(max_effort: Size) -> tasks.Limits {
@@ -48,7 +48,7 @@ test "any game is numbered or refused within the memory that its effort allows" 
 
 test "so is a game that blocks squares" (seed: u64) {
   var rng = random.new(seed), game = sprawling_game(edit rng)
-  game.blocked = some_blocked(edit rng, game.board_size)
+  game.blocked = some_squares(edit rng, game.board_size)
   expect_within_memory(game, edit rng)
 }
 

@@ -3,11 +3,11 @@ import numbering { Description, Numbering, Position, Range, Symmetry }
 import random
 import ../examples/games
 import ./builders { all_eight, placed, ring_step, stones }
-import ./family_model { any_game_with_symmetries, game_with_symmetries, with_blocked_orbits }
 import ./judge { Judge, gets_no_answer }
 import ./neighbors { neighbor }
 import ./plain_families { family_count }
 import ./same_numbers { expect_same_numbers }
+import ./symmetry_generators { any_game_with_symmetries, game_with_symmetries, with_blocked_orbits }
 
 fn expect_right(judge: Judge, range: Range, edit rng: random.Rng) {
   judge.numbers.each(range, (number, walked) => {

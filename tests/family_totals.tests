@@ -3,8 +3,8 @@ import numbering { Description, Group, Symmetry, count }
 import random
 import ../examples/games { singles }
 import ./builders { all_eight, ring_step, stones }
-import ./family_model { any_game_with_symmetries }
 import ./plain_families { family_count }
+import ./symmetry_generators { any_game_with_symmetries }
 
 test count {
   games.rook_mate_ending()                  => 62_664

@@ -2,8 +2,8 @@
 import numbering { Count, Description, Group, Numbering, Pool, Position, Range, Squares, count }
 import random
 import ../examples/games { singles }
+import ./generators { some_squares, some_count }
 import ./judge { Judge }
-import ./model { some_blocked, some_count }
 import ./neighbors { neighbor }
 import ./plain { PlainNumbering }
 import ./rules { is_allowed }
@@ -124,7 +124,8 @@ test "generated games round-trip" (seed: u64) {
   expect_round_trips(game, edit rng)
 }
 
-fn some_squares(edit rng: random.Rng, board_size: Size) -> Squares {
+// As in real games, it's most often the whole board.
+fn some_usual_squares(edit rng: random.Rng, board_size: Size) -> Squares {
   first = rng.below(board_size)
   match rng.below(4) {
     0 => :between(first, first + rng.below(board_size - first))
@@ -134,7 +135,7 @@ fn some_squares(edit rng: random.Rng, board_size: Size) -> Squares {
 }
 
 fn some_group(edit rng: random.Rng, board_size: Size, limit: Size, is_fixed: Bool) -> Group {
-  squares = some_squares(edit rng, board_size)
+  squares = some_usual_squares(edit rng, board_size)
   if is_fixed {
     return Group { pieces: :exactly(1 + rng.below(limit)), squares }
   }
@@ -160,7 +161,7 @@ fn expect_any_build_round_trips(edit rng: random.Rng, blocks_squares: Bool) {
   (groups, limit) = [(8, 1), (4, 2), (2, 4), (3, 6), (2, 18), (18, 1)][rng.below(6)]
   is_fixed = rng.below(3) == 0
   var game = Description { board_size, groups: [], players: 1 + rng.below(3) }
-  if blocks_squares { game.blocked = some_blocked(edit rng, board_size) }
+  if blocks_squares { game.blocked = some_squares(edit rng, board_size) }
   for _ in 0..1 + rng.below(groups) {
     game.groups.push(some_group(edit rng, board_size, limit, is_fixed))
 

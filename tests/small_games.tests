@@ -1,7 +1,7 @@
 // Compares the package with the plain version, on every arrangement of generated games.
 import numbering { Description, Group, Numbering, Pool, count }
 import random
-import ./model { SmallGame, small_game, some_blocked }
+import ./generators { SmallGame, small_game, some_squares }
 import ./plain { PlainNumbering }
 import ./rules { is_allowed }
 
@@ -34,7 +34,7 @@ test "exactly the allowed arrangements are numbered, with no gaps" (seed: u64) {
 
 test "no arrangement with a piece on a blocked square is numbered, and the rest are" (seed: u64) {
   var small = small_game(seed), rng = random.new(~seed)
-  small.game.blocked = some_blocked(edit rng, small.game.board_size)
+  small.game.blocked = some_squares(edit rng, small.game.board_size)
   expect_perfect(small)
 }
 

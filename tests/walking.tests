@@ -1,7 +1,7 @@
 // Walking through ranges, and filling tables.
 import numbering { Description, Group, Numbering, Range }
 import ../examples/games
-import ./model { small_game }
+import ./generators { small_game }
 
 test "walking the parts of a split visits every position once" (seed: u64, more_parts: u8) {
   numbers = Numbering(small_game(seed).game)

@@ -1,4 +1,4 @@
-// Makes small games, and lists all of their arrangements.
+// Generates counts, sets of squares and small games, and lists all of a small game's arrangements.
 import numbering { Count, Description, Group, Pool, Position, Squares }
 import random
 
@@ -42,8 +42,8 @@ pub fn some_count(edit rng: random.Rng, limit: Size) -> Count {
   }
 }
 
-// Some squares to block, in any form. A list may repeat a square, or be empty.
-pub fn some_blocked(edit rng: random.Rng, board_size: Size) -> Squares {
+// A set of squares, in any form. A list may repeat a square, or be empty.
+pub fn some_squares(edit rng: random.Rng, board_size: Size) -> Squares {
   first = rng.below(board_size)
   var bits: u64 = 0
   for square in 0..min(board_size, 64) { bits |= u64(rng.below(4) == 0) << square }

@@ -1,8 +1,8 @@
-// Makes games with every sort of symmetry, on boards whose squares are in no useful order.
+// Generates games with every sort of symmetry, on boards whose squares are in no useful order.
 import numbering { Count, Description, Group, Pool, Squares, Symmetry }
 import random
 import ./builders { ring_step }
-import ./model { some_count }
+import ./generators { some_count }
 import ./plain_families { all_symmetries }
 
 // Returns some ways to move a few points, which combine into at most 16.
@@ -71,10 +71,10 @@ pub fn game_with_symmetries(
 
   for _ in 0..groups {
     is_used = List.filled_by(orbits, _ => rng.below(3) > 0)
-    some_squares = Squares.only(numbers.filter(square => is_used[board[square].orbit]))
+    own_squares = Squares.only(numbers.filter(square => is_used[board[square].orbit]))
     game.groups.push(Group {
       pieces: some_count(edit rng, max_pieces),
-      squares: if rng.below(2) == 0 { :all } else { some_squares },
+      squares: if rng.below(2) == 0 { :all } else { own_squares },
       reserve: if rng.below(3) > 0 { Count.exactly(0) } else { some_count(edit rng, 2) },
     })
   }
