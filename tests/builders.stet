@@ -1,8 +1,19 @@
 // Short ways to write games and positions, for the tests and the scripts.
-import numbering { Count, Description, Group, Numbering, Pool, Position, Symmetry }
+import numbering { Count, Description, Group, Numbering, Pool, Position, Squares, Symmetry }
 
 pub fn pool_of_all(groups: Size, pieces: Count) -> Pool {
   Pool { groups: List<Size>.filled_by(groups, group => group), pieces }
+}
+
+pub fn chess(take groups: List<Group>, take blocked: Squares) -> Description {
+  Description { board_size: 64, groups, blocked }
+}
+
+// A Go board with all but its first four columns blocked, which leaves 76 squares.
+pub fn strip(take groups: List<Group>, take pools: List<Pool> = []) -> Description {
+  board = List<Size>.filled_by(361, square => square)
+  blocked = Squares.only(board.filter(square => square % 19 >= 4))
+  Description { board_size: 361, groups, pools, blocked }
 }
 
 // One player, and groups that may have any number of pieces.

@@ -49,21 +49,6 @@ test "Go overflows, though it has too many stages to count" {
   expect count(stones(2, all_eight(19))) fails :overflow
 }
 
-test "a description's symmetries are checked, also if they move nothing" {
-  symmetries = games.two_pawns_ending().symmetries + [Symmetry.diagonal(8)]
-  expect count(Description { ..games.two_pawns_ending(), symmetries }) fails :asymmetric_squares(
-    1,
-    2,
-  )
-  expect count(stones(1, [ring_step(17)])) fails :too_many_symmetries
-
-  squares: List<Size> = each([0, 0, 2, 3], [1, 0, 2], [1, 2, 3, 4], [0, 1, 2])
-  expect count(Description {
-    ..stones(1, [Symmetry { squares }]),
-    board_size: 4,
-  }) fails :bad_symmetry(0)
-}
-
 test "a description that needs too much effort is refused" {
   expect count(games.morris_with_symmetries(), max_effort: 1000) fails :too_intricate
 

@@ -1,19 +1,12 @@
 // Descriptions whose pieces outnumber their squares, or only just fit.
 import numbering { Count, Description, Group, Numbering, Pool, Position, Squares, Symmetry, count }
 import random
-import ./builders { all_eight }
+import ./builders { all_eight, strip }
 import ./by_hand { by_hand }
 import ./judge { gets_no_answer }
 import ./rules { bounds_of, is_allowed, squares_of }
 
 fn on_board(pieces: Count) -> Group { Group { pieces } }
-
-// A Go board with all but its first four columns blocked, which leaves 76 squares.
-fn strip(take groups: List<Group>, take pools: List<Pool> = []) -> Description {
-  board = List<Size>.filled_by(361, square => square)
-  blocked = Squares.only(board.filter(square => square % 19 >= 4))
-  Description { board_size: 361, groups, pools, blocked }
-}
 
 fn expect_no_positions(game: Description) {
   expect count(game) == 0
@@ -49,19 +42,6 @@ test "reserves that are too small, or a pool that's too large, leave no position
 
   pool = Pool { groups: [0, 1], pieces: :exactly(80) }
   expect_no_positions(strip(List.filled(2, on_board(:up_to(80))), [pool]))
-}
-
-test "a slip is reported even if the pieces don't fit" {
-  game = strip(List.filled(2, on_board(:exactly(40))))
-  mirrored = Description { ..game, symmetries: [Symmetry.left_right(19, 19)] }
-  expect count(mirrored) fails :asymmetric_squares(0, 0)
-  expect Numbering(mirrored) fails :asymmetric_squares(0, 0)
-  expect count(Description { ..game, players: 0 }) fails :no_players
-  expect count(Description { ..game, symmetries: all_eight(8) }) fails :bad_symmetry(0)
-
-  // Moving every square down a row takes 19 turns to come back.
-  shift = Symmetry { squares: List<Size>.filled_by(361, square => (square + 19) % 361) }
-  expect count(Description { ..game, symmetries: [shift] }) fails :too_many_symmetries
 }
 
 test "pieces that just fit on the strip are counted" {
