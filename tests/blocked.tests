@@ -48,18 +48,6 @@ test "squares can be blocked on both sides of a word's edge" {
   expect numbers.number_of(placed(numbers, squares)) is none
 }
 
-test "overflow is judged by the squares that are left" {
-  game = Description { board_size: 49, groups: List.filled(2, Group { pieces: :up_to(49) }) }
-  expect Numbering(Description { ..game, blocked: :between(0, 8) }) fails :overflow
-
-  numbers = Numbering(Description { ..game, blocked: :between(0, 9) })
-  expect numbers.total == 8_105_110_306_037_952_534
-  for number in [0, numbers.total - 1] {
-    position = numbers.position_at(number) else panic("it's in range")
-    expect numbers.number_of(position) == number
-  }
-}
-
 fn three_on_three(take blocked: Squares, most_held: Size) -> Int {
   group = Group { pieces: :exactly(3), reserve: :up_to(most_held) }
   Numbering(Description { board_size: 3, groups: [group], players: 1, blocked }).total
@@ -76,12 +64,6 @@ test "blocking squares that no group could use changes nothing" {
   game = chess([pawns(2)], :only([0, 63]))
   expect count(game) == 2256
   expect_same_numbers(game, Description { board_size: 64, groups: [pawns(2)] })
-}
-
-test "a board that's too large is refused before its blocked squares fill the memory" {
-  blocked: Squares = each(:all, :between(1, 1 << 55), :only([1 << 55]))
-  game = Description { board_size: 1 << 56, groups: singles(each(0, 1)), blocked }
-  expect count(game) fails :too_intricate
 }
 
 test "a slice keeps the mirror if its pawns are each other's images" {

@@ -6,6 +6,29 @@ import ../examples/games { singles }
 import ./builders { pool_of_all }
 import ./generators { some_squares }
 
+test "a description that needs too much effort is refused" {
+  game = Description { board_size: 64, groups: List.filled(2, Group { pieces: :up_to(4) }) }
+  expect count(game, max_effort: 29) fails :too_intricate
+  expect count(game, max_effort: 30) succeeds
+  expect count(Description { ..game, board_size: 1 << 56 }) fails :too_intricate
+
+  hoard = Group { pieces: :up_to(1 << 56), reserve: :up_to(1 << 56) }
+  expect count(Description { ..game, groups: [hoard] }) fails :too_intricate
+}
+
+test "so is one with symmetries" {
+  expect count(games.morris_with_symmetries(), max_effort: 1000) fails :too_intricate
+
+  hoard = Group { pieces: :up_to(1 << 56), reserve: :up_to(1 << 56) }
+  expect count(games.pawnless([hoard])) fails :too_intricate
+}
+
+test "a board that's too large is refused before its blocked squares fill the memory" {
+  blocked: Squares = each(:all, :between(1, 1 << 55), :only([1 << 55]))
+  game = Description { board_size: 1 << 56, groups: singles(each(0, 1)), blocked }
+  expect count(game) fails :too_intricate
+}
+
 // A unit of effort covers one step, with a quota for each of some thirty pools.
 fn limits_for(max_effort: Size) -> tasks.Limits {
   tasks.Limits { memory: (2 << 20) + 2048 * max_effort }
@@ -98,42 +121,6 @@ test "a game with one choice at each step is counted with just that much effort"
   effort = 5 * words * effort_per_step
   expect count(game, effort) == 2
   expect count(game, effort - 1) fails :too_intricate
-}
-
-test "pieces that don't fit give 0 if the effort covers each group's words, and not with less" {
-  crowd = List.filled(3, Group { pieces: :exactly(1 << 56) })
-  (board_size, effort) = each((64, 3), (65, 6), (64_000, 3000))
-  game = Description { board_size, groups: crowd }
-  expect count(game, effort) == 0
-  expect count(game, effort - 1) fails :too_intricate
-}
-
-test "needs and reserves may add up to more than an Int" {
-  crowd = Description {
-    board_size: 64,
-    groups: List.filled(200, Group { pieces: :exactly(1 << 56) }),
-  }
-
-  expect count(crowd) == 0
-
-  hoard = Group { pieces: :exactly(0), reserve: :up_to(1 << 56) }
-  expect count(Description {
-    ..crowd,
-    groups: List.filled(200, hoard),
-    pools: [pool_of_all(200, :up_to(200))],
-  }) == 2
-}
-
-test "many pools don't each go through a wide board" {
-  halves = [Squares.between(0, 3_199_999), Squares.between(3_200_000, 6_399_999)]
-  full = Pool { groups: [0, 1], pieces: :exactly(6_400_000) }
-  game = Description {
-    board_size: 6_400_000,
-    groups: halves.map(squares => Group { pieces: :up_to(6_400_000), squares }),
-    pools: List.filled(50_000, full) + [Pool { ..full, pieces: :exactly(6_400_001) }],
-  }
-
-  expect tasks.isolated(tasks.Limits { cpu: :total(5s) }, () => count(game)) == 0
 }
 
 test "many groups don't each go through a wide board to check its symmetries" {

@@ -180,33 +180,3 @@ fn expect_any_build_round_trips(edit rng: random.Rng, blocks_squares: Bool) {
 
   expect_round_trips(game, edit rng)
 }
-
-// These are the counts that the Chinook project published.
-test "checkers has the known number of positions" {
-  (pieces, positions) = each(
-    (1, 120),
-    (2, 6972),
-    (3, 261_224),
-    (4, 7_092_774),
-    (8, 406_309_208_481),
-    (10, 34_778_882_769_216),
-  )
-
-  expect Numbering(games.checkers(pieces)).per_turn == positions
-}
-
-expect Numbering(games.checkers(24)) fails :overflow
-
-// This is Tanaka's count of the arrangements, from the paper that solved the game.
-expect Numbering(games.dobutsu()).per_turn == 1_567_925_964
-
-test "a position of another game, or with too high a turn or reserve, has no number" {
-  numbers = Numbering(games.morris())
-  var position = Position(games.dobutsu())
-  expect numbers.number_of(position) is none
-
-  numbers.load(7, edit position)
-  expect numbers.number_of(position) == 7
-  if each(true, false) { position.turn = 2 } else { position.set_reserve(0, 1 << 56) }
-  expect numbers.number_of(position) is none
-}

@@ -1,5 +1,5 @@
 // The slips that a description is refused for, which of several is reported, and the refusals'
-// texts.
+// texts. `:overflow` is tested in overflow.tests, and `:too_intricate` in effort.tests.
 import numbering { Description, Group, Numbering, Pool, Refusal, Squares, Symmetry, count }
 import random
 import ../examples/games { pawns, singles }

@@ -1,7 +1,8 @@
 // Descriptions whose pieces outnumber their squares, or only just fit.
 import numbering { Count, Description, Group, Numbering, Pool, Position, Squares, Symmetry, count }
 import random
-import ./builders { all_eight, strip }
+import tasks
+import ./builders { all_eight, pool_of_all, strip }
 import ./by_hand { by_hand }
 import ./judge { gets_no_answer }
 import ./rules { bounds_of, is_allowed, squares_of }
@@ -165,4 +166,40 @@ test "so does a pool that needs one more than its groups have" (seed: u64) {
   game.pools.insert(rng.below(game.pools.size + 1), pool)
   expect count(game, least_effort(game)) == 0
   expect Numbering(by_hand(game), least_effort(game)).total == 0
+}
+
+test "pieces that don't fit give 0 if the effort covers each group's words, and not with less" {
+  crowd = List.filled(3, Group { pieces: :exactly(1 << 56) })
+  (board_size, effort) = each((64, 3), (65, 6), (64_000, 3000))
+  game = Description { board_size, groups: crowd }
+  expect count(game, effort) == 0
+  expect count(game, effort - 1) fails :too_intricate
+}
+
+test "needs and reserves may add up to more than an Int" {
+  crowd = Description {
+    board_size: 64,
+    groups: List.filled(200, Group { pieces: :exactly(1 << 56) }),
+  }
+
+  expect count(crowd) == 0
+
+  hoard = Group { pieces: :exactly(0), reserve: :up_to(1 << 56) }
+  expect count(Description {
+    ..crowd,
+    groups: List.filled(200, hoard),
+    pools: [pool_of_all(200, :up_to(200))],
+  }) == 2
+}
+
+test "many pools don't each go through a wide board" {
+  halves = [Squares.between(0, 3_199_999), Squares.between(3_200_000, 6_399_999)]
+  full = Pool { groups: [0, 1], pieces: :exactly(6_400_000) }
+  game = Description {
+    board_size: 6_400_000,
+    groups: halves.map(squares => Group { pieces: :up_to(6_400_000), squares }),
+    pools: List.filled(50_000, full) + [Pool { ..full, pieces: :exactly(6_400_001) }],
+  }
+
+  expect tasks.isolated(tasks.Limits { cpu: :total(5s) }, () => count(game)) == 0
 }

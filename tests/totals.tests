@@ -1,7 +1,10 @@
-// Totals that are known from a formula or from the literature, and the edges of overflow.
-import numbering { Description, Group, Pool, count }
+// Totals that are known from a formula or from the literature.
+import numbering { Description, Group, Numbering, Symmetry, count }
+import random
 import ../examples/games { pawns, singles }
-import ./builders { pool_of_all }
+import ./builders { all_eight, pool_of_all, ring_step, stones }
+import ./plain_families { family_count }
+import ./symmetry_generators { any_game_with_symmetries }
 
 test "nested sets multiply" {
   game = Description { board_size: 64, groups: singles(2) + [pawns(2)] }
@@ -21,38 +24,40 @@ test "48 seeds lie in 12 pits in C(59, 11) ways" {
   expect count(game) == 279_871_768_995
 }
 
-test "an overflow is refused, even if only the turn causes it" {
-  // The total is a power of two, since each square is either occupied or not.
-  stones = Description { board_size: 62, groups: [Group { pieces: :up_to(64) }], players: 1 }
-  expect count(stones) == 1 << 62
-  expect count(Description { ..stones, players: 2 }) fails :overflow
-  expect count(Description { ..stones, board_size: each(63, 64) }) fails :overflow
+// These are the counts that the Chinook project published.
+test "checkers has the known number of positions" {
+  (pieces, positions) = each(
+    (1, 120),
+    (2, 6972),
+    (3, 261_224),
+    (4, 7_092_774),
+    (8, 406_309_208_481),
+    (10, 34_778_882_769_216),
+  )
+
+  expect Numbering(games.checkers(pieces)).per_turn == positions
 }
 
-test "the largest Int is a total that fits" {
-  stones = Group { pieces: :between(1, 63) }
-  expect count(Description { board_size: 63, groups: [stones], players: 1 }) == Int.max_value()
+// This is Tanaka's count of the arrangements, from the paper that solved the game.
+expect Numbering(games.dobutsu()).per_turn == 1_567_925_964
+
+// With symmetries, a total counts families.
+test count {
+  games.rook_mate_ending()                  => 62_664
+  games.two_pawns_ending()                  => 4_266_096
+  games.mirrored(games.rook_ending(), 8)    => 649_872_293_760
+  games.two_rooks_ending()                  => 391_366_305_120
+  games.morris_with_symmetries()            => 121_266_171_922
+  games.mirrored(games.dobutsu(), 3)        => 1_568_058_480
+  games.mirrored(games.xiangqi_ending(), 9) => 88_477_704
+  stones(2, [Symmetry.quarter_turn(3)])     => 4995
+  stones(2, all_eight(3))                   => 2862
+  stones(2, [Symmetry.identity(9)])         => 19_683
+  stones(1, [ring_step(16)])                => 4116
 }
 
-test "a huge number of dead ends isn't an overflow" {
-  expect count(Description { board_size: 64, groups: singles(65) }) == 0
-
-  // With a roomier group beside them, only counting shows that they don't fit.
-  crowd = List.filled(65, Group { pieces: :exactly(1), squares: :between(0, 63) })
-  expect count(Description { board_size: 66, groups: crowd + singles(1) }) == 0
-}
-
-test "Go overflows, though it has too many states to count" {
-  stones = Group { pieces: :up_to(361) }
-  expect count(Description { board_size: 361, groups: [stones, stones] }) fails :overflow
-}
-
-test "a description that needs too much effort is refused" {
-  game = Description { board_size: 64, groups: List.filled(2, Group { pieces: :up_to(4) }) }
-  expect count(game, max_effort: 29) fails :too_intricate
-  expect count(game, max_effort: 30) succeeds
-  expect count(Description { ..game, board_size: 1 << 56 }) fails :too_intricate
-
-  hoard = Group { pieces: :up_to(1 << 56), reserve: :up_to(1 << 56) }
-  expect count(Description { ..game, groups: [hoard] }) fails :too_intricate
+test "a generated game has as many families as Burnside's lemma says" (seed: u64) {
+  var rng = random.new(seed)
+  game = any_game_with_symmetries(edit rng)
+  expect count(game) == family_count(game)
 }
