@@ -4,7 +4,7 @@
 // moves the position as it goes, so that each orbit has the lowest pattern of its family. At the
 // end, it has become the stored member.
 
-import ./combined_symmetries { Stabilizer, CombinedSymmetries, SymmetryId, identity }
+import ./combined_symmetries { CombinedSymmetries, Stabilizer, SymmetryId, identity }
 import ./family_plan { FamilyPlan, Frontier }
 import ./layout { Layout, Word }
 import ./orbits { Pattern, Reading, Shape }

@@ -6,7 +6,7 @@
 // step is then a plain choice of a subset, as it would be in a game with none.
 
 import ./census { Census, Row }
-import ./combined_symmetries { Stabilizer, CombinedSymmetries }
+import ./combined_symmetries { CombinedSymmetries, Stabilizer }
 import ./description { Description, Refusal, usable_sets }
 import ./layout { Layout }
 import ./orbits { Shape }

@@ -3,7 +3,7 @@
 //
 // A board of up to 64 squares stays as it is.
 
-import ./combined_symmetries { Stabilizer, CombinedSymmetries, SymmetryId, max_symmetries }
+import ./combined_symmetries { CombinedSymmetries, Stabilizer, SymmetryId, max_symmetries }
 import ./position { Position, board_slot }
 import ./subsets { each_bit }
 

@@ -4,7 +4,7 @@
 // squares depends only on which of them leave the start alone, so many orbits have one Shape.
 
 import ./combined_symmetries {
-  Stabilizer, CombinedSymmetries, SymmetryId, identity, max_symmetries,
+  CombinedSymmetries, Stabilizer, SymmetryId, identity, max_symmetries,
 }
 import ./subsets { each_bit }
 

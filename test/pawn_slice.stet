@@ -1,5 +1,5 @@
 // A table that was saved before squares could be blocked has to stay good, at every number.
-import numbering { Description, Group, Numbering }
+import numbering { Description, Numbering }
 import ../examples/games { singles }
 import ../tests/by_hand { by_hand }
 import ../tests/rules { is_allowed }

@@ -1,15 +1,11 @@
 // Descriptions that block some squares.
-import numbering { Description, Group, Numbering, Pool, Position, Squares, Symmetry, count }
-import random
+import numbering { Description, Group, Numbering, Position, Squares, count }
 import ../examples/games { pawns, singles }
 import ./builders { chess, placed }
 import ./by_hand { by_hand }
-import ./generators { some_squares }
 import ./judge { gets_no_answer }
 import ./plain_families { family_count }
-import ./rules { squares_of }
 import ./same_numbers { expect_same_numbers }
-import ./symmetry_generators { any_game_with_symmetries, with_blocked_orbits }
 
 fn comes_back(numbers: Numbering, position: Position) -> Bool {
   numbers.number_of(position) is some(number) and numbers.position_at(number) == position

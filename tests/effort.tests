@@ -1,5 +1,5 @@
 // `max_effort` has to limit what any description can cost.
-import numbering { Description, Group, Numbering, Pool, Squares, Symmetry, count }
+import numbering { Description, Group, Numbering, Squares, Symmetry, count }
 import random
 import tasks
 import ../examples/games { singles }

@@ -1,5 +1,5 @@
 // Converts the positions of games with symmetries.
-import numbering { Description, Numbering, Position, Range, Symmetry }
+import numbering { Description, Numbering, Range, Symmetry }
 import random
 import ../examples/games
 import ./builders { all_eight, placed, ring_step, stones }

@@ -1,8 +1,8 @@
 // Games that are too large to try in full, which are checked on a sample of their positions.
-import numbering { Count, Description, Group, Numbering, Pool, Position, Range, Squares, count }
+import numbering { Count, Description, Group, Pool, Range, Squares, count }
 import random
 import ../examples/games { singles }
-import ./generators { some_squares, some_count }
+import ./generators { some_count, some_squares }
 import ./judge { Judge }
 import ./neighbors { neighbor }
 import ./plain { PlainNumbering }

@@ -1,6 +1,6 @@
 // Users save tables that are indexed by these numbers, so a change that fails here is a bug. Never
 // update an expected value. They also catch an edit that's made to the plain version too.
-import numbering { Description, Group, Numbering, Pool, Position, Range, Squares, Symmetry }
+import numbering { Description, Group, Numbering, Pool, Position, Range, Symmetry }
 import ../examples/games { one_on, singles }
 import ./builders { all_eight, placed, pool_of_all, ring_step, stones }
 
