@@ -1,5 +1,6 @@
 // Converts the positions of a game that has no symmetries to numbers and back, each way by the
-// fastest method that suits the game. They all give the same numbers.
+// fastest method that suits the game. They all give the same numbers. bench/README.md says which
+// games get which method, and how fast each is.
 
 import ./encoder { Encoder, encoder_for }
 import ./general { GeneralConverter }
