@@ -1,25 +1,31 @@
 # numbering
-A Stet package that numbers all arrangements of a game's pieces without gaps, so that an endgame table can be a plain array with no stored keys.
+This is a Stet package for programs that keep a value for every position of a board game, as an endgame table does. You describe the pieces and the squares that they may use. The package gives each position its own number, from 0 up and with no gaps, and converts positions to numbers and back millions of times a second.
 
-Add it to your project with `stet add PATH/TO/THIS/FOLDER games/numbering`.
+So your table can be a plain list. It stores no keys, it has no entries for two pieces on one square or for identical pieces that have swapped, and looking a position up reads just one item. Mirror images can share an entry too, which makes the table up to 16 times smaller. A description's numbers never change, so you can save a table and use it later.
+
+## Making a table
+Add the package to your project with `stet add PATH/TO/THIS/FOLDER games/numbering`. This program describes a chess ending, fills a table for it, and looks a position up.
 
 ```stet
 import games/numbering { Description, Group, Numbering }
 
+// A group is known by its index in the description.
 const white_king = 0
 const black_king = 1
 const pawns = 2
 
 fn main() {
+  // Describe two kings and two white pawns. Square 0 is a1, and square 63 is h8.
   king = Group { pieces: :exactly(1) }
   two_pawns = Group { pieces: :exactly(2), squares: :between(8, 55) }
   numbers = Numbering(Description { board_size: 64, groups: [king, king, two_pawns] })
   Console.print("{numbers.total}")  // 8532192
 
-  // Work out a value for every position, on all cores.
+  // Fill a table on all cores. This one says whether a pawn is on the seventh rank.
   var can_promote = List.filled(numbers.total, false)
   numbers.fill(edit can_promote, (_, each) => (each.bits(pawns) >> 48) != 0)
 
+  // Set a position up, and look it up by its number.
   var position = numbers.empty_position()
   position.place(white_king, 4)
   position.place(black_king, 60)
@@ -34,12 +40,12 @@ fn main() {
 }
 ```
 
-examples/rook_mate.stet is a whole solver for king and rook against king, with all eight symmetries: `stet build examples/rook_mate.stet -o tmp/rook_mate && tmp/rook_mate`.
+A position that the description doesn't allow, such as one with a pawn on the first rank, has no number. The package knows no game's moves, so it does number positions that play can't reach, such as touching kings.
+
+examples/rook_mate.stet is a whole solver for king and rook against king. To run it, use `stet build examples/rook_mate.stet -o tmp/rook_mate && tmp/rook_mate`.
 
 ## Describing a game
 Squares, groups and players are counted from 0. examples/games.stet describes chess, checkers, nine men's morris, dobutsu shogi and xiangqi.
-
-The package knows no game's moves, so it also numbers positions that play can't reach, such as touching kings. A *reserve* is a count of a group's pieces that are off the board but still in the game. That count is part of the position, and a pool lets several groups share one supply.
 
 | Field | Meaning | Default |
 |-|-|-|
@@ -47,48 +53,49 @@ The package knows no game's moves, so it also numbers positions that play can't 
 | `Description.groups` | The groups of identical pieces. | |
 | `Description.pools` | Limits on several groups together, for pieces that promote or change sides, as in `Pool { groups: [0, 1], pieces: :up_to(12) }`. | `[]` |
 | `Description.players` | How many turns there are. Use 1 if the turn doesn't matter. | 2 |
-| `Description.symmetries` | Mirrors and turns of the board, whose images share a number. See Symmetries, below. | `[]` |
-| `Description.blocked` | Squares where no piece may stand, in any form that `Group.squares` takes. See Blocked squares, below. | `:only([])` |
+| `Description.symmetries` | Mirrors and turns of the board, whose images share a number. | `[]` |
+| `Description.blocked` | Squares where no piece may stand, written as for `Group.squares`. | `:only([])` |
 | `Group.pieces` | Its pieces, on the board and in reserve together: `:exactly(n)`, `:up_to(n)` or `:between(least, most)`. | |
 | `Group.squares` | Where they may stand: `:all`, `:between(first, last)`, `:only([…])` or `:bits(bitboard)`. Sets may overlap in any way. | `:all` |
-| `Group.reserve` | How many of those pieces are in reserve. | `:exactly(0)` |
+| `Group.reserve` | How many of those pieces are off the board but still in the game. That count is part of the position, and a pool lets groups share one supply. | `:exactly(0)` |
+
+Reordering the groups may give other numbers, and so does giving a game more or fewer symmetries.
 
 ## Calls
 | Call | What it does |
 |-|-|
-| `count(game)` | Returns the total without building tables. It may be 0: see Pieces that don't fit, below. |
-| `Numbering(game)` | Builds the tables. The result never changes, so threads can share it. |
-| `numbers.total`, `numbers.per_turn` | How many positions there are, or with symmetries how many families. Player n's start at `n * per_turn`. |
+| `count(game)` | Returns the total without building the tables that convert positions. |
+| `Numbering(game)` | Builds those tables. The result never changes, so threads can share it. |
+| `numbers.total`, `numbers.per_turn` | How many numbers there are. Player n's start at `n * per_turn`. |
 | `numbers.number_of(position)` | Returns the number, or none if the position isn't allowed. |
+| `numbers.position_at(number)` | Returns the position, or none if the number is out of range. |
+| `numbers.load(number, edit position)` | Does the same, into a position that you reuse. The number has to be in range. |
+| `numbers.fill(edit table, (number, position) => …)` | Sets each item of a table, on all cores. Pass `first` to fill a piece that starts at another number. |
+| `numbers.each(range, (number, position) => …)` | Visits a range in order. |
+| `numbers.all().split(parts)` | Divides the numbers into even ranges, for threads or machines. Any `Range { start, end }` can be split. |
 | `numbers.family_size(position)` | Returns how many positions share its number, or none if it isn't allowed. |
 | `numbers.symmetry_to_stored(position)` | Returns a Symmetry that takes it to the position that its number gives back, or none if it isn't allowed. |
-| `numbers.position_at(number)` | Returns the position, or none if the number is out of range. |
-| `numbers.load(number, edit position)` | The same, into a position that you reuse. The number has to be in range. |
-| `numbers.all().split(parts)` | Divides the numbers into even ranges, for threads or machines. Any `Range { start, end }` can be split. |
-| `numbers.each(range, (number, position) => …)` | Visits a range in order. |
-| `numbers.fill(edit table, (number, position) => …)` | Sets each item of a table, on all cores. Pass `first` to fill a piece that starts at another number. |
 
 A Position has a `turn`, and these methods, which each take a group first: `place`, `remove`, `move`, `has`, `squares`, `bits`, `set_bits`, `reserve` and `set_reserve`. They panic at a group or a square that doesn't exist, at removing a piece that isn't there, and at placing one on another of its own group.
 
-`count` and `Numbering` fail with a `Refusal`:
-- `:overflow` means that there are more than 2^63 - 1 positions. With symmetries, only the families have to fit.
-- `:too_intricate` means that counting them would pass the optional argument `max_effort`, so the total is unknown. Its default of 4 million allows a few seconds and about a gigabyte, or 4 GB for half a million groups in thirty pools. Plain games can need more, as these two do. An effort of 20 million is enough for both, as in `Numbering(game, max_effort: 20_000_000)`, and takes them a few seconds and up to about a gigabyte.
-  - Up to eight stones of two colors on a Go board, with its eight symmetries.
-  - Up to 5,000 counters that are shared between two reserves.
-
-  The default is also too little for ten groups that each have their own scattered half of a chessboard, or four pieces on 4,096 squares.
+## When a description is refused
+`count` and `Numbering` fail with a `Refusal`, which prints as a sentence. A later version may add cases, so give a `match` on them an `else`.
+- `:overflow` means that the total would be more than 2^63 - 1, the largest Int.
+- `:too_intricate` means that counting would take more work than the optional argument `max_effort` allows, so the total is unknown.
 - `:bad_symmetry(symmetry)` means that a listed symmetry doesn't take the board's squares one to one onto themselves.
 - `:asymmetric_squares(symmetry, group)` means that it takes one of a group's squares outside that group's set, or to a blocked square.
 - `:too_many_symmetries` means that the listed ones combine into more than 16.
 - `:bad_blocked_squares` means that a blocked square is off the board, or that their span runs backward.
 - The other cases are slips in the players, groups or pools, such as a group's square that's off the board.
 
-A later version may add cases, so give a `match` on them an `else`.
+The default effort of 4 million allows a few seconds and about a gigabyte, or 4 GB for half a million groups in thirty pools. It's too little for ten groups that each have their own scattered half of a chessboard, for four pieces on 4,096 squares, and for these two plain games:
+- Up to eight stones of two colors on a Go board, with its eight symmetries.
+- Up to 5,000 counters that are shared between two reserves.
 
-A description's numbers never change, so you can save a table. Reordering its groups may give other numbers, and so does giving it more or fewer symmetries.
+`Numbering(game, max_effort: 20_000_000)` is enough for those two, and takes a few seconds and up to about a gigabyte.
 
 ## Symmetries
-A symmetry moves all the pieces on the board, and leaves their groups, the reserves and the turn alone. A game has all that its listed ones combine into, and the positions that those take to each other are a *family*. Each family has one number, which any member converts to. `position_at`, `load`, `each` and `fill` always give the same member, the *stored* one. How the symmetries are listed makes no difference.
+A symmetry moves all the pieces on the board, and leaves their groups, the reserves and the turn alone. A game has all that its listed ones combine into, however they're listed. The positions that those take to each other are a *family*, and have one number, so the total counts families. A number always gives back the same member, the *stored* one.
 
 ```stet
 import games/numbering { Description, Group, Numbering, Symmetry }
@@ -161,7 +168,7 @@ fn main() {
 }
 ```
 
-The other squares keep their own numbers, and reserves aren't affected. If the pieces now outnumber their squares, the total is 0, as the next section says. Blocking squares gives the same numbers and speed as leaving them out of every group's set, so a table that was saved that way stays good.
+The other squares keep their own numbers, and reserves aren't affected. Blocking squares gives the same numbers and speed as leaving them out of every group's set.
 
 A symmetry has to keep to what's left of each group's set. So the slice above can't list the left-right mirror, which would take a piece on d4 to e4, but one with pawns on d4 and e4 can.
 
@@ -180,35 +187,25 @@ On one core of a 2 GHz Xeon, real games' endings convert 10 to 35 million times 
 Unusual games are slower. One with more than 16 groups or 128 squares converts a few million times a second at best, and one with many crossing sets or thousands of squares may manage 100,000 or fewer. bench/README.md has the measurements, and says how to time your own machine.
 
 ## What's proved, and what's tested
-**The main promise, that every allowed position has one number and that the number gives it back, is only tested.** The proofs cover parts of it, and have three limits:
-- They start from a *plan*, which a description is first turned into. That's a list of steps, each of which puts some of a group's pieces in one region or in reserve. If the pieces outnumber their squares, the plan allows nothing. That a plan allows exactly the description's positions, and that its steps know how much room each region has left, is only tested.
-- With symmetries that move a square, the total, the numbers, the stored members, the families' sizes and the reported symmetries are only tested. What's said below of totals, blocked squares, the tables and the general method is for games without them.
-- Each proof is about calls that return, so it doesn't rule out a panic.
+**The main promise is only tested.** It's that every allowed position has one number, that no other position has any, and that every number below the total gives its position back.
 
-These are proved:
-- **Totals.** A total is exactly the number of ways to take the plan's steps, for all players. `:overflow` is only given if that's above 2^63 - 1. When a description is refused for another reason is only tested.
-- **Refusals.** `Numbering` builds tables only after the count has succeeded, and none for a description that it refuses. With symmetries, the count itself does make small lists, of the ways to fill up to 16 squares.
-- **Symmetries.** The check of a description passes only symmetries that are one to one on the board. That `count` and `Numbering` run that check is only tested. `inverse` takes every square back. A position gets a number, a family size and a symmetry, or none of the three.
-- **Blocked squares.** No step of the plan uses a blocked square, however they're written. That a piece on one gets no number, and that no number puts one there, is only tested.
-- **The arithmetic under the conversions.** Binomials and divisions are exact. The ways to put identical pieces on up to 64 free squares are numbered without gaps, and each number gives its way back. That covers the basic formula, and the fast `number_of`'s shortcut for up to four pieces. The other shortcuts are only tested.
-- **The tables.** The main tables hold the plan's exact counts, and leave out only choices that lead to no position. Building the fast methods' tables from them is only tested.
-- **The general method of finding a number,** which compact games don't usually take (see Speed). It follows the plan's formula, and refuses two pieces on one square or a count that a step doesn't allow. Its only other refusal is of a piece or a reserve that no step covers. Finding those is only tested, and so is that `number_of` passes on this method's answer.
-- **Positions of another shape.** A position with another board size or number of groups, or with a turn that no player has, gets no number. One from another game of the same shape isn't noticed, so it gets a number if this game allows it.
-- **Turns.** The players' shares of `per_turn` numbers add up to the total, and `position_at` returns none only for a number outside it.
-- **Swapping.** Two identical pieces give the same number whether they're placed in either order, trade squares by `move`, or are removed and put back the other way round. `place` and `remove` change no square but the one that they name.
-- **Dividing the work.** The ranges from `split` lie end to end, cover the whole range, and differ in size by at most one. `each` visits every number of its range once, in order, and `fill` works out every item from its own number. Those two are proved for callbacks that record the number. That the right position comes with it is only tested.
+These are proved for every game. Each proof is about calls that return, so it doesn't rule out a panic.
+- Two identical pieces give the same number whether you place them in either order, trade their squares by `move`, or remove them and put them back the other way round. `place` and `remove` change no square but the one that they name.
+- The ranges from `split` lie end to end, cover the whole range, and differ in size by at most one. `each` visits every number of its range once, in order, and `fill` works out every item from its own number. Those two are proved for callbacks that record the number, and it's only tested that the right position comes with it.
+- A position with another board size or number of groups, or with a turn that no player has, gets no number. One from another game of the same shape isn't noticed, so it gets a number if this game allows it.
+- A position gets a number, a family size and a symmetry, or none of the three. A symmetry's `inverse` takes every square back.
+- The players' shares of `per_turn` numbers add up to the total, and `position_at` returns none only for a number outside it.
+- `Numbering` builds no table until it has counted the positions, and none for a description that it refuses. With symmetries, counting does make some small lists.
 
-This is checked on every call: `number_of` panics if it would return a number outside its turn's share of the total. It's proved that no number gets past that check.
+For a game without symmetries, the counting is proved too, but only from the package's own form of your description. The total is exact for that form, `:overflow` is given only if that total is too large, and the form uses no blocked square. That the form allows just the positions that you described is only tested. Some of the arithmetic under the conversions is also proved, but no conversion is proved from end to end.
 
-The rest is only tested, including `number_of` for compact games, and which position `position_at`, `load`, `each` and `fill` give in any game:
-- **That exactly the allowed positions are numbered, without gaps and both ways.** Generated small games are compared, on every arrangement, with a plain version of the rules. Eighteen games that reach each method's larger cases are tried on all of their 4 million positions, and on a changed copy of each. Larger games are sampled, up to a total of 2^63 - 1.
-- **That every method gives the same numbers and totals.** They're compared, on real and generated games, with a plain version that has its own plan and its own arithmetic.
-- **That each family has one number, with no gaps.** Generated games with many kinds of symmetry have their totals compared with a plain count by Burnside's lemma. For each number that's tried, a plain version lists the family, and every member has to get that number, the family's size and a symmetry that leads to the stored one. Small generated games and nine larger ones are tried on every number, and the rest are sampled. Listing the symmetries another way has to give the same stored members.
-- **That a piece on a blocked square never gets a number, and never comes from one.** Generated games that block squares, with symmetries or without, are compared with the plain versions in the same ways. They also have to match the same game with those squares left out by hand: in the plan, or with symmetries in the refusal or the sampled numbers. The pawn slice above is compared on all of its 27 million numbers.
-- **That pieces which outnumber their squares give 0, and a game with a position never does.** Generated games on up to 640 squares are built around a known position, and then made to need one square too many.
-- **That the numbers never change.** Twelve games have their totals and 101 numbers each pinned, on boards of up to 1,100 squares. Thirteen with symmetries have 2,000 more each.
-- Generated games with many groups, pools and crossing sets, with symmetries or without, are numbered or refused within 2 MB, plus 2 KB for each unit of `max_effort`.
-- The eight stones and the 5,000 counters are refused by default, and get their known totals with an effort of 20 million.
-- The totals for checkers and dobutsu shogi, and the demo's solution, match the known ones.
-- `each` and `fill` give each number its own position, also on real threads.
-- The examples above run in a new project, whose check warns of nothing inside the package. Nor does that of a program that makes every call above. A condition that a caller has to meet, such as a number being in range, may be reported at the caller's own line. The package still makes tests of its own at run time, which `stet add` counts as guards.
+One rule is checked on every call: `number_of` panics rather than return a number outside its turn's share of the total.
+
+Everything else is only tested, including the other refusals, and the totals, stored members, family sizes and reported symmetries of a game with symmetries.
+- Generated games, with blocked squares or without, are compared with separate, plain versions of the rules, the numbers and the families. Small ones are tried in full, and larger ones are sampled, up to a total of 2^63 - 1.
+- Twenty-seven chosen games, and the pawn slice above, are converted both ways on every number.
+- Twenty-five games have their totals and a sample of their numbers pinned, so that they can't change.
+- Generated games that are built around a known position mustn't have a total of 0. They're then made to need one square too many, and have to give 0.
+- Generated games that are made to be costly are numbered or refused within 2 MB, plus 2 KB for each unit of `max_effort`.
+- The totals for checkers and dobutsu shogi, and the solver's results, match the known ones. The two games that need more effort are run, and `each` and `fill` are tried on real threads.
+- The examples above run in a new project. Checking it, or a program that makes every call above, warns of nothing inside the package. A condition that you have to meet, such as a number being in range, may be reported at your own line. The package still makes tests of its own at run time, which `stet add` counts as guards.
