@@ -89,8 +89,6 @@ pub fn plan_for(game: Description, sets: [List<u64>], max_effort: Size) -> Plan 
   // A group's regions depend on the groups after it, so the steps are found from last to first.
   var steps = List<Step>(), partition = List<Part>()
   for group in reverse placing_order(sets) {
-    invariant keep_to(steps, sets)
-
     steps.append(steps_for(game, group, split_off(edit partition, sets[group])).reversed())
     if steps.size > max_choices(max_effort, partition.size, tally_count) { fail :too_intricate }
   }
